@@ -1,0 +1,19 @@
+# Notes
+
+## Open questions
+- **Does "the range of the original commands" include where the move starts?** Taken as yes. A move
+  from 0 with the one command 100 has to pass through the positions between, or it can't be split.
+- **What ends a move?** The caller says so. A command that holds still might be a pause, or a slow
+  move between two whole numbers, and guessing wrong would change the shaper partway through.
+- **How faint is "too faint to tell from noise"?** The caller says how far a reading can be off.
+  Ringing no larger than that, with the noise on top, spans at most four times as much, so
+  readings that span no more than that are too faint.
+
+## Rules that must always hold
+1. A move ends at exactly the position that I asked for.
+2. The machine is never sent outside the range of my commands and the position that it started from.
+3. One shaper is used for the whole of a move, whatever is learned meanwhile.
+4. Ringing too faint to tell from noise never alters the estimates.
+5. Once the swing is known, a shaped move leaves next to no ringing, and shaping never adds to it,
+   apart from what rounding to whole positions does.
+6. When the estimates disagree, I get a longer shaper that forgives the difference.
