@@ -1,0 +1,18 @@
+// What's known about how a load swings. Time is counted in ticks, and a tick is the time from one
+// command to the next.
+import math { tau }
+
+// Commands can't cancel a swing that takes two ticks or fewer. The upper limit keeps the longest
+// shaper, of a period and a half, within the 2^48 commands that a list can hold.
+pub type Period = F64 where 2.0 < it <= 1.0e14
+
+// The logarithmic decrement: each peak is e^-decay times as high as the one a period before it.
+pub type Decay = F64 where 0.0 <= it <= F64.max_value()
+
+pub data Estimate { period: Period, decay: Decay }
+
+// In radians per tick.
+pub fn Estimate.frequency(self) -> F64 { tau / @period }
+
+// The share of the swing that's left after some ticks.
+pub fn Estimate.left_after(self, ticks: F64) -> F64 { (-@decay * (ticks / @period)).exp() }

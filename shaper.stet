@@ -1,0 +1,127 @@
+// Designs input shapers: a few delayed and scaled copies of a command that cancel each other's
+// ringing.
+import ./estimate { Estimate }
+
+// Weights are whole numbers of these parts, so that they add up exactly, as floats wouldn't.
+pub const whole = 1 << 30
+
+pub type Weight = Int where 0 <= it <= whole
+
+// One copy of the command, `delay` ticks late and scaled by `weight / whole`.
+pub data Impulse { delay: Size, weight: Weight }
+
+// The zero-vibration shapers. Each stage takes half a period more, and forgives a larger error.
+pub table Kind | stages: Int {
+  unshaped     | 0
+  zv           | 1
+  zvd          | 2
+  zvdd         | 3
+}
+
+// `length` is the number of ticks that the shaper adds to a move.
+pub type Shaper {
+  pub readonly kind: Kind,
+  pub readonly impulses: List<Impulse>,
+  pub readonly length: Size,
+}
+  claim @impulses.sum(impulse => impulse.weight) == whole
+  claim every impulse in @impulses { impulse.delay <= @length }
+
+// Passes commands through as they are.
+pub fn Shaper.unshaped() -> Shaper {
+  Shaper { kind: :unshaped, impulses: [Impulse { delay: 0, weight: whole }], length: 0 }
+}
+
+pub fn Shaper.new(kind: Kind, swing: Estimate) -> Shaper {
+  claim result.kind == kind
+
+  stage = cancelling_stage(swing)
+  var parts: List<Part> = [Part { delay: 0, share: 1.0 }]
+  for _ in 0..kind.stages { parts = convolve(parts, stage) }
+
+  // This doesn't depend on the weights. In a swing that dies very fast they round to 0, and it's
+  // the wait that ends the ringing.
+  length: Size = kind.stages * ticks_in((swing.period / 2.0).ceil())
+
+  // The delayed parts are rounded down, and the one that isn't delayed gets the rest.
+  var impulses = List<Impulse>(), rest: Weight = whole
+  for part in parts {
+    invariant impulses.sum(impulse => impulse.weight) + rest == whole
+    invariant every impulse in impulses { impulse.delay <= length }
+
+    if part.delay == 0 { continue }
+    weight = (part.share * F64(whole)).floor().to_int(0, rest) else panic("the shares add up to 1")
+    if weight == 0 { continue }
+    if part.delay > length {
+      panic("a stage has no weight past its half period, rounded up")
+    }
+
+    impulses.push(Impulse { delay: part.delay, weight })
+    rest -= weight
+  }
+
+  impulses.insert(0, Impulse { delay: 0, weight: rest })
+  Shaper { kind, impulses, length }
+}
+
+// The ringing that a shaped step leaves in a load that swings like this, as a share of what the
+// same step leaves unshaped.
+pub fn Shaper.residual(self, swing: Estimate) -> F64 {
+  var cosine = 0.0, sine = 0.0
+  for impulse in @impulses {
+    age = F64(@length - impulse.delay)
+    height = F64(impulse.weight) / F64(whole) * swing.left_after(age)
+    cosine += height * (swing.frequency() * age).cos()
+    sine += height * (swing.frequency() * age).sin()
+  }
+
+  cosine.hypot(sine)
+}
+
+// An impulse before its weight is rounded.
+type Part { delay: Size, share: F64 }
+
+// A command, and an echo of it half a period later that cancels its ringing. Half a period seldom
+// ends on a tick, so the echo is split between the ticks on either side, in the shares that ring
+// exactly as it would have.
+fn cancelling_stage(swing: Estimate) -> [Part; 3] {
+  half_period = swing.period / 2.0
+  tick = ticks_in(half_period.floor())
+  fraction = half_period - F64(tick)
+
+  now = sine_after(swing, 1.0)
+  early = sine_after(swing, 1.0 - fraction) * swing.left_after(F64(tick))
+  late = sine_after(swing, fraction) * swing.left_after(F64(tick + 1))
+  total = now + early + late
+
+  [
+    Part { delay: 0, share: now / total },
+    Part { delay: tick, share: early / total },
+    Part { delay: tick + 1, share: late / total },
+  ]
+}
+
+fn ticks_in(half_period: F64) -> Size {
+  claim result <= 1 << 46
+
+  half_period.to_int(1, 1 << 46) else panic("half of a Period is within these limits")
+}
+
+// The sine of the swing's phase, up to half a period in. It's measured from the nearer end of that
+// half, since the sine of an angle close to π has few correct digits.
+fn sine_after(swing: Estimate, ticks: F64) -> F64 {
+  (swing.frequency() * min(ticks, swing.period / 2.0 - ticks)).sin()
+}
+
+// The parts that result from applying one shaper after another, in order of delay.
+fn convolve(first: [Part], second: [Part]) -> List<Part> {
+  var shares = Map<Size, F64>()
+  for a in first {
+    for b in second {
+      delay = Size.of(a.delay + b.delay) else panic("three stages are shorter than a Size")
+      shares.get_or_insert(delay, 0.0) += a.share * b.share
+    }
+  }
+
+  shares.map((delay, share) => Part { delay, share }).sorted_by(part => part.delay)
+}

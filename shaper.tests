@@ -1,0 +1,55 @@
+import ./estimate { Decay, Period }
+
+fn has_shares(shaper: Shaper, expected: [(Int, F64)]) -> Bool {
+  shaper.impulses.size == expected.size and expected.size.all_below(i => {
+    (delay, share) = expected[i]
+    impulse = shaper.impulses[i]
+    impulse.delay == delay and (F64(impulse.weight) / F64(whole) - share).abs() < 1.0e-8
+  })
+}
+
+test "an undamped swing gets the textbook shapers" {
+  swing = Estimate { period: 20.0, decay: 0.0 }
+  expect Shaper(:unshaped, swing) == Shaper.unshaped()
+  expect has_shares(Shaper(:zv, swing), [(0, 0.5), (10, 0.5)])
+  expect has_shares(Shaper(:zvd, swing), [(0, 0.25), (10, 0.5), (20, 0.25)])
+  expect has_shares(Shaper(:zvdd, swing), [(0, 0.125), (10, 0.375), (20, 0.375), (30, 0.125)])
+}
+
+test "a swing that halves each half period gets echoes that do too" {
+  swing = Estimate { period: 20.0, decay: 4.0.ln() }
+  expect has_shares(Shaper(:zv, swing), [(0, 2.0 / 3.0), (10, 1.0 / 3.0)])
+  expect has_shares(Shaper(:zvd, swing), [(0, 4.0 / 9.0), (10, 4.0 / 9.0), (20, 1.0 / 9.0)])
+}
+
+test "an echo that falls between two ticks is split between them" {
+  third = 1.0 / 3.0
+  shaper = Shaper(:zv, Estimate { period: 3.0, decay: 0.0 })
+  expect has_shares(shaper, [(0, third), (1, third), (2, third)])
+  expect shaper.length == 2
+}
+
+test "a shaper cancels the swing that it's made for" (period: Period, decay: Decay) {
+  swing = Estimate { period, decay }
+  expect Shaper(each(Kind.zv, Kind.zvd, Kind.zvdd), swing).residual(swing) < 1.0e-7
+}
+
+test "that holds at the ends of the ranges" {
+  period = each(2.0.nextafter(3.0), 2.000001, 2.5, 4.0.nextafter(3.0), 1.0e14 - 1.0, 1.0e14)
+  swing = Estimate { period, decay: each(0.0, 0.1, 50.0, F64.max_value()) }
+  expect Shaper(each(Kind.zv, Kind.zvd, Kind.zvdd), swing).residual(swing) < 1.0e-7
+}
+
+test "the wrong shaper never adds ringing" (kind: Kind, assumed: Estimate, actual: Estimate) {
+  expect Shaper(kind, assumed).residual(actual) <= 1.0 + 1.0e-12
+}
+
+test "each longer kind forgives more of an error in frequency" {
+  assumed = Estimate { period: 110.0, decay: 0.0 }
+  actual = Estimate { period: 100.0, decay: 0.0 }
+  kind = each(Kind.all)
+
+  // A stage that's 10% off leaves sin(9°) of the ringing.
+  expected = 9.0.to_radians().sin().powi(kind.stages)
+  expect (Shaper(kind, assumed).residual(actual) - expected).abs() < 1.0e-7
+}
