@@ -1,0 +1,88 @@
+// Fits a dying wave to the peaks of a swing. Time is counted in readings here, and not in ticks.
+//
+// Readings that are no wave at all can make any of these numbers infinite or NaN, which the caller
+// has to test for.
+import math { pi }
+import ./peaks { Peak }
+
+// The swing's height is multiplied by e^-fade from one reading to the next.
+pub data Wave { half_period: F64, fade: F64 }
+
+// Each round fits the peaks with the last round's wave, which makes the error many times smaller.
+const rounds = 4
+
+// The period comes from the spacing of the peaks, and the fade from their heights.
+pub fn through_peaks(readings: [F64], found: [Peak]) -> Wave {
+  gap = peaks.mean_gap(found) else panic("a wave needs two peaks")
+  reach = gap.ceil().to_int(1, readings.size) else panic("peaks are apart, and in the readings")
+
+  var wave = Wave { half_period: gap, fade: 0.0 }
+  for _ in 0..rounds {
+    tops = found.map(peak => top_of(readings, peak, reach, wave))
+    half_period = slope(tops.map(top => top.time))
+    wave = Wave { half_period, fade: -slope(tops.map(top => top.height.ln())) / half_period }
+  }
+
+  wave
+}
+
+// The share of the readings' variance that's left when this wave is taken out, at whichever height,
+// phase and level suit them best.
+pub fn Wave.unexplained(self, readings: [F64]) -> F64 { fit(readings, 0, self).unexplained }
+
+type Top { time: F64, height: F64 }
+
+// The highest reading is a poor guide to a peak: it's on a whole sample, and noise moves it far
+// along a flat top. So this goes by all the readings within `reach` of it.
+fn top_of(readings: [F64], peak: Peak, reach: Size, wave: Wave) -> Top {
+  from = max(peak.at - reach, 0)
+  cycle = fit(readings[from..min(peak.at + reach + 1, readings.size)], peak.at - from, wave)
+  phase = (cycle.sine * peak.side.sign).atan2(cycle.cosine * peak.side.sign)
+  shift = phase / pi * wave.half_period
+
+  Top {
+    time: F64(peak.at) + shift,
+    height: cycle.cosine.hypot(cycle.sine) * (-wave.fade * shift).exp(),
+  }
+}
+
+type Fit { cosine: F64, sine: F64, unexplained: F64 }
+
+// The least-squares fit of a constant level plus the wave's cosine and sine, with time 0 at
+// `origin`. The level takes up a sensor's bias, or gravity.
+fn fit(readings: [F64], origin: Size, wave: Wave) -> Fit {
+  // These are sums of the cosine c, the sine s, the reading y, and their products.
+  var c = 0.0, s = 0.0, y = 0.0, cc = 0.0, ss = 0.0, yy = 0.0, cs = 0.0, cy = 0.0, sy = 0.0
+  for at, reading in readings {
+    time = F64(at - origin)
+    height = (-wave.fade * time).exp()
+    cosine = height * (pi * time / wave.half_period).cos()
+    sine = height * (pi * time / wave.half_period).sin()
+    (c, s, y) = (c + cosine, s + sine, y + reading)
+    (cc, ss, yy) = (cc + cosine * cosine, ss + sine * sine, yy + reading * reading)
+    (cs, cy, sy) = (cs + cosine * sine, cy + cosine * reading, sy + sine * reading)
+  }
+
+  // Taking out the means removes the level, and leaves two equations in two unknowns.
+  count = F64(readings.size)
+  (cc, ss, yy) = (cc - c * c / count, ss - s * s / count, yy - y * y / count)
+  (cs, cy, sy) = (cs - c * s / count, cy - c * y / count, sy - s * y / count)
+
+  determinant = cc * ss - cs * cs
+  cosine = (cy * ss - sy * cs) / determinant
+  sine = (sy * cc - cy * cs) / determinant
+  Fit { cosine, sine, unexplained: 1.0 - (cosine * cy + sine * sy) / yy }
+}
+
+// How much the values rise from one to the next, along the straight line that fits them best.
+fn slope(values: [F64]) -> F64 {
+  middle = F64(values.size - 1) / 2.0
+  var rise = 0.0, run = 0.0
+  for at, value in values {
+    offset = F64(at) - middle
+    rise += offset * value
+    run += offset * offset
+  }
+
+  rise / run
+}

@@ -1,0 +1,25 @@
+// Six periods of a wave, about a level that isn't 0.
+fn sampled(wave: Wave, phase: F64) -> List<F64> {
+  List.filled_by((wave.half_period * 12.0).to_int_clamped(0, 10_000), at => {
+    0.3 + (-wave.fade * F64(at)).exp() * (pi * F64(at) / wave.half_period + phase).cos()
+  })
+}
+
+test "the period and fade are found to far better than one reading" {
+  half_period = each(2.3, 3.7, 10.0, 61.25)
+  actual = Wave { half_period, fade: each(0.0, 0.02, 0.5) / half_period }
+  readings = sampled(actual, each(0.0, 1.0, 2.5, 4.0))
+
+  found = through_peaks(readings, peaks.find(readings, 0.05))
+  expect (found.half_period / half_period - 1.0).abs() < 1.0e-4
+  expect ((found.fade - actual.fade) * half_period).abs() < 1.0e-3
+}
+
+test "a wave explains its own readings, and not another's" {
+  wave = Wave { half_period: 10.0, fade: 0.01 }
+  expect wave.unexplained(sampled(wave, 1.0)).abs() < 1.0e-12
+  expect wave.unexplained(sampled(Wave { ..wave, half_period: 7.0 }, 1.0)) > 0.9
+}
+
+expect slope([1.0, 3.0, 5.0, 7.0]) == 2.0
+expect slope([0.0, 5.0, 0.0]) == 0.0
