@@ -8,8 +8,9 @@ import ./peaks { Peak }
 // The swing's height is multiplied by e^-fade from one reading to the next.
 pub data Wave { half_period: F64, fade: F64 }
 
-// Each round fits the peaks with the last round's wave, which makes the error many times smaller.
-const rounds = 4
+// Each round fits the peaks with the last round's wave. Two or three would do for light damping,
+// but under heavy damping a round only takes off about three quarters of the error.
+const rounds = 8
 
 // The period comes from the spacing of the peaks, and the fade from their heights.
 pub fn through_peaks(readings: [F64], found: [Peak]) -> Wave {

@@ -1,0 +1,120 @@
+// Turns the vibration that was measured after a move into an estimate, or says why it can't.
+import ./estimate { Decay, Estimate, Period }
+import ./peaks { Peak }
+import ./wave { Wave }
+
+pub type Noise = F64 where 0.0 <= it <= F64.max_value()
+pub type Interval = F64 where 0.0 < it <= F64.max_value()
+
+// `noise` is the most that a reading may be off by, in the readings' own unit. `ticks_per_reading`
+// is 0.5 for a sensor that's read twice for each command.
+pub data Sensor { noise: Noise, ticks_per_reading: Interval = 1.0 }
+
+pub type Outcome =
+  | learned(Estimate)
+  | too_faint      // The readings could be noise alone.
+  | too_few_peaks  // The readings end, or the ringing dies, before four clear peaks.
+  | irregular      // There are peaks, but not those of one swing that's been left to itself.
+  | out_of_range   // The period isn't a Period, as when it's two ticks or fewer.
+
+// The reading at this index is infinite or NaN.
+pub data NotFinite { index: Size }
+
+NotFinite is Shown {
+  fn text(self) -> Text { "reading {@index} isn't a finite number" }
+}
+
+// With four, the period and the decay are each seen twice: from the crests and from the troughs.
+const fewest_peaks = 4
+
+// What counts as a swing, as a share of the readings' whole span. The first looks past the ripple
+// of a faster vibration, and the later ones follow ringing that dies quickly or starts with a jolt.
+const swing_shares = [1.0 / 2.0, 1.0 / 4.0, 1.0 / 8.0, 1.0 / 16.0, 1.0 / 64.0, 1.0 / 256.0]
+
+// Noise alone spans up to twice `noise`, and ringing that's no larger than the noise adds as much.
+const faint_span = 4.0
+
+pub spec fn is_faint(readings: [F64], noise: F64) -> Bool {
+  every a in readings {
+    every b in readings { a - b <= 4.0 * noise }
+  }
+}
+
+pub fn measure(readings: [F64], sensor: Sensor) -> Outcome fails NotFinite {
+  claim fails == readings.any(reading => not reading.is_finite())
+  claim if succeeds and is_faint(readings, sensor.noise) { result is :too_faint }
+
+  if readings.find_where(reading => not reading.is_finite()) is some(index) {
+    fail NotFinite { index }
+  }
+
+  (low, high) = extremes(readings) else return :too_faint
+  faint = faint_span * sensor.noise
+  if high - low <= faint { return :too_faint }
+
+  // The readings are brought within -1 to 1, so that no unit can overflow the sums of their
+  // squares.
+  middle = low / 2.0 + high / 2.0
+  scale = max(high - middle, middle - low)
+  scaled = readings.map(reading => (reading - middle) / scale)
+
+  var outcome = Outcome.too_few_peaks
+  for share in swing_shares {
+    found = peaks.find(scaled, max(2.0 * share, faint / scale))
+    if found.size < fewest_peaks { continue }
+    if free_swing(scaled, found) is some(fitted) { return in_ticks(fitted, sensor) }
+    outcome = :irregular
+  }
+
+  outcome
+}
+
+fn extremes(readings: [F64]) -> (F64, F64)? {
+  claim if result is some((low, high)) {
+    readings.any(reading => identical(reading, low))
+      and readings.any(reading => identical(reading, high))
+  }
+
+  (try readings.min_by(reading => reading), try readings.max_by(reading => reading))
+}
+
+// The wave that has these peaks, if the readings bear it out. It goes by the readings to a quarter
+// of a period beyond the peaks, which leaves out the jolt with which a move may stop.
+fn free_swing(readings: [F64], found: [Peak]) -> Wave? {
+  [first, .., last] = found else panic("there are at least four peaks")
+  margin = (last.at - first.at).ceil_div(2 * (found.size - 1))
+  from = max(first.at - margin, 0)
+  stretch = readings[from..min(last.at + margin + 1, readings.size)]
+
+  fitted = wave.through_peaks(stretch, found.map(peak => Peak { ..peak, at: peak.at - from }))
+  if is_free_swing(fitted, stretch) { fitted } else { none }
+}
+
+// Says whether the readings really are this wave. Any NaN makes it false.
+fn is_free_swing(fitted: Wave, readings: [F64]) -> Bool {
+  // A wave has five numbers to adjust, so it fits a few readings of anything. This is the closest
+  // that it comes to this many readings of white noise, but for one time in a trillion. It's what
+  // keeps hiss out when the sensor is noisier than the caller said.
+  spare_readings = F64(readings.size - 5)
+  by_chance = 1.0e-12.pow(2.0 / spare_readings)
+  unexplained = fitted.unexplained(readings)
+
+  // A swing that grows is being driven, and has the period of whatever drives it. Noise can make a
+  // steady one seem to grow a little.
+  growth = (-fitted.fade * F64(readings.size)).exp()
+
+  spare_readings > 0.0
+    and unexplained <= by_chance
+    and unexplained <= 0.25
+    and growth <= 1.5
+    and fitted.half_period > 1.0
+}
+
+fn in_ticks(fitted: Wave, sensor: Sensor) -> Outcome {
+  readings_per_period = 2.0 * fitted.half_period
+  period = Period.of(readings_per_period * sensor.ticks_per_reading) else return :out_of_range
+
+  // A steady swing that seemed to grow has no decay.
+  decay = Decay.of(max(fitted.fade * readings_per_period, 0.0)) else return :irregular
+  :learned(Estimate { period, decay })
+}
