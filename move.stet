@@ -74,6 +74,7 @@ pub fn Move.push(edit self, command: Int) -> Int {
 // Holds the target until the shaped commands reach it, and returns those commands.
 pub fn Move.settle(edit self) -> List<Int> {
   claim (result.last() else old @position) == old @target
+  claim @position == old @target and @target == old @target
   claim every shaped in result { old @low <= shaped <= old @high }
   claim identical(@shaper, old @shaper)
 

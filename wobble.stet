@@ -1,4 +1,176 @@
 // Learns how a load swings from the ringing left after each move, and splits later commands into
 // timed parts whose vibrations cancel.
+//
+// Time is counted in ticks, and a tick is the time from one command to the next.
 
 pub module
+
+import ./choice
+import ./estimate
+import ./move { Move }
+import ./ringing
+import ./shaper
+
+pub type Estimate = estimate.Estimate
+pub type Period = estimate.Period
+pub type Decay = estimate.Decay
+
+pub type Sensor = ringing.Sensor
+pub type Noise = ringing.Noise
+pub type Interval = ringing.Interval
+pub type Outcome = ringing.Outcome
+pub type NotFinite = ringing.NotFinite
+
+pub type Shaper = shaper.Shaper
+pub type Kind = shaper.Kind
+pub type Impulse = shaper.Impulse
+pub type Weight = shaper.Weight
+pub type Tolerance = choice.Tolerance
+
+// How many of the latest estimates are kept.
+pub type Memory = Int where it >= 1
+
+// What a shaper's weights add up to.
+pub const total_weight = shaper.whole
+
+// One direction in which a machine moves its load.
+pub type Axis {
+  sensor: Sensor,
+  tolerance: Tolerance,
+  memory: Memory,
+  pub readonly estimates: List<Estimate>,  // Oldest first.
+  next_shaper: Shaper,
+  move: Move,  // The move that's under way, or else the last one.
+  pub readonly is_moving: Bool,
+}
+  claim @is_moving or @move.position == @move.target
+
+  // Shapers change only between moves.
+  claim every pub method {
+    if old @is_moving and @is_moving { identical(@shaper(), (old self).shaper()) }
+  }
+
+// Makes an axis that's at rest at `start`. It passes commands through until it has an estimate.
+//
+// `tolerance` is the ringing that a shaper may leave under any of the estimates, as a share of what
+// an unshaped move leaves.
+pub fn Axis.new(
+  start: Int,
+  sensor: Sensor,
+  tolerance: Tolerance = 0.05,
+  memory: Memory = 5,
+) -> Axis {
+  claim result.position() == start and not result.is_moving
+
+  Axis {
+    sensor,
+    tolerance,
+    memory,
+    estimates: [],
+    next_shaper: Shaper.unshaped(),
+    move: Move(Shaper.unshaped(), start),
+    is_moving: false,
+  }
+}
+
+// Takes one tick's command, and returns the shaped command to send on that tick. This begins a move
+// if none is under way.
+pub fn Axis.push(edit self, command: Int) -> Int {
+  claim @low() == min((old self).low(), command) and @high() == max((old self).high(), command)
+  claim @low() <= result <= @high()
+  claim @is_moving and @target() == command and @position() == result
+  claim identical(@shaper(), (old self).shaper())
+
+  if not @is_moving {
+    @move = Move(@next_shaper, @move.position)
+    @is_moving = true
+  }
+
+  @move.push(command)
+}
+
+// Ends the move, and returns the shaped commands that are still to be sent, one on each tick.
+pub fn Axis.finish(edit self) -> List<Int> {
+  claim (result.last() else (old self).position()) == (old self).target()
+  claim every shaped in result { (old self).low() <= shaped <= (old self).high() }
+  claim not @is_moving and @position() == (old self).target()
+
+  if not @is_moving { return [] }
+  @is_moving = false
+  @move.settle()
+}
+
+// Shapes a whole move at once, as pushing each command and then finishing does.
+pub fn Axis.shape(edit self, commands: [Int]) -> List<Int> {
+  claim if commands.last() is some(target) { result.last() == target and @position() == target }
+  claim every shaped in result {
+    ((old self).low() <= shaped or any command in commands { command <= shaped })
+      and (shaped <= (old self).high() or any command in commands { shaped <= command })
+  }
+
+  claim not @is_moving
+
+  var out = List<Int>()
+  for at, command in commands {
+    invariant at == 0 or (@target() == commands[at - 1] and out.last() == @position())
+    invariant @low() == (old self).low() or commands.has(@low())
+    invariant @high() == (old self).high() or commands.has(@high())
+    invariant every shaped in out { @low() <= shaped <= @high() }
+
+    out.push(@push(command))
+  }
+
+  out + @finish()
+}
+
+// Learns from the vibration that was measured after a move's last shaped command, while nothing
+// else moved the load. Anything but `:learned` changes nothing.
+pub fn Axis.observe(edit self, readings: [F64]) -> Outcome fails NotFinite {
+  claim fails == readings.any(reading => not reading.is_finite())
+  claim if succeeds and ringing.is_faint(readings, old @sensor.noise) { result is :too_faint }
+  claim if succeeds and result is :learned(swing) {
+    identical(@estimates.last(), some(swing))
+  } else {
+    identical(self, old self)
+  }
+
+  claim identical(@move, old @move) and @is_moving == old @is_moving
+
+  outcome = ringing.measure(readings, @sensor)
+  if outcome is :learned(swing) { @remember(swing) }
+  outcome
+}
+
+// Adds an estimate from elsewhere, such as an earlier run or the length of a rope. A move that's
+// under way keeps the shaper that it began with.
+pub fn Axis.remember(edit self, swing: Estimate) {
+  claim identical(@estimates.last(), some(swing))
+  claim identical(@move, old @move) and @is_moving == old @is_moving
+
+  if @estimates.size >= @memory { _ = @estimates.remove(0) }
+  @estimates.push(swing)
+  @next_shaper = choice.choose(@estimates, @tolerance)
+}
+
+// The shaper that the next command will go through.
+pub fn Axis.shaper(self) -> read Shaper {
+  if @is_moving { @move.shaper } else { @next_shaper }
+}
+
+// The latest shaped command, or the start if there hasn't been one.
+pub fn Axis.position(self) -> Int { @move.position }
+
+// The latest command, or the start if there hasn't been one.
+pub fn Axis.target(self) -> Int { @move.target }
+
+// How many commands `finish` would return. At 0, a move can end without holding up the next.
+pub fn Axis.ticks_to_settle(self) -> Size { @move.ticks_to_settle }
+
+// For the claims: the range of this move's start and of its commands so far.
+pub spec fn Axis.low(self) -> Int {
+  if @is_moving { @move.low } else { @move.position }
+}
+
+pub spec fn Axis.high(self) -> Int {
+  if @is_moving { @move.high } else { @move.position }
+}

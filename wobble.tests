@@ -1,0 +1,62 @@
+import ./signals
+
+const sensor = Sensor { noise: 0.01 }
+
+fn swinging(period: F64) -> List<F64> { signals.ringing(400, period, 0.0) }
+
+test "commands pass through until something is learned, and are shaped afterward" {
+  var axis = Axis(0, sensor)
+  expect axis.shape([100]) == [100]
+  expect axis.observe(swinging(6.0)) is :learned(_)
+  expect axis.shaper().kind == :zv
+  expect axis.shape([300])[..4] == [200, 200, 200, 300]
+  expect axis.position() == 300
+}
+
+test "a move can be streamed a tick at a time" {
+  var axis = Axis(0, sensor)
+  axis.remember(Estimate { period: 6.0, decay: 0.0 })
+  expect axis.push(100) == 50 and axis.is_moving
+  expect axis.push(100) == 50 and axis.ticks_to_settle() == 2
+  expect axis.finish() == [50, 100] and not axis.is_moving
+  expect axis.finish() == [] and axis.shape([]) == []
+}
+
+test "what's learned during a move waits for the next, even if the move has paused" {
+  var axis = Axis(0, sensor)
+  axis.remember(Estimate { period: 4.0, decay: 0.0 })
+  for _ in 0..10 { _ = axis.push(100) }
+  expect axis.observe(swinging(40.0)) is :learned(_)
+  expect axis.shaper().kind == :zv
+  expect axis.shape([200]) == [150, 150, 200]
+  expect axis.shaper().kind == :zvdd
+}
+
+test "estimates that disagree bring a longer shaper, until the odd one is forgotten" {
+  var axis = Axis(0, sensor, memory: 3), kinds = List<Kind>()
+  for period in [40.0, 40.5, 48.0, 48.0, 48.0] {
+    _ = axis.observe(swinging(period))
+    kinds.push(axis.shaper().kind)
+  }
+
+  expect kinds == [:zv, :zv, :zvd, :zvd, :zv]
+  expect axis.estimates.size == 3
+}
+
+test "the caller's tolerance and sensor are the ones used" {
+  var axis = Axis(0, Sensor { noise: 0.01, ticks_per_reading: 2.0 }, tolerance: 0.5)
+  for period in [40.0, 48.0] { _ = axis.observe(swinging(period)) }
+  expect axis.estimates.map(swing => swing.period.round()) == [80.0, 96.0]
+  expect axis.shaper().kind == :zv
+}
+
+test "readings that teach nothing change nothing" {
+  var axis = Axis(0, sensor, memory: 1)
+  _ = axis.observe(swinging(40.0))
+  before = copy axis
+  expect axis.observe(signals.times(swinging(25.0), 0.015)) == :too_faint
+  expect axis.observe(swinging(300.0)) == :too_few_peaks
+  expect axis.observe(signals.ringing(200, 20.0, -0.3)) == :irregular
+  expect axis.observe(swinging(25.0) + [F64.nan()]) fails NotFinite { index: 400 }
+  expect axis == before
+}
