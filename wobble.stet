@@ -153,7 +153,7 @@ pub fn Axis.remember(edit self, swing: Estimate) {
 }
 
 // The shaper that the next command will go through.
-pub fn Axis.shaper(self) -> read Shaper {
+pub fn Axis.shaper(self) -> Shaper {
   if @is_moving { @move.shaper } else { @next_shaper }
 }
 

@@ -60,3 +60,25 @@ test "readings that teach nothing change nothing" {
   expect axis.observe(swinging(25.0) + [F64.nan()]) fails NotFinite { index: 400 }
   expect axis == before
 }
+
+type Event = command(Int) | readings(u8)
+
+test "a move's commands are shaped as if nothing had been learned during it" (
+  known: u8,
+  first: Int,
+  events: List<Event>,
+) {
+  var axis = Axis(0, sensor)
+  axis.remember(Estimate { period: 3.0 + F64(known) / 10.0, decay: 0.1 })
+  var undisturbed = Move(axis.shaper(), 0)
+
+  expect axis.push(first) == undisturbed.push(first)
+  for event in events {
+    match event {
+      :command(command) => { expect axis.push(command) == undisturbed.push(command) }
+      :readings(period) => _ = axis.observe(swinging(5.0 + F64(period) / 10.0))
+    }
+  }
+
+  expect axis.finish() == undisturbed.settle()
+}
