@@ -14,11 +14,14 @@ pub data Peak { at: Size, side: Side }
 // Returns the first peaks, for as long as they're evenly spaced. Crests and troughs take turns, and
 // the readings move by more than `min_swing` on both sides of each, so a smaller ripple isn't one.
 pub fn find(readings: [F64], min_swing: F64) -> List<Peak> {
-  claim every peak in result { peak.at < readings.size }
+  claim every peak in result { result[0].at <= peak.at < readings.size }
 
   var peaks = List<Peak>()
   var candidate = end_of_first_swing(readings, min_swing) else return peaks
   for at in candidate.at..readings.size {
+    invariant candidate.at <= at and candidate.at < readings.size
+    invariant every peak in peaks { peaks[0].at <= peak.at <= candidate.at }
+
     beyond = (readings[at] - readings[candidate.at]) * candidate.side.sign
     if beyond > 0.0 {
       candidate.at = at

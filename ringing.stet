@@ -81,6 +81,8 @@ fn extremes(readings: [F64]) -> (F64, F64)? {
 // The wave that has these peaks, if the readings bear it out. It goes by the readings to a quarter
 // of a period beyond the peaks, which leaves out the jolt with which a move may stop.
 fn free_swing(readings: [F64], found: [Peak]) -> Wave? {
+  proved require every peak in found { found[0].at <= peak.at < readings.size }
+
   [first, .., last] = found else panic("there are at least four peaks")
   margin = (last.at - first.at).ceil_div(2 * (found.size - 1))
   from = max(first.at - margin, 0)

@@ -5,6 +5,9 @@
 
 pub module
 
+// A panic could stop a machine partway through a move, so each index and sum has to be proved.
+must only panic explicitly
+
 import ./choice
 import ./estimate
 import ./move { Move }
@@ -80,6 +83,7 @@ pub fn Axis.push(edit self, command: Int) -> Int {
   claim @low() <= result <= @high()
   claim @is_moving and @target() == command and @position() == result
   claim identical(@shaper(), (old self).shaper())
+  claim never panics
 
   if not @is_moving {
     @move = Move(@next_shaper, @move.position)
@@ -94,6 +98,8 @@ pub fn Axis.finish(edit self) -> List<Int> {
   claim (result.last() else (old self).position()) == (old self).target()
   claim every shaped in result { (old self).low() <= shaped <= (old self).high() }
   claim not @is_moving and @position() == (old self).target()
+  claim never panics
+  claim terminates
 
   if not @is_moving { return [] }
   @is_moving = false
@@ -154,7 +160,7 @@ pub fn Axis.remember(edit self, swing: Estimate) {
 
 // The shaper that the next command will go through.
 pub fn Axis.shaper(self) -> Shaper {
-  if @is_moving { @move.shaper } else { @next_shaper }
+  if @is_moving { copy @move.shaper } else { copy @next_shaper }
 }
 
 // The latest shaped command, or the start if there hasn't been one.
