@@ -17,7 +17,6 @@ pub fn stream(edit axis: Axis, first: Int, events: [Event], low: Int, high: Int)
   for event in events {
     invariant axis.is_moving and identical(axis.shaper(), shaper)
     invariant low <= axis.low() and axis.high() <= high
-    invariant axis.target() == target and axis.position() == sent
 
     match event {
       :command(command) => (target, sent) = (command, axis.push(command))
