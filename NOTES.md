@@ -17,3 +17,13 @@
 5. Once the swing is known, a shaped move leaves next to no ringing, and shaping never adds to it,
    apart from what rounding to whole positions does.
 6. When the estimates disagree, I get a longer shaper that forgives the difference.
+
+## Other rules
+- An estimate comes from at most the first eight periods of the readings.
+- A swing that grows by up to half over those periods counts as one with no decay, since noise can
+  do that. One that grows more is irregular.
+- Estimates are forgotten only when newer ones push them out. So if a long shaper leaves the load
+  quiet, it stays in use. A new `Axis` starts afresh.
+- A shaped command that's exactly halfway between two whole numbers is rounded up.
+- `shape` during a streamed move adds its commands to that move, and finishes it.
+- `finish` with no move under way returns no commands.

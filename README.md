@@ -1,2 +1,96 @@
 # wobble
-Learns how a load swings from the ringing left after each move, and splits later commands into timed parts whose vibrations cancel.
+Cranes, printers and containers of liquid keep swaying after they stop. This package learns the swing's period and decay from the ringing left after each move. It then splits later commands into a few delayed and scaled copies, an *input shaper*, whose vibrations cancel.
+
+Add it to a Stet program with `stet add PATH_TO_THIS_FOLDER motion/wobble`.
+
+```stet
+import math { tau }
+import motion/wobble { Axis, Sensor }
+
+fn main() {
+  // The machine is at 0, and its sensor's readings are off by at most 0.5.
+  var axis = Axis(0, Sensor { noise: 0.5 })
+
+  // Nothing is known yet, so the first move passes through.
+  Console.print("{axis.shape([50, 100])}")  // [50, 100]
+
+  // These stand in for what the sensor read afterward: a swing that takes 8 ticks.
+  readings = List.filled_by(40, tick => 30.0 * (tau * F64(tick) / 8.0).cos())
+  if axis.observe(readings) is :learned(swing) {
+    Console.print("a period of {swing.period.to_fixed(1)}")  // a period of 8.0
+  }
+
+  // Half of the next move is made at once, and the other half follows half a period later.
+  Console.print("{axis.shape([300])}")  // [200, 200, 200, 200, 300]
+}
+```
+
+Commands are whole-number positions, such as motor steps, sent at a steady rate. A *tick* is the time from one to the next, and periods and delays are in ticks. Use one `Axis` for each direction of travel. The package does no input or output of its own.
+
+## The calls
+| Call | What it does |
+|-|-|
+| `Axis(start, sensor, tolerance: 0.05, memory: 5)` | Makes an axis at rest, which keeps its latest `memory` estimates. |
+| `shape(commands)` | Shapes a whole move. The result is longer by up to the shaper's `length`. |
+| `push(command)` | Shapes one tick of a move that's being streamed, and begins the move if need be. |
+| `finish()` | Ends a streamed move, and returns the commands that are still to be sent. `ticks_to_settle()` says how many that would be. |
+| `observe(readings)` | Learns from the vibration after a move, and returns an outcome. It fails with `NotFinite` if a reading is NaN or infinite. |
+| `remember(Estimate { period, decay })` | Adds an estimate that you already have, as from an earlier run. `decay` is the logarithmic decrement: the log of one peak's height over the next one's. |
+| `estimates`, `is_moving`, `position()`, `target()` | What's been learned, and where the move has got to. |
+| `shaper()` | The shaper for the next command: its `kind`, `length` and `impulses`, whose weights add up to `total_weight`. Its `residual(estimate)` predicts the share of the ringing that's left. |
+
+A move lasts until you finish it, even if its commands hold still. What's learned meanwhile applies from the next move.
+
+## Measuring
+Start the readings once the move's last shaped command has been sent, and take at least two and a half periods at ten or more readings each. A slower sensor, down to four readings a period, needs more periods to tell the swing from noise. The readings can be of position, angle or acceleration, in any unit and with any constant bias. If they don't come one to a tick, set the sensor's `ticks_per_reading`.
+
+Set `noise` to the most that a reading strays when the machine is at rest, including any hum or slow wander. For Gaussian noise, take three or four standard deviations. If it's set too low, hiss is still turned away, but hum or wander can pass for a swing.
+
+| Outcome | Meaning |
+|-|-|
+| `:learned(estimate)` | The estimate was kept. No other outcome changes anything. |
+| `:too_faint` | The readings span no more than four times `noise`. This is what a well-shaped move gives. |
+| `:too_few_peaks` | There weren't four evenly spaced crests and troughs that stood clear of the noise. |
+| `:irregular` | The peaks weren't those of one free swing. For example, they grew. |
+| `:out_of_range` | The period was two ticks or fewer, which commands can't cancel, or over 10^14. |
+
+Only one swing is learned, so a weaker vibration at another frequency isn't cancelled.
+
+## Which shaper is used
+It's the shortest that, under every estimate kept, leaves at most `tolerance` of the ringing that an unshaped step would. If none does, it's the longest, tuned to as many of the newest estimates as it can serve.
+
+| Kind | Adds to a move | Error in frequency that it forgives, at 5% |
+|-|-|-|
+| `:zv` | half a period | ±3% |
+| `:zvd` | a period | ±14% |
+| `:zvdd` | a period and a half | ±24% |
+
+## The demo
+A simulated crane moves a load by a meter, again and again, while its rope is let out. Build it with `stet build demo/main.stet -o tmp/demo`, and run `tmp/demo`:
+
+```text
+ rope  shaper      adds    sway  unshaped  then
+4.0 m  unshaped  0.00 s  626 mm    626 mm  learned a period of 4.01 s
+4.0 m  zv        2.02 s    0 mm    626 mm  too faint to learn from
+4.0 m  zv        2.02 s    0 mm    626 mm  too faint to learn from
+5.5 m  zv        2.02 s  159 mm    716 mm  learned a period of 4.71 s
+5.5 m  zvd       4.36 s   10 mm    716 mm  learned a period of 4.70 s
+5.5 m  zvd       4.36 s   11 mm    716 mm  learned a period of 4.71 s
+9.0 m  zvd       4.36 s  142 mm    818 mm  learned a period of 6.02 s
+9.0 m  zvdd      7.26 s   22 mm    818 mm  learned a period of 6.02 s
+```
+
+## What's proved, and what's tested
+Proved, for every Int position and every shaper:
+- A finished move ends at exactly its last command.
+- No shaped command leaves the range of the move's start and its commands.
+- No call changes the shaper of a move that's under way.
+- Readings that span no more than four times `noise` are `:too_faint`. An outcome other than `:learned`, or a failure, changes nothing.
+- `push` and `finish` never panic, and `finish` ends, given the memory for the shaper's length.
+
+Only tested, on made-up signals and a simulated crane, and not on a real machine:
+- That the estimates are accurate, and that hiss, or faint ringing with a jolt or a drift on top, teaches nothing.
+- That the shaped commands are the shaper's delayed copies, rounded to the nearest whole number, that they cancel the ringing, and that they need no more speed than the originals.
+- That the shaper gets longer as the estimates disagree.
+
+The code that measures a swing and designs a shaper checks a few of its own assumptions as it runs, such as that a shaper's shares add up to no more than 1, and panics if one is false.
