@@ -19,9 +19,12 @@
 6. When the estimates disagree, I get a longer shaper that forgives the difference.
 
 ## Other rules
-- An estimate comes from at most the first eight periods of the readings.
+- An estimate comes from at most eight and a half periods of the readings, starting a quarter of a
+  period before the first clear peak.
 - A swing that grows by up to half over those periods counts as one with no decay, since noise can
   do that. One that grows more is irregular.
+- A swing that explains less than three quarters of those readings' variance is irregular. The
+  fewer the readings, the more it has to explain.
 - Estimates are forgotten only when newer ones push them out. So if a long shaper leaves the load
   quiet, it stays in use. A new `Axis` starts afresh.
 - A shaped command that's exactly halfway between two whole numbers is rounded up.

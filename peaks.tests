@@ -18,10 +18,21 @@ test "a ripple no larger than the least swing isn't a peak" {
   expect places([0, 9, 7, 10, 0, -9, -7, -10, 0], 2.0) == [3, 7]
 }
 
+test "nor is a ripple before the first swing" {
+  expect places([0, 2, 0, 9, 0, -9, 0], 2.0) == [3, 5]
+  expect places([0, -2, 0, -9, 0, 9, 0], 2.0) == [3, 5]
+}
+
 test "a flat top is one peak" { expect places([0, 5, 5, 5, 0], 0.0) == [1] }
 
 test "the peaks end where a swing is missed" {
   expect places([0, 9, 0, -9, 0, 9, 0, -1, 0, 1, 0, -9, 0, 9, 0], 3.0) == [1, 3, 5]
+}
+
+test "a gap can be from half to twice the usual one" {
+  before = [Peak { at: 10, side: :crest }, Peak { at: 20, side: :trough }]
+  expect [24, 25, 40, 41].map(at => keeps_time(before, Peak { at, side: :crest }))
+    == [false, true, true, false]
 }
 
 test "long ringing gives only its first eight periods" {

@@ -44,7 +44,7 @@ test "a faster vibration on top doesn't hide the main swing" {
 
 test "nor does a jolt as the move stops" {
   var readings = ringing(600, 60.0, 0.1)
-  readings[0] = 30.0
+  readings[0] = each(3.0, 10.0, 30.0, 300.0)
   expect learned(readings, Sensor { noise: 0.01 }).is_close(60.0, 0.1, 1.0e-4)
 }
 
@@ -101,9 +101,51 @@ test "a swing that's being driven is irregular" {
   expect measure(ringing(200, 20.0, -0.3), quiet) == :irregular
 }
 
+// It grows by this factor over the eight and a half periods that an estimate comes from.
+fn growing(factor: F64) -> List<F64> { ringing(2000, 100.0, -factor.ln() / 8.5) }
+
+test "a swing that grows by up to half has no decay, and one that grows more is irregular" {
+  slight = growing(each(1.01, 1.2, 1.49))
+  expect learned(slight, quiet).decay == 0.0
+  expect learned(slight, quiet).is_close(100.0, 0.0, 1.0e-4)
+  expect measure(growing(1.51), quiet) == :irregular
+}
+
+// A second vibration that's h times as high has h² / (1 + h²) of the variance, which is 24% at 0.56
+// and 26% at 0.59.
+test "a swing has to explain three quarters of the readings' variance" {
+  (swing, other) = (ringing(1200, 120.0, 0.0), ringing(1200, 7.0, 0.0))
+  expect learned(plus(swing, times(other, 0.56)), quiet).is_close(120.0, 0.0, 0.001)
+  expect measure(plus(swing, times(other, each(0.59, 0.9))), quiet) == :irregular
+}
+
+// Chance fits 15 readings to within 0.4% one time in a trillion, and 17 to within 1%.
+test "the fewer the readings, the more closely a swing has to fit them" {
+  wave = Wave { half_period: 3.0, fade: 0.0 }
+  readings = plus(ringing(17, 6.0, 0.0), times(ringing(17, 2.0, 0.0), 0.06))
+  expect 0.006 < wave.unexplained(readings) < 0.008
+  expect is_free_swing(wave, readings)
+  expect not is_free_swing(wave, readings[..16])
+
+  // With five or fewer, even a perfect fit shows nothing.
+  expect not is_free_swing(wave, ringing(each(3..=5), 6.0, 0.0))
+}
+
+test "a swing that's read twice a period or less can't be told from a slower one" {
+  readings = ringing(100, 1.9, 0.0)
+  expect not is_free_swing(Wave { half_period: 0.95, fade: 0.0 }, readings)
+}
+
+test "what comes after the first nine periods makes no difference" {
+  start = ringing(180, 20.0, 0.1)
+  rest = each(ringing(400, 31.0, 0.0), hiss(400, 1.0, 1))
+  expect learned(start + times(rest, 0.4), quiet) == learned(start, quiet)
+}
+
 test "a reading that isn't finite is refused" {
   bad = each(F64.nan(), F64.infinity(), -F64.infinity())
   expect measure([0.0, 0.0, bad], quiet) fails NotFinite { index: 2 }
+  expect "{NotFinite { index: 2 }}" == "reading 2 isn't a finite number"
 }
 
 test "any finite readings have an outcome" (readings: List<F64>, sensor: Sensor) {
