@@ -31,6 +31,13 @@ test "a target that has already been held needs less of a tail" {
   expect shaped(undamped(:zv, 6.0), 7, []) == []
 }
 
+test "an exact half is rounded up, on either side of 0 and in either direction" {
+  halves = undamped(:zv, 4.0)
+  expect halves.impulses.map(impulse => impulse.weight) == [whole / 2, whole / 2]
+  expect shaped(halves, 0, [1]) == [1, 1, 1] and shaped(halves, 1, [0]) == [1, 1, 0]
+  expect shaped(halves, 0, [-1]) == [0, 0, -1] and shaped(halves, -1, [0]) == [0, 0, 0]
+}
+
 test "a move may span all of Int" {
   low = Int.min_value()
   high = Int.max_value()
@@ -57,7 +64,7 @@ test "each shaped command is the nearest whole number to the sum of the delayed 
       exact += i128(command) * impulse.weight
     }
 
-    expect -whole / 2 <= i128(out.get(tick) else target) * whole - exact <= whole / 2
+    expect -whole / 2 < i128(out.get(tick) else target) * whole - exact <= whole / 2
   }
 }
 

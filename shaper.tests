@@ -1,3 +1,4 @@
+import math { tau }
 import ./estimate { Decay, Period }
 
 fn has_shares(shaper: Shaper, expected: [(Int, F64)]) -> Bool {
@@ -52,4 +53,41 @@ test "each longer kind forgives more of an error in frequency" {
   // A stage that's 10% off leaves sin(9°) of the ringing.
   expected = 9.0.to_radians().sin().powi(kind.stages)
   expect (Shaper(kind, assumed).residual(actual) - expected).abs() < 1.0e-7
+}
+
+// A mass on a spring, followed in small steps by Newton's law, as its support makes a step of 1 in
+// these parts. Returns how far it's swinging after `ticks`. This shares nothing with `residual`.
+fn simulated_sway(impulses: [Impulse], ticks: Size, swing: Estimate) -> F64 {
+  (turn, fade) = (tau / swing.period, swing.decay / swing.period)
+  step = 1.0 / 500.0
+  var offset = 0.0, speed = 0.0
+  for tick in 0..=ticks {
+    offset -= F64(impulses.sum(part => if part.delay == tick { part.weight } else { 0 }))
+    if tick == ticks { break }
+    for _ in 0..500 {
+      speed -= ((turn * turn + fade * fade) * offset + 2.0 * fade * speed) * step
+      offset += speed * step
+    }
+  }
+
+  offset.hypot((speed + fade * offset) / turn)
+}
+
+// The other tests and the choice of shaper all go by `residual`, so a slip in it would fool them.
+test "the predicted ringing is what a simulated load is left with" {
+  shaper = Shaper(each(Kind.all), Estimate { period: 10.6, decay: each(0.0, 0.7) })
+  actual = Estimate { period: each(7.0, 10.6, 13.0), decay: each(0.0, 0.7, 2.0) }
+  share = simulated_sway(shaper.impulses, shaper.length, actual)
+    / simulated_sway([Impulse { delay: 0, weight: whole }], 0, actual)
+  expect (shaper.residual(actual) - share).abs() < 0.002
+}
+
+// These are the bands in README.md. Each is the most whole percent that holds on both sides.
+test "each kind forgives the error in frequency that it's said to" {
+  (kind, band) = each((Kind.zv, 0.03), (Kind.zvd, 0.14), (Kind.zvdd, 0.24))
+  shaper = Shaper(kind, Estimate { period: 100.0, decay: 0.0 })
+  side = each(-1.0, 1.0)
+  expect shaper.residual(Estimate { period: 100.0 / (1.0 + side * band), decay: 0.0 }) <= 0.05
+  beyond = band + 0.01
+  expect shaper.residual(Estimate { period: 100.0 / (1.0 + side * beyond), decay: 0.0 }) > 0.05
 }

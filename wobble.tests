@@ -43,6 +43,30 @@ test "estimates that disagree bring a longer shaper, until the odd one is forgot
   expect axis.estimates.size == 3
 }
 
+// A ZV shaper that's off by a share e of the frequency leaves sin(e × 90°), which is 4.99% at the
+// first of these and 5.01% at the second.
+test "by default, a shaper may leave 5% of the ringing" {
+  (error, kind) = each((0.0318, Kind.zv), (0.0319, Kind.zvd))
+  var axis = Axis(0, sensor)
+  axis.remember(Estimate { period: 100.0 / (1.0 + error), decay: 0.0 })
+  axis.remember(Estimate { period: 100.0 / (1.0 - error), decay: 0.0 })
+  expect axis.shaper().kind == kind
+}
+
+test "by default, the latest five estimates are kept" {
+  var axis = Axis(0, sensor)
+  for period in 10..17 { axis.remember(Estimate { period: F64(period), decay: 0.0 }) }
+  expect axis.estimates.map(swing => swing.period) == [12.0, 13.0, 14.0, 15.0, 16.0]
+}
+
+test "the first move begins where the axis was said to be" {
+  var axis = Axis(-40, sensor)
+  axis.remember(Estimate { period: 4.0, decay: 0.0 })
+  expect axis.position() == -40 and axis.target() == -40
+  expect axis.push(60) == 10
+  expect axis.position() == 10 and axis.target() == 60
+}
+
 test "the caller's tolerance and sensor are the ones used" {
   var axis = Axis(0, Sensor { noise: 0.01, ticks_per_reading: 2.0 }, tolerance: 0.5)
   for period in [40.0, 48.0] { _ = axis.observe(swinging(period)) }
