@@ -1,10 +1,12 @@
 // Shapes the commands of one move. All of the arithmetic is in whole numbers, which is why the move
 // can end exactly on its target.
+import ./copies { command_on, shaped_on }
 import ./shaper { Shaper, whole }
 
 pub type Move {
   pub readonly shaper: Shaper,
-  start: Int,
+  pub readonly start: Int,
+  pub readonly commands: ProofOnly<List<Int>>,  // All of them so far, oldest first.
   recent: Deque<Int>,  // The commands that the shaper can still reach, newest first.
   pub readonly target: Int,  // The latest command.
   pub readonly position: Int,  // The latest shaped command.
@@ -23,14 +25,22 @@ pub type Move {
 
   claim if @ticks_to_settle == 0 { @position == @target }
 
+  claim @target == (@commands.last() else @start)
+  claim @recent.size == min(@commands.size, @shaper.length + 1)
+  claim every age in 0..=@shaper.length {
+    command_at(@recent, @start, age) == command_on(@start, @commands, @commands.size - 1 - age)
+  }
+
 pub fn Move.new(take shaper: Shaper, start: Int) -> Move {
   claim identical(result.shaper, old shaper)
   claim result.position == start and result.target == start
   claim result.low == start and result.high == start
+  claim result.start == start and result.commands.is_empty()
 
   Move {
     shaper,
     start,
+    commands: proof_only([]),
     recent: Deque(),
     target: start,
     position: start,
@@ -42,6 +52,8 @@ pub fn Move.new(take shaper: Shaper, start: Int) -> Move {
 
 // Takes one tick's command, and returns that tick's shaped command.
 pub fn Move.push(edit self, command: Int) -> Int {
+  claim @start == old @start and @commands == old @commands + [command]
+  claim result == shaped_on(@shaper, @start, @commands, old @commands.size)
   claim @low == min(old @low, command) and @high == max(old @high, command)
   claim @low <= result <= @high
   claim @target == command and @position == result
@@ -55,6 +67,7 @@ pub fn Move.push(edit self, command: Int) -> Int {
   }
 
   @target = command
+  @commands = proof_only(@commands + [command])
   @low = min(@low, command)
   @high = max(@high, command)
 
@@ -73,13 +86,47 @@ pub fn Move.push(edit self, command: Int) -> Int {
 
 // Holds the target until the shaped commands reach it, and returns those commands.
 pub fn Move.settle(edit self) -> List<Int> {
+  claim every at, shaped in result {
+    shaped == shaped_on(@shaper, old @start, old @commands, old @commands.size + at)
+  }
+
+  claim every tick: Int {
+    if tick >= old @commands.size + result.size {
+      shaped_on(@shaper, old @start, old @commands, tick) == old @target
+    }
+  }
+
+  claim result.size == old @ticks_to_settle and @ticks_to_settle == 0
   claim (result.last() else old @position) == old @target
   claim @position == old @target and @target == old @target
   claim every shaped in result { old @low <= shaped <= old @high }
   claim identical(@shaper, old @shaper)
 
+  prove every tick: Int {
+    if tick >= @commands.size + @ticks_to_settle {
+      shaped_on(@shaper, @start, @commands, tick) == @target
+    }
+  } by {
+    if tick >= @commands.size + @ticks_to_settle {
+      copies.settles(@shaper, @start, @commands, tick)
+    }
+  }
+
   var tail = List<Int>()
-  while @ticks_to_settle > 0 { tail.push(@push(@target)) }
+  while @ticks_to_settle > 0 {
+    invariant identical(@shaper, old @shaper) and @start == old @start and @target == old @target
+    invariant tail.size + @ticks_to_settle == old @ticks_to_settle
+    invariant (old @commands).is_prefix_of(@commands)
+    invariant @commands.size == old @commands.size + tail.size
+    invariant every at in old @commands.size..@commands.size { @commands[at] == @target }
+    invariant every at, shaped in tail {
+      shaped == shaped_on(@shaper, @start, old @commands, old @commands.size + at)
+    }
+
+    tail.push(@push(@target))
+    proof copies.ignores_holding(@shaper, @start, old @commands, @commands, @commands.size - 1)
+  }
+
   tail
 }
 
@@ -88,6 +135,9 @@ fn command_at(recent: Deque<Int>, start: Int, age: Int) -> Int { recent.get(age)
 
 // The weighted mean of the commands that the impulses reach, to the nearest whole number.
 fn blend(shaper: Shaper, recent: Deque<Int>, start: Int) -> Int {
+  spec exact = shaper.impulses.sum(each => command_at(recent, start, each.delay) * each.weight)
+
+  claim result == (2 * exact + whole).floor_div(2 * whole)
   claim any age in 0..=shaper.length { command_at(recent, start, age) <= result }
   claim any age in 0..=shaper.length { command_at(recent, start, age) >= result }
 
@@ -96,6 +146,8 @@ fn blend(shaper: Shaper, recent: Deque<Int>, start: Int) -> Int {
   for at, impulse in shaper.impulses {
     spec weights = shaper.impulses[..at].sum(each => each.weight)
 
+    invariant total
+      == shaper.impulses[..at].sum(each => command_at(recent, start, each.delay) * each.weight)
     invariant least * weights <= total <= most * weights
     invariant any age in 0..=shaper.length { command_at(recent, start, age) == least }
     invariant any age in 0..=shaper.length { command_at(recent, start, age) == most }

@@ -1,4 +1,5 @@
 // This file is only here for its proofs, and the package's users can't import it.
+import ./copies { shaped_on }
 import ./wobble { Axis, Estimate }
 
 pub type Event = command(Int) | readings(List<F64>) | estimate(Estimate)
@@ -29,4 +30,44 @@ pub fn stream(edit axis: Axis, first: Int, events: [Event], low: Int, high: Int)
 
   tail = axis.finish()
   tail.all(shaped => low <= shaped <= high) and (tail.last() else sent) == target
+}
+
+spec fn commands_in(events: [Event]) -> [Int] {
+  events.flat_map(event => if event is :command(command) { [command] } else { [] })
+}
+
+// All that a streamed move sends is the delayed copies of its commands, by the shaper that it began
+// with, whatever is learned along the way.
+pub fn streamed(edit axis: Axis, first: Int, events: [Event]) -> List<Int> {
+  require not axis.is_moving
+
+  claim (old axis).is_rest_of_move([first] + commands_in(events), result)
+
+  spec shaper = axis.shaper()
+  spec start = axis.position()
+  var sent: List<Int> = [axis.push(first)]
+  for at, event in events {
+    invariant axis.is_moving and identical(axis.shaper(), shaper) and axis.start() == start
+    invariant axis.commands() == [first] + commands_in(events[..at])
+    invariant sent.size == axis.commands().size
+    invariant every tick, shaped in sent {
+      shaped == shaped_on(shaper, start, axis.commands(), tick)
+    }
+
+    match event {
+      :command(command) => {
+        spec earlier = axis.commands()
+        sent.push(axis.push(command))
+        prove every tick in 0..earlier.size {
+          shaped_on(shaper, start, axis.commands(), tick) == shaped_on(shaper, start, earlier, tick)
+        } by {
+          copies.ignores_later(shaper, start, earlier, axis.commands(), tick)
+        }
+      }
+      :readings(readings) => _ = axis.observe(readings) catch _ { continue }
+      :estimate(swing) => axis.remember(swing)
+    }
+  }
+
+  sent + axis.finish()
 }

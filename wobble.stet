@@ -9,6 +9,7 @@ pub module
 must only panic explicitly
 
 import ./choice
+import ./copies { shaped_on }
 import ./estimate
 import ./move { Move }
 import ./ringing
@@ -46,7 +47,7 @@ pub type Axis {
   move: Move,  // The move that's under way, or else the last one.
   pub readonly is_moving: Bool,
 }
-  claim @is_moving or @move.position == @move.target
+  claim @is_moving or (@move.position == @move.target and @move.ticks_to_settle == 0)
 
   // Shapers change only between moves.
   claim every pub method {
@@ -79,6 +80,8 @@ pub fn Axis.new(
 // Takes one tick's command, and returns the shaped command to send on that tick. This begins a move
 // if none is under way.
 pub fn Axis.push(edit self, command: Int) -> Int {
+  claim @start() == (old self).start() and @commands() == (old self).commands() + [command]
+  claim result == shaped_on(@shaper(), @start(), @commands(), @commands().size - 1)
   claim @low() == min((old self).low(), command) and @high() == max((old self).high(), command)
   claim @low() <= result <= @high()
   claim @is_moving and @target() == command and @position() == result
@@ -95,11 +98,19 @@ pub fn Axis.push(edit self, command: Int) -> Int {
 
 // Ends the move, and returns the shaped commands that are still to be sent, one on each tick.
 pub fn Axis.finish(edit self) -> List<Int> {
+  claim (old self).is_rest_of_move([], result)
+  claim result.size == (old self).ticks_to_settle()
   claim (result.last() else (old self).position()) == (old self).target()
   claim every shaped in result { (old self).low() <= shaped <= (old self).high() }
   claim not @is_moving and @position() == (old self).target()
   claim never panics
   claim terminates
+
+  prove every tick in 0..=@next_shaper.length {
+    shaped_on(@next_shaper, @move.position, [], tick) == @move.position
+  } by {
+    copies.settles(@next_shaper, @move.position, [], tick)
+  }
 
   if not @is_moving { return [] }
   @is_moving = false
@@ -108,6 +119,8 @@ pub fn Axis.finish(edit self) -> List<Int> {
 
 // Shapes a whole move at once, as pushing each command and then finishing does.
 pub fn Axis.shape(edit self, commands: [Int]) -> List<Int> {
+  claim (old self).is_rest_of_move(commands, result)
+  claim commands.size <= result.size <= commands.size + (old self).shaper().length
   claim if commands.last() is some(target) { result.last() == target and @position() == target }
   claim every shaped in result {
     ((old self).low() <= shaped or any command in commands { command <= shaped })
@@ -115,15 +128,27 @@ pub fn Axis.shape(edit self, commands: [Int]) -> List<Int> {
   }
 
   claim not @is_moving
+  claim never panics
+  claim terminates
 
+  spec used = @shaper()
+  spec start = @start()
+  spec earlier = @commands()
   var out = List<Int>()
   for at, command in commands {
+    invariant identical(@shaper(), used) and @start() == start
+    invariant @commands() == earlier + commands[..at] and out.size == at
+    invariant every tick, shaped in out {
+      shaped == shaped_on(used, start, earlier + commands, earlier.size + tick)
+    }
+
     invariant at == 0 or (@target() == commands[at - 1] and out.last() == @position())
     invariant @low() == (old self).low() or commands.has(@low())
     invariant @high() == (old self).high() or commands.has(@high())
     invariant every shaped in out { @low() <= shaped <= @high() }
 
     out.push(@push(command))
+    proof copies.ignores_later(used, start, @commands(), earlier + commands, earlier.size + at)
   }
 
   out + @finish()
@@ -172,7 +197,26 @@ pub fn Axis.target(self) -> Int { @move.target }
 // How many commands `finish` would return. At 0, a move can end without holding up the next.
 pub fn Axis.ticks_to_settle(self) -> Size { @move.ticks_to_settle }
 
-// For the claims: the range of this move's start and of its commands so far.
+// For the claims: where this move began, and its commands so far. At rest, it's the next move.
+pub spec fn Axis.start(self) -> Int {
+  if @is_moving { @move.start } else { @move.position }
+}
+
+pub spec fn Axis.commands(self) -> [Int] {
+  if @is_moving { @move.commands } else { [] }
+}
+
+// Says that if the move ends with `more` commands, the shaper's copies of them all come to `sent`
+// from now on, and then stay at the last command for good.
+pub spec fn Axis.is_rest_of_move(self, more: [Int], sent: [Int]) -> Bool {
+  all = @commands() + more
+  every tick in 0..sent.size + @shaper().length + 1 {
+    shaped_on(@shaper(), @start(), all, @commands().size + tick)
+      == (sent.get(tick) else all.last() else @start())
+  }
+}
+
+// The range of this move's start and of its commands so far.
 pub spec fn Axis.low(self) -> Int {
   if @is_moving { @move.low } else { @move.position }
 }

@@ -77,12 +77,16 @@ test "the caller's tolerance and sensor are the ones used" {
 test "readings that teach nothing change nothing" {
   var axis = Axis(0, sensor, memory: 1)
   _ = axis.observe(swinging(40.0))
-  before = copy axis
+  _ = axis.push(100)
+  var before = copy axis
   expect axis.observe(signals.times(swinging(25.0), 0.015)) == :too_faint
   expect axis.observe(swinging(300.0)) == :too_few_peaks
   expect axis.observe(signals.ringing(200, 20.0, -0.3)) == :irregular
   expect axis.observe(swinging(25.0) + [F64.nan()]) fails NotFinite { index: 400 }
-  expect axis == before
+  expect (axis.sensor, axis.tolerance, axis.memory) == (sensor, before.tolerance, 1)
+  expect axis.estimates == before.estimates and axis.next_shaper == before.next_shaper
+  expect axis.is_moving and axis.position() == before.position()
+  expect axis.finish() == before.finish()
 }
 
 type Event = command(Int) | readings(u8)
