@@ -85,13 +85,14 @@ Proved, for every Int position and every shaper:
 - Each command that's sent is the sum of the shaper's delayed and scaled copies of the move's commands, to the nearest whole number, with a half rounded up. That holds for `shape`, and for a streamed move whatever is learned during it, and a move doesn't end until that sum has come to rest.
 - A finished move ends at exactly its last command.
 - No shaped command leaves the range of the move's start and its commands.
+- A move made by `shape` from rest never takes a larger step than its commands do, in either direction, so it never backs up unless they do.
 - No call changes the shaper of a move that's under way.
 - Readings that span no more than four times `noise` are `:too_faint`. An outcome other than `:learned`, or a failure, changes nothing.
 - `push`, `finish` and `shape` never panic, and the last two end, given the memory for the shaper's length.
 
 Only tested, on made-up signals and a simulated crane, and not on a real machine:
 - That the estimates are accurate, and that hiss, or faint ringing with a jolt or a drift on top, teaches nothing.
-- That the shaped commands cancel the ringing, and that they need no more speed than the originals.
+- That the shaped commands cancel the ringing.
 - That the shaper gets longer as the estimates disagree.
 
 The code that measures a swing and designs a shaper checks a few of its own assumptions as it runs, such as that a shaper's shares add up to no more than 1, and panics if one is false.

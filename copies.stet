@@ -16,6 +16,14 @@ pub spec fn total_on(impulses: [Impulse], start: Int, commands: [Int], tick: Int
   impulses.sum(impulse => command_on(start, commands, tick - impulse.delay) * impulse.weight)
 }
 
+// Says that every step from one tick's position to the next is from `least` to `most`. That
+// includes the steps of 0 at rest.
+pub spec fn steps_within(start: Int, positions: [Int], least: Int, most: Int) -> Bool {
+  least <= 0 <= most and every at, position in positions {
+    least <= position - (if at == 0 { start } else { positions[at - 1] }) <= most
+  }
+}
+
 // What's been sent doesn't depend on the commands that follow.
 pub proof fn ignores_later(shaper: Shaper, start: Int, commands: [Int], longer: [Int], tick: Int) {
   require commands.is_prefix_of(longer), tick < commands.size
@@ -55,5 +63,46 @@ proof fn scales(impulses: [Impulse], start: Int, commands: [Int], tick: Int, tar
 
   if impulses.size > 0 {
     scales(impulses[..impulses.size - 1], start, commands, tick, target)
+  }
+}
+
+// Shaped commands step by no less and no more than the originals do.
+pub proof fn keeps_steps(
+  shaper: Shaper,
+  start: Int,
+  commands: [Int],
+  tick: Int,
+  least: Int,
+  most: Int,
+) {
+  require steps_within(start, commands, least, most)
+
+  claim least
+    <= shaped_on(shaper, start, commands, tick) - shaped_on(shaper, start, commands, tick - 1)
+    <= most
+
+  total_steps(shaper.impulses, start, commands, tick, least, most)
+}
+
+proof fn total_steps(
+  impulses: [Impulse],
+  start: Int,
+  commands: [Int],
+  tick: Int,
+  least: Int,
+  most: Int,
+) {
+  spec weights = impulses.sum(each => each.weight)
+  spec step =
+    total_on(impulses, start, commands, tick) - total_on(impulses, start, commands, tick - 1)
+
+  require steps_within(start, commands, least, most)
+
+  claim least * weights <= step <= most * weights
+
+  if impulses.last() is some(last) {
+    total_steps(impulses[..impulses.size - 1], start, commands, tick, least, most)
+    sent = tick - last.delay
+    prove least <= command_on(start, commands, sent) - command_on(start, commands, sent - 1) <= most
   }
 }

@@ -1,5 +1,5 @@
 // This file is only here for its proofs, and the package's users can't import it.
-import ./copies { shaped_on }
+import ./copies { shaped_on, steps_within }
 import ./wobble { Axis, Estimate }
 
 pub type Event = command(Int) | readings(List<F64>) | estimate(Estimate)
@@ -70,4 +70,29 @@ pub fn streamed(edit axis: Axis, first: Int, events: [Event]) -> List<Int> {
   }
 
   sent + axis.finish()
+}
+
+// A shaped move is never faster than its commands, in either direction. With `least` or `most` at
+// 0, this says that it never backs up if they don't.
+pub fn shaped_gently(edit axis: Axis, commands: [Int], least: Int, most: Int) -> List<Int> {
+  require not axis.is_moving
+  proved require steps_within(axis.position(), commands, least, most)
+
+  claim steps_within((old axis).position(), result, least, most)
+
+  spec shaper = axis.shaper()
+  spec start = axis.position()
+  sent = axis.shape(commands)
+  proof copies.settles(shaper, start, [], -1)
+  proof copies.ignores_later(shaper, start, [], commands, -1)
+  prove every tick in 0..sent.size { sent[tick] == shaped_on(shaper, start, commands, tick) }
+  prove every tick in 0..sent.size {
+    least
+      <= shaped_on(shaper, start, commands, tick) - shaped_on(shaper, start, commands, tick - 1)
+      <= most
+  } by {
+    copies.keeps_steps(shaper, start, commands, tick, least, most)
+  }
+
+  sent
 }
