@@ -57,7 +57,9 @@ Set `noise` to the most that a reading strays when the machine is at rest, inclu
 Only one swing is learned, so a weaker vibration at another frequency isn't cancelled.
 
 ## Which shaper is used
-It's the shortest that, under every estimate kept, leaves at most `tolerance` of the ringing that an unshaped step would. If none does, it's the longest, tuned to as many of the newest estimates as it can serve.
+It's the shortest kind that can be tuned to leave, under every estimate kept, at most `tolerance` of the ringing that an unshaped step would. If none can, it's the longest, tuned to as many of the newest estimates as it can serve.
+
+A shaper is tuned to the middle of the estimates if that serves them, and otherwise to the best period and decay that a search finds between their extremes, up to twice the shortest period. It's never detuned just to save a few ticks. The search can miss a tuning that only just serves: by about 1% of the tolerance, or by more if the swing fades noticeably in one tick.
 
 | Kind | Adds to a move | Error in frequency that it forgives, at 5% |
 |-|-|-|
@@ -93,6 +95,6 @@ Proved, for every Int position and every shaper:
 Only tested, on made-up signals and a simulated crane, and not on a real machine:
 - That the estimates are accurate, and that hiss, or faint ringing with a jolt or a drift on top, teaches nothing.
 - That the shaped commands cancel the ringing.
-- That the shaper gets longer as the estimates disagree.
+- That the shaper gets longer as the estimates disagree, and that no tuning of a shorter kind would serve. That's compared with a grid of tunings, for periods of 20 ticks or more and decays of up to 1.
 
 The code that measures a swing and designs a shaper checks a few of its own assumptions as it runs, such as that a shaper's shares add up to no more than 1, and panics if one is false.
