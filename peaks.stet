@@ -14,13 +14,15 @@ pub data Peak { at: Size, side: Side }
 // Returns the first peaks, for as long as they're evenly spaced. Crests and troughs take turns, and
 // the readings move by more than `min_swing` on both sides of each, so a smaller ripple isn't one.
 pub fn find(readings: [F64], min_swing: F64) -> List<Peak> {
-  claim every peak in result { result[0].at <= peak.at < readings.size }
+  claim every peak in result { result[0].at <= peak.at <= result[result.size - 1].at }
+  claim every peak in result { peak.at < readings.size }
 
   var peaks = List<Peak>()
   var candidate = end_of_first_swing(readings, min_swing) else return peaks
   for at in candidate.at..readings.size {
     invariant candidate.at <= at and candidate.at < readings.size
-    invariant every peak in peaks { peaks[0].at <= peak.at <= candidate.at }
+    invariant every peak in peaks { peaks[0].at <= peak.at <= peaks[peaks.size - 1].at }
+    invariant every peak in peaks { peak.at <= candidate.at }
 
     beyond = (readings[at] - readings[candidate.at]) * candidate.side.sign
     if beyond > 0.0 {

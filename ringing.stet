@@ -43,6 +43,8 @@ pub spec fn is_faint(readings: [F64], noise: F64) -> Bool {
 pub fn measure(readings: [F64], sensor: Sensor) -> Outcome fails NotFinite {
   claim fails == readings.any(reading => not reading.is_finite())
   claim if succeeds and is_faint(readings, sensor.noise) { result is :too_faint }
+  claim never panics
+  claim terminates
 
   if readings.find_where(reading => not reading.is_finite()) is some(index) {
     fail NotFinite { index }
@@ -81,9 +83,11 @@ fn extremes(readings: [F64]) -> (F64, F64)? {
 // The wave that has these peaks, if the readings bear it out. It goes by the readings to a quarter
 // of a period beyond the peaks, which leaves out the jolt with which a move may stop.
 fn free_swing(readings: [F64], found: [Peak]) -> Wave? {
-  proved require every peak in found { found[0].at <= peak.at < readings.size }
+  proved require found.size >= fewest_peaks
+  proved require every peak in found { found[0].at <= peak.at <= found[found.size - 1].at }
+  proved require found[found.size - 1].at < readings.size
 
-  [first, .., last] = found else panic("there are at least four peaks")
+  (first, last) = (found[0], found[found.size - 1])
   margin = (last.at - first.at).ceil_div(2 * (found.size - 1))
   from = max(first.at - margin, 0)
   stretch = readings[from..min(last.at + margin + 1, readings.size)]

@@ -14,8 +14,11 @@ const rounds = 8
 
 // The period comes from the spacing of the peaks, and the fade from their heights.
 pub fn through_peaks(readings: [F64], found: [Peak]) -> Wave {
+  proved require found.size >= 2 and found[0].at <= found[found.size - 1].at
+  proved require every peak in found { peak.at < readings.size }
+
   gap = peaks.mean_gap(found) else panic("a wave needs two peaks")
-  reach = gap.ceil().to_int(1, 1 << 48) else panic("peaks are apart, and in one list")
+  reach = (found[found.size - 1].at - found[0].at).ceil_div(found.size - 1)
 
   var wave = Wave { half_period: gap, fade: 0.0 }
   for _ in 0..rounds {
@@ -36,7 +39,8 @@ type Top { time: F64, height: F64 }
 // The highest reading is a poor guide to a peak: it's on a whole sample, and noise moves it far
 // along a flat top. So this goes by all the readings within `reach` of it.
 fn top_of(readings: [F64], peak: Peak, reach: Size, wave: Wave) -> Top {
-  if peak.at >= readings.size { panic("the peak is one of the readings") }
+  proved require peak.at < readings.size
+
   from = max(peak.at - reach, 0)
   cycle = fit(readings[from..min(peak.at + reach + 1, readings.size)], peak.at - from, wave)
   phase = (cycle.sine * peak.side.sign).atan2(cycle.cosine * peak.side.sign)
