@@ -90,11 +90,9 @@ Proved, for every Int position and every shaper:
 - A move made by `shape` from rest never takes a larger step than its commands do, in either direction, so it never backs up unless they do.
 - No call changes the shaper of a move that's under way.
 - Readings that span no more than four times `noise` are `:too_faint`. An outcome other than `:learned`, or a failure, changes nothing.
-- `push`, `finish` and `shape` never panic, and the last two end, given the memory for the shaper's length.
+- `push`, `finish`, `shape`, `observe` and `remember` never panic and always end, whatever the readings and estimates, given the memory for the readings and the shaper's length.
 
 Only tested, on made-up signals and a simulated crane, and not on a real machine:
 - That the estimates are accurate, and that hiss, or faint ringing with a jolt or a drift on top, teaches nothing.
 - That the shaped commands cancel the ringing.
 - That the shaper gets longer as the estimates disagree, and that no tuning of a shorter kind would serve. That's compared with a grid of tunings, for periods of 20 ticks or more and decays of up to 1.
-
-The code that measures a swing and designs a shaper checks a few of its own assumptions as it runs, such as that a shaper's shares add up to no more than 1, and panics if one is false.

@@ -42,6 +42,7 @@ pub fn streamed(edit axis: Axis, first: Int, events: [Event]) -> List<Int> {
   require not axis.is_moving
 
   claim (old axis).is_rest_of_move([first] + commands_in(events), result)
+  claim never panics
 
   spec shaper = axis.shaper()
   spec start = axis.position()

@@ -34,14 +34,22 @@ pub fn Shaper.unshaped() -> Shaper {
 
 pub fn Shaper.new(kind: Kind, swing: Estimate) -> Shaper {
   claim result.kind == kind
+  claim never panics
+  claim terminates
+  tested claim kind == :unshaped or result.residual(swing) < 1.0e-7
 
   stage = cancelling_stage(swing)
+  stage_length = stage[2].delay
   var parts: List<Part> = [Part { delay: 0, share: 1.0 }]
-  for _ in 0..kind.stages { parts = convolve(parts, stage) }
+  for done in 0..kind.stages {
+    invariant every part in parts { part.delay <= done * stage_length }
+
+    parts = convolve(parts, stage)
+  }
 
   // This doesn't depend on the weights. In a swing that dies very fast they round to 0, and it's
   // the wait that ends the ringing.
-  length: Size = kind.stages * ticks_in((swing.period / 2.0).ceil())
+  length: Size = kind.stages * stage_length
 
   // The delayed parts are rounded down, and the one that isn't delayed gets the rest.
   var impulses = List<Impulse>(), rest: Weight = whole
@@ -51,12 +59,11 @@ pub fn Shaper.new(kind: Kind, swing: Estimate) -> Shaper {
     invariant every impulse in impulses { impulse.delay <= length }
 
     if part.delay == 0 { continue }
-    weight = (part.share * F64(whole)).floor().to_int(0, rest) else panic("the shares add up to 1")
-    if weight == 0 { continue }
-    if part.delay > length {
-      panic("a stage has no weight past its half period, rounded up")
-    }
 
+    // The shares add up to 1, so nothing is cut off here. That rests on sines, so it's only tested,
+    // and a shaper that cancelled badly would do less harm than a panic during a move.
+    weight = (part.share * F64(whole)).to_int_clamped(0, rest)
+    if weight == 0 { continue }
     impulses.push(Impulse { delay: part.delay, weight })
     rest -= weight
   }
@@ -86,26 +93,24 @@ type Part { delay: Size, share: F64 }
 // ends on a tick, so the echo is split between the ticks on either side, in the shares that ring
 // exactly as it would have.
 fn cancelling_stage(swing: Estimate) -> [Part; 3] {
+  claim every part in result { part.delay <= result[2].delay }
+  claim result[2].delay <= 1 << 46
+
   half_period = swing.period / 2.0
-  tick = ticks_in(half_period.floor())
+  tick = half_period.to_int(1, (1 << 46) - 1) else panic("half of a Period is within these limits")
   fraction = half_period - F64(tick)
+  next_tick = if fraction > 0.0 { tick + 1 } else { tick }
 
   now = sine_after(swing, 1.0)
   early = sine_after(swing, 1.0 - fraction) * swing.left_after(F64(tick))
-  late = sine_after(swing, fraction) * swing.left_after(F64(tick + 1))
+  late = sine_after(swing, fraction) * swing.left_after(F64(next_tick))
   total = now + early + late
 
   [
     Part { delay: 0, share: now / total },
     Part { delay: tick, share: early / total },
-    Part { delay: tick + 1, share: late / total },
+    Part { delay: next_tick, share: late / total },
   ]
-}
-
-fn ticks_in(half_period: F64) -> Size {
-  claim result <= 1 << 46
-
-  half_period.to_int(1, 1 << 46) else panic("half of a Period is within these limits")
 }
 
 // The sine of the swing's phase, up to half a period in. It's measured from the nearer end of that
@@ -116,11 +121,16 @@ fn sine_after(swing: Estimate, ticks: F64) -> F64 {
 
 // The parts that result from applying one shaper after another, in order of delay.
 fn convolve(first: [Part], second: [Part]) -> List<Part> {
+  proved require first.all(a => a.delay <= 1 << 48) and second.all(b => b.delay <= 1 << 48)
+
+  claim every part in result {
+    first.any(a => second.any(b => part.delay == a.delay + b.delay))
+  }
+
   var shares = Map<Size, F64>()
   for a in first {
     for b in second {
-      delay = Size.of(a.delay + b.delay) else panic("three stages are shorter than a Size")
-      shares.get_or_insert(delay, 0.0) += a.share * b.share
+      shares.get_or_insert(a.delay + b.delay, 0.0) += a.share * b.share
     }
   }
 

@@ -41,6 +41,14 @@ test "that holds at the ends of the ranges" {
   expect Shaper(each(Kind.zv, Kind.zvd, Kind.zvdd), swing).residual(swing) < 1.0e-7
 }
 
+// Shaper.new would cut a weight short if this were false.
+test "a stage's shares are never negative, and add up to 1" (swing: Estimate) {
+  period = each(swing.period, 2.0.nextafter(3.0), 4.0.nextafter(3.0), 4.0, 4.0.nextafter(5.0))
+  stage = cancelling_stage(Estimate { ..swing, period })
+  expect stage.all(part => part.share >= 0.0) and stage[0].share >= 0.24
+  expect (stage[0].share + stage[1].share + stage[2].share - 1.0).abs() < 1.0e-15
+}
+
 test "the wrong shaper never adds ringing" (kind: Kind, assumed: Estimate, actual: Estimate) {
   expect Shaper(kind, assumed).residual(actual) <= 1.0 + 1.0e-12
 }

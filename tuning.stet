@@ -17,22 +17,29 @@ fn extremes_of(estimates: [Estimate]) -> Extremes {
   Extremes { shortest, longest, least, most }
 }
 
+// The nearest swing within the range. A tuning is only a proposal, so if rounding ever took one
+// outside, that would be no reason to stop a machine.
+fn Extremes.nearest(self, period: F64, decay: F64) -> Estimate {
+  Estimate {
+    period: period.max_ignoring_nan(@shortest).min_ignoring_nan(@longest),
+    decay: decay.max_ignoring_nan(@least).min_ignoring_nan(@most),
+  }
+}
+
 // Halfway between the extremes, which is the best tuning if the estimates differ only in period and
 // decay slowly. It's halfway in frequency and not in period, since a shaper forgives as much above
 // its frequency as below.
 pub fn middle_of(estimates: [Estimate]) -> Estimate {
   require not estimates.is_empty()
 
-  Extremes { shortest, longest, least, most } = extremes_of(estimates)
+  range = extremes_of(estimates)
+  Extremes { shortest, longest, least, most } = range
 
   // Each is the lower end plus part of the difference, so that it's exact when the two are equal.
   period = shortest + (longest - shortest) * (shortest / (shortest + longest))
   decay = least + (most - least) / 2.0
 
-  Estimate {
-    period: Period.of(period) else panic("it's between two Periods"),
-    decay: Decay.of(decay) else panic("it's between two Decays"),
-  }
+  range.nearest(period, decay)
 }
 
 // Searches between the extremes for the tuning that leaves the least ringing under the estimate
@@ -51,10 +58,7 @@ pub fn best_for(estimates: [Estimate]) -> Estimate {
   period = lowest(range.shortest, longest, tried => best_decay(estimates, tried, range).height).at
   decay = best_decay(estimates, period, range).at
 
-  Estimate {
-    period: Period.of(period) else panic("it's between two Periods"),
-    decay: Decay.of(decay) else panic("it's between two Decays"),
-  }
+  range.nearest(period, decay)
 }
 
 // The best decay to go with a period, and the square of the most ringing that one stage then

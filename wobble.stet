@@ -87,6 +87,7 @@ pub fn Axis.push(edit self, command: Int) -> Int {
   claim @is_moving and @target() == command and @position() == result
   claim identical(@shaper(), (old self).shaper())
   claim never panics
+  claim terminates
 
   if not @is_moving {
     @move = Move(@next_shaper, @move.position)
@@ -166,6 +167,8 @@ pub fn Axis.observe(edit self, readings: [F64]) -> Outcome fails NotFinite {
   }
 
   claim identical(@move, old @move) and @is_moving == old @is_moving
+  claim never panics
+  claim terminates
 
   outcome = ringing.measure(readings, @sensor)
   if outcome is :learned(swing) { @remember(swing) }
@@ -177,6 +180,8 @@ pub fn Axis.observe(edit self, readings: [F64]) -> Outcome fails NotFinite {
 pub fn Axis.remember(edit self, swing: Estimate) {
   claim identical(@estimates.last(), some(swing))
   claim identical(@move, old @move) and @is_moving == old @is_moving
+  claim never panics
+  claim terminates
 
   if @estimates.size >= @memory { _ = @estimates.remove(0) }
   @estimates.push(swing)
