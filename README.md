@@ -90,6 +90,8 @@ Proved, for every Int position and every shaper:
 - A move made by `shape` from rest never takes a larger step than its commands do, in either direction, so it never backs up unless they do.
 - No call changes the shaper of a move that's under way.
 - Readings that span no more than four times `noise` are `:too_faint`. An outcome other than `:learned`, or a failure, changes nothing.
+- The estimates are the latest `memory` that were learned or remembered, and moving changes none of them. The next move's shaper is the one chosen for them, and is `:unshaped` only if there are none.
+- A `:zv` or a `:zvd` is chosen only if its `residual` is within `tolerance` under every estimate. That's checked on every choice, and the proof is that the check can't be skipped.
 - `push`, `finish`, `shape`, `observe` and `remember` never panic and always end, whatever the readings and estimates, given the memory for the readings and the shaper's length.
 
 Only tested, on made-up signals and a simulated crane, and not on a real machine:

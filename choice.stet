@@ -14,6 +14,9 @@ pub type Tolerance = F64 where 1.0e-6 <= it <= 1.0
 // the old load nor the new. So it's the longest kind, for as many of the newest as that can serve.
 pub fn choose(estimates: [Estimate], tolerance: Tolerance) -> Shaper {
   claim (result.kind == :unshaped) == estimates.is_empty()
+  claim if result.kind is :zv | :zvd {
+    every estimate in estimates { result.residual(estimate) <= tolerance }
+  }
 
   newest = estimates.last() else return Shaper.unshaped()
   if first_serving([:zv, :zvd, :zvdd], estimates, tolerance) is some(shaper) { return shaper }
@@ -37,6 +40,9 @@ fn first_serving(kinds: [Kind], estimates: [Estimate], tolerance: Tolerance) -> 
   require not estimates.is_empty()
 
   claim if result is some(shaper) { kinds.has(shaper.kind) }
+  claim if result is some(shaper) {
+    every estimate in estimates { shaper.residual(estimate) <= tolerance }
+  }
 
   // The search takes longer than all the rest, so it's made at most once, and only if need be.
   middle = tuning.middle_of(estimates)

@@ -80,6 +80,7 @@ pub fn shaped_gently(edit axis: Axis, commands: [Int], least: Int, most: Int) ->
   proved require steps_within(axis.position(), commands, least, most)
 
   claim steps_within((old axis).position(), result, least, most)
+  claim result.last() == commands.last()
 
   spec shaper = axis.shaper()
   spec start = axis.position()

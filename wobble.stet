@@ -48,6 +48,25 @@ pub type Axis {
   pub readonly is_moving: Bool,
 }
   claim @is_moving or (@move.position == @move.target and @move.ticks_to_settle == 0)
+  claim @estimates.size <= @memory
+
+  // Once anything has been learned, the next move is shaped.
+  claim (@next_shaper.kind == :unshaped) == @estimates.is_empty()
+
+  // A shaper that isn't the longest forgives all the differences between the estimates.
+  claim if @next_shaper.kind is :zv | :zvd {
+    every swing in @estimates { @next_shaper.residual(swing) <= @tolerance }
+  }
+
+  // Only a new Axis has new settings.
+  claim every pub method {
+    identical((@sensor, @tolerance, @memory), old (@sensor, @tolerance, @memory))
+  }
+
+  // Moving teaches nothing.
+  claim every pub method except [observe, remember] {
+    identical(@estimates, old @estimates) and identical(@next_shaper, old @next_shaper)
+  }
 
   // Shapers change only between moves.
   claim every pub method {
@@ -65,6 +84,8 @@ pub fn Axis.new(
   memory: Memory = 5,
 ) -> Axis {
   claim result.position() == start and not result.is_moving
+  claim result.estimates.is_empty() and result.shaper().kind == :unshaped
+  claim identical((result.sensor, result.tolerance, result.memory), (sensor, tolerance, memory))
 
   Axis {
     sensor,
@@ -161,7 +182,9 @@ pub fn Axis.observe(edit self, readings: [F64]) -> Outcome fails NotFinite {
   claim fails == readings.any(reading => not reading.is_finite())
   claim if succeeds and ringing.is_faint(readings, old @sensor.noise) { result is :too_faint }
   claim if succeeds and result is :learned(swing) {
-    identical(@estimates.last(), some(swing))
+    identical(@estimates, (old self).estimates_with(swing))
+      and identical(@estimates.last(), some(swing))
+      and identical(@next_shaper, choice.choose(@estimates, @tolerance))
   } else {
     identical(self, old self)
   }
@@ -178,7 +201,9 @@ pub fn Axis.observe(edit self, readings: [F64]) -> Outcome fails NotFinite {
 // Adds an estimate from elsewhere, such as an earlier run or the length of a rope. A move that's
 // under way keeps the shaper that it began with.
 pub fn Axis.remember(edit self, swing: Estimate) {
+  claim identical(@estimates, (old self).estimates_with(swing))
   claim identical(@estimates.last(), some(swing))
+  claim identical(@next_shaper, choice.choose(@estimates, @tolerance))
   claim identical(@move, old @move) and @is_moving == old @is_moving
   claim never panics
   claim terminates
@@ -190,6 +215,8 @@ pub fn Axis.remember(edit self, swing: Estimate) {
 
 // The shaper that the next command will go through.
 pub fn Axis.shaper(self) -> Shaper {
+  claim if not @is_moving { identical(result, @next_shaper) }
+
   if @is_moving { copy @move.shaper } else { copy @next_shaper }
 }
 
@@ -202,7 +229,12 @@ pub fn Axis.target(self) -> Int { @move.target }
 // How many commands `finish` would return. At 0, a move can end without holding up the next.
 pub fn Axis.ticks_to_settle(self) -> Size { @move.ticks_to_settle }
 
-// For the claims: where this move began, and its commands so far. At rest, it's the next move.
+// For the claims: the latest `memory` estimates, once this one has been added.
+pub spec fn Axis.estimates_with(self, swing: Estimate) -> [Estimate] {
+  (@estimates + [swing])[max(@estimates.size + 1 - @memory, 0)..]
+}
+
+// Where this move began, and its commands so far. At rest, it's the next move.
 pub spec fn Axis.start(self) -> Int {
   if @is_moving { @move.start } else { @move.position }
 }
