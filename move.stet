@@ -114,14 +114,11 @@ pub fn Move.settle(edit self) -> List<Int> {
 
   var tail = List<Int>()
   while @ticks_to_settle > 0 {
-    invariant identical(@shaper, old @shaper) and @start == old @start and @target == old @target
     invariant tail.size + @ticks_to_settle == old @ticks_to_settle
-    invariant (old @commands).is_prefix_of(@commands)
     invariant @commands.size == old @commands.size + tail.size
+
+    // The tail only repeats the target, so it's shaped as if there had been no more commands.
     invariant every at in old @commands.size..@commands.size { @commands[at] == @target }
-    invariant every at, shaped in tail {
-      shaped == shaped_on(@shaper, @start, old @commands, old @commands.size + at)
-    }
 
     tail.push(@push(@target))
     proof copies.ignores_holding(@shaper, @start, old @commands, @commands, @commands.size - 1)

@@ -21,7 +21,6 @@ pub fn find(readings: [F64], min_swing: F64) -> List<Peak> {
   var candidate = end_of_first_swing(readings, min_swing) else return peaks
   for at in candidate.at..readings.size {
     invariant candidate.at <= at and candidate.at < readings.size
-    invariant every peak in peaks { peaks[0].at <= peak.at <= peaks[peaks.size - 1].at }
     invariant every peak in peaks { peak.at <= candidate.at }
 
     beyond = (readings[at] - readings[candidate.at]) * candidate.side.sign

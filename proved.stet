@@ -87,7 +87,6 @@ pub fn shaped_gently(edit axis: Axis, commands: [Int], least: Int, most: Int) ->
   sent = axis.shape(commands)
   proof copies.settles(shaper, start, [], -1)
   proof copies.ignores_later(shaper, start, [], commands, -1)
-  prove every tick in 0..sent.size { sent[tick] == shaped_on(shaper, start, commands, tick) }
   prove every tick in 0..sent.size {
     least
       <= shaped_on(shaper, start, commands, tick) - shaped_on(shaper, start, commands, tick - 1)

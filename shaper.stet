@@ -54,8 +54,10 @@ pub fn Shaper.new(kind: Kind, swing: Estimate) -> Shaper {
   // The delayed parts are rounded down, and the one that isn't delayed gets the rest.
   var impulses = List<Impulse>(), rest: Weight = whole
   for part in parts {
-    // Whatever the floats did, no weight is lost, and none comes too late.
+    // Whatever the floats did, no weight is lost.
     invariant impulses.sum(impulse => impulse.weight) + rest == whole
+
+    // And none comes too late.
     invariant every impulse in impulses { impulse.delay <= length }
 
     if part.delay == 0 { continue }
