@@ -48,6 +48,12 @@ test "nor does a jolt as the move stops" {
   expect learned(readings, Sensor { noise: 0.01 }).is_close(60.0, 0.1, 1.0e-4)
 }
 
+test "nor do a jolt and a faster vibration together" {
+  var readings = plus(ringing(600, 60.0, 0.1), times(ringing(600, 7.0, 0.01), 0.25))
+  readings[0] = each(8.0, 16.0)
+  expect learned(readings, Sensor { noise: 0.01 }).is_close(60.0, 0.1, 0.01)
+}
+
 test "nor does a sensor that clips, counts in steps or drifts" {
   clean = ringing(600, 60.0, 0.1)
   readings = each(
@@ -57,6 +63,11 @@ test "nor does a sensor that clips, counts in steps or drifts" {
   )
 
   expect learned(readings, Sensor { noise: 0.07 }).is_close(60.0, 0.1, 0.005)
+}
+
+test "if the largest swings have too few readings to be sure of, the smaller ones are added" {
+  readings = plus(ringing(100, 4.6, 0.3), hiss(100, 0.05, 1))
+  expect learned(readings, Sensor { noise: 0.05 }).is_close(4.6, 0.3, 0.02)
 }
 
 test "the period is in ticks, whatever the sensor's rate" {
