@@ -144,6 +144,11 @@ pub fn Axis.shape(edit self, commands: [Int]) -> List<Int> {
   claim (old self).is_rest_of_move(commands, result)
   claim commands.size <= result.size <= commands.size + (old self).shaper().length
   claim if commands.last() is some(target) { result.last() == target and @position() == target }
+  claim if commands.is_empty() {
+    (result.last() else (old self).position()) == (old self).target()
+      and @position() == (old self).target()
+  }
+
   claim every shaped in result {
     ((old self).low() <= shaped or any command in commands { command <= shaped })
       and (shaped <= (old self).high() or any command in commands { shaped <= command })
