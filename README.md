@@ -94,7 +94,15 @@ Proved, for every Int position and every shaper:
 - A `:zv` or a `:zvd` is chosen only if its `residual` is within `tolerance` under every estimate. That's checked on every choice, and the proof is that the check can't be skipped.
 - `push`, `finish`, `shape`, `observe` and `remember` never panic and always end, whatever the readings and estimates, given the memory for the readings and the shaper's length.
 
+Where the proofs stop:
+- They take a shaper's impulses as they come. Its weights are proved to add up to `total_weight`, and its delays to be within its `length`, but not to be the right ones for the swing.
+- They take `residual` at its word.
+- They say when readings teach nothing, and not that clear ringing teaches anything.
+- Making a `Sensor`, an `Estimate` or an `Axis` from a number that's out of range, such as a period of 2 or a NaN, is checked at run time, and panics in your code. Test such a number first, as with `Period.of(x)`.
+
 Only tested, on made-up signals and a simulated crane, and not on a real machine:
-- That the estimates are accurate, and that hiss, or faint ringing with a jolt or a drift on top, teaches nothing.
-- That the shaped commands cancel the ringing.
-- That the shaper gets longer as the estimates disagree, and that no tuning of a shorter kind would serve. That's compared with a grid of tunings, for periods of 20 ticks or more and decays of up to 1.
+- That clear ringing is learned from and the estimates are accurate, and that hiss, a driven swing, or faint ringing with a jolt or a drift on top, teaches nothing.
+- That a shaper cancels the swing that it's tuned to, and adds to no other, and that `residual` is what a simulated load is left with.
+- That the shaper gets longer as the estimates disagree, and that a `:zvdd` serves as many of the newest as it can.
+- That no tuning of a shorter kind would serve. That's compared with a grid of tunings, for periods of 20 ticks or more and decays of up to 1.
+- The defaults, and the table of what each kind forgives.
