@@ -59,7 +59,7 @@ Only one swing is learned, so a weaker vibration at another frequency isn't canc
 ## Which shaper is used
 It's the shortest kind that can be tuned to leave, under every estimate kept, at most `tolerance` of the ringing that an unshaped step would. If none can, it's the longest, tuned to as many of the newest estimates as it can serve.
 
-A shaper is tuned to the middle of the estimates if that serves them, and otherwise to the best period and decay that a search finds between their extremes, up to twice the shortest period. It's never detuned just to save a few ticks. The search can miss a tuning that only just serves: by about 1% of the tolerance, or by more if the swing fades noticeably in one tick.
+A shaper is tuned to the middle of the estimates if that serves them, and otherwise to the best period and decay that a search finds between their extremes, up to twice the shortest period. It's never detuned just to save a few ticks. The search can miss a tuning that only just serves: by about 1% of the tolerance, or by more if the swing takes only a few ticks or fades noticeably in one.
 
 | Kind | Adds to a move | Error in frequency that it forgives, at 5% |
 |-|-|-|
