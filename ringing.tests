@@ -65,6 +65,16 @@ test "nor does a sensor that clips, counts in steps or drifts" {
   expect learned(readings, Sensor { noise: 0.07 }).is_close(60.0, 0.1, 0.005)
 }
 
+// Near each top of the main swing, the readings are little but the faster vibration.
+test "a faster vibration isn't learned from a top of the main swing" {
+  readings = each(
+    plus(ringing(2400, 300.0, 0.8, 1.0), times(ringing(2400, 16.0, 0.01), 0.3)),
+    plus(ringing(600, 300.0, 0.1, 5.8), times(ringing(600, 7.0, 0.01), 0.25)),
+  )
+
+  expect measure(readings, Sensor { noise: 0.01 }) == :irregular
+}
+
 test "if the largest swings have too few readings to be sure of, the smaller ones are added" {
   readings = plus(ringing(100, 4.6, 0.3), hiss(100, 0.05, 1))
   expect learned(readings, Sensor { noise: 0.05 }).is_close(4.6, 0.3, 0.02)
