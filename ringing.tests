@@ -75,6 +75,38 @@ test "a faster vibration isn't learned from a top of the main swing" {
   expect measure(readings, Sensor { noise: 0.01 }) == :irregular
 }
 
+// A number from `low` to `high`, for a drawn byte.
+fn between(low: F64, high: F64, drawn: u8) -> F64 { low + (high - low) * F64(drawn) / 255.0 }
+
+// The readings may be too short for the swing, or it may fade until the vibration is the larger.
+// Learning nothing is right then, and learning the vibration never is.
+test "a weaker vibration is never learned in place of the swing" (
+  decay: u8,
+  periods: u8,
+  faster: u8,
+  height: u8,
+  phase: u8,
+) {
+  size = between(300.0, 1200.0, periods).to_int_clamped(300, 1200)
+  swing = ringing(size, 200.0, between(0.0, 1.0, decay), F64(phase))
+  vibration = ringing(size, 200.0 / between(5.0, 40.0, faster), 0.0)
+  readings = plus(swing, times(vibration, between(0.05, 0.45, height)))
+  if measure(readings, Sensor { noise: 0.002 }) is :learned(estimate) {
+    expect (estimate.period / 200.0 - 1.0).abs() < 0.1
+  }
+}
+
+test "a vibration that's a fifth as high, faster or slower, doesn't stop the swing being learned" (
+  decay: u8,
+  ratio: u8,
+  phase: u8,
+) {
+  other = 100.0 * between(3.0, 20.0, ratio).pow(each(-1.0, 1.0))
+  swing = ringing(2000, 100.0, between(0.0, 0.2, decay), F64(phase))
+  readings = plus(swing, times(ringing(2000, other, 0.0), 0.2))
+  expect (learned(readings, Sensor { noise: 0.002 }).period / 100.0 - 1.0).abs() < 0.03
+}
+
 test "if the largest swings have too few readings to be sure of, the smaller ones are added" {
   readings = plus(ringing(100, 4.6, 0.3), hiss(100, 0.05, 1))
   expect learned(readings, Sensor { noise: 0.05 }).is_close(4.6, 0.3, 0.02)
