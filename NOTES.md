@@ -25,6 +25,8 @@
   do that. One that grows more is irregular.
 - A swing that explains less than three quarters of those readings' variance is irregular. The
   fewer the readings, the more it has to explain.
+- A swing is irregular if, anywhere in the readings, the level that it swings about goes out and
+  back by over half of the swing's span. A drift one way, or a stray reading, doesn't count.
 - Estimates are forgotten only when newer ones push them out. So if a long shaper leaves the load
   quiet, it stays in use. A new `Axis` starts afresh.
 - A shaped command that's exactly halfway between two whole numbers is rounded up.

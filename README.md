@@ -51,7 +51,7 @@ Set `noise` to the most that a reading strays when the machine is at rest, inclu
 | `:learned(estimate)` | The estimate was kept. No other outcome changes anything. |
 | `:too_faint` | The readings span no more than four times `noise`. This is what a well-shaped move gives. |
 | `:too_few_peaks` | There weren't four evenly spaced crests and troughs that stood clear of the noise. |
-| `:irregular` | The peaks weren't those of one free swing. For example, they grew. |
+| `:irregular` | The peaks weren't those of one free swing. For example, they grew, or were a ripple on a slower swing. |
 | `:out_of_range` | The period was two ticks or fewer, which commands can't cancel, or over 10^14. |
 
 Only one swing is learned, so a weaker vibration at another frequency isn't cancelled.
@@ -102,6 +102,7 @@ Where the proofs stop:
 
 Only tested, on made-up signals and a simulated crane, and not on a real machine:
 - That clear ringing is learned from and the estimates are accurate, and that hiss, a driven swing, or faint ringing with a jolt or a drift on top, teaches nothing.
+- That a weaker vibration on top isn't learned in place of the swing.
 - That a shaper cancels the swing that it's tuned to, and adds to no other, and that `residual` is what a simulated load is left with.
 - That the shaper gets longer as the estimates disagree, and that a `:zvdd` serves as many of the newest as it can.
 - That no tuning of a shorter kind would serve. That's compared with a grid of tunings, for periods of 20 ticks or more and decays of up to 1.

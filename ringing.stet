@@ -93,7 +93,10 @@ fn free_swing(readings: [F64], found: [Peak]) -> Wave? {
   stretch = readings[from..min(last.at + margin + 1, readings.size)]
 
   fitted = wave.through_peaks(stretch, found.map(peak => Peak { ..peak, at: peak.at - from }))
-  if is_free_swing(fitted, stretch) { fitted } else { none }
+  if not is_free_swing(fitted, stretch) { return none }
+
+  (low, high) = try extremes(stretch)
+  if rides_on_slower_swing(fitted, high - low, readings) { none } else { fitted }
 }
 
 // Says whether the readings really are this wave. Any NaN makes it false.
@@ -114,6 +117,22 @@ fn is_free_swing(fitted: Wave, readings: [F64]) -> Bool {
     and unexplained <= 0.25
     and growth <= 1.5
     and fitted.half_period > 1.0
+}
+
+// Says whether the level that the wave swings about goes out and back, by over half of the wave's
+// own span. Near the top of a slow swing, a ripple on it fits a wave well, so it takes all the
+// readings to show this. A drift only goes one way, and doesn't count.
+fn rides_on_slower_swing(fitted: Wave, span: F64, readings: [F64]) -> Bool {
+  period = (2.0 * fitted.half_period).round().to_int(low: 1) else return false
+  levels = readings.chunks(period).filter(cycle => cycle.size == period).map(cycle => level(cycle))
+  not peaks.find(levels, span / 2.0).is_empty()
+}
+
+// The mean of the middle half of the readings, which a stray one doesn't move.
+fn level(readings: [F64]) -> F64 {
+  quarter = readings.size / 4
+  middle = readings.sorted_by(reading => reading)[quarter..readings.size - quarter]
+  middle.sum() / F64(middle.size)
 }
 
 fn in_ticks(fitted: Wave, sensor: Sensor) -> Outcome {

@@ -107,6 +107,21 @@ test "a vibration that's a fifth as high, faster or slower, doesn't stop the swi
   expect (learned(readings, Sensor { noise: 0.002 }).period / 100.0 - 1.0).abs() < 0.03
 }
 
+// It's too slow to show within the periods that the estimate comes from.
+test "a slower swing that's over half as high is irregular" {
+  (swing, slower) = (ringing(4000, 10.0, 0.0), ringing(4000, 2000.0, 0.0))
+  expect learned(plus(swing, times(slower, 0.48)), quiet).is_close(10.0, 0.0, 0.001)
+  expect measure(plus(swing, times(slower, 0.55)), quiet) == :irregular
+}
+
+test "but a long drift, or a stray reading later on, is no swing" {
+  swing = ringing(4000, 20.0, 0.01)
+  var stray = copy swing
+  stray[1000] = each(-100.0, 100.0)
+  drifting = plus(swing, List.filled_by(4000, at => F64(at) / 400.0))
+  expect learned(each(stray, drifting), quiet).is_close(20.0, 0.01, 0.005)
+}
+
 test "if the largest swings have too few readings to be sure of, the smaller ones are added" {
   readings = plus(ringing(100, 4.6, 0.3), hiss(100, 0.05, 1))
   expect learned(readings, Sensor { noise: 0.05 }).is_close(4.6, 0.3, 0.02)
@@ -189,7 +204,7 @@ test "a swing that's read twice a period or less can't be told from a slower one
   expect not is_free_swing(Wave { half_period: 0.95, fade: 0.0 }, readings)
 }
 
-test "what comes after the first nine periods makes no difference" {
+test "a smaller vibration after the first nine periods makes no difference" {
   start = ringing(180, 20.0, 0.1)
   rest = each(ringing(400, 31.0, 0.0), hiss(400, 1.0, 1))
   expect learned(start + times(rest, 0.4), quiet) == learned(start, quiet)
