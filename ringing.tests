@@ -169,6 +169,21 @@ test "a swing that's being driven is irregular" {
   expect measure(ringing(200, 20.0, -0.3), quiet) == :irregular
 }
 
+// It grows from nothing, with its height in proportion to this power of the time.
+fn building_up(size: Size, period: F64, power: F64) -> List<F64> {
+  steady = ringing(size, period, 0.0)
+  List.filled_by(size, at => steady[at] * (F64(at) / F64(size)).pow(power))
+}
+
+test "so is one that builds up over many periods" {
+  expect measure(building_up(1000, 20.0, 1.0), Sensor { noise: 0.01 }) == :irregular
+}
+
+test "a larger vibration that starts later isn't learned in place of the ringing" {
+  readings = ringing(400, 20.0, 0.1) + times(ringing(400, 7.0, 0.0), 3.0)
+  expect learned(readings, Sensor { noise: 0.01 }).is_close(20.0, 0.1, 1.0e-4)
+}
+
 // It grows by this factor over the eight and a half periods that an estimate comes from.
 fn growing(factor: F64) -> List<F64> { ringing(2000, 100.0, -factor.ln() / 8.5) }
 
