@@ -184,6 +184,34 @@ test "a larger vibration that starts later isn't learned in place of the ringing
   expect learned(readings, Sensor { noise: 0.01 }).is_close(20.0, 0.1, 1.0e-4)
 }
 
+test "a swing that builds up from nothing is never learned" (periods: u8, period: u8, power: u8) {
+  readings_each = between(5.0, 30.0, period)
+  size = (between(2.0, 120.0, periods) * readings_each).to_int_clamped(0, 3600)
+  readings = building_up(size, readings_each, between(0.5, 3.0, power))
+  expect measure(readings, quiet) is :too_few_peaks | :irregular
+}
+
+test "what's learned is the ringing that the readings begin with, whatever follows it" (
+  decay: u8,
+  phase: u8,
+  later_period: u8,
+  later_decay: u8,
+  later_height: u8,
+) {
+  first = ringing(400, 40.0, between(0.0, 0.5, decay), F64(phase))
+  later = ringing(600, between(4.0, 100.0, later_period), between(0.0, 0.5, later_decay))
+  readings = first + times(later, between(0.1, 30.0, later_height))
+  if measure(readings, Sensor { noise: 0.001 }) is :learned(estimate) {
+    expect (estimate.period / 40.0 - 1.0).abs() < 0.03
+  }
+}
+
+test "readings may begin at rest, before the ringing does" (rest: u8, seed: Int) {
+  readings = List.filled(Int(rest), 0.0) + ringing(400, 40.0, 0.1, 1.5)
+  expect learned(plus(readings, hiss(readings.size, 0.01, seed)), Sensor { noise: 0.01 })
+    .is_close(40.0, 0.1, 0.005)
+}
+
 // It grows by this factor over the eight and a half periods that an estimate comes from.
 fn growing(factor: F64) -> List<F64> { ringing(2000, 100.0, -factor.ln() / 8.5) }
 
