@@ -20,7 +20,8 @@
 
 ## Other rules
 - An estimate comes from at most eight and a half periods of the readings, starting a quarter of a
-  period before the first clear peak.
+  period before the first of its peaks. The readings may begin at rest, or still settling. But a
+  swing isn't learned if it stands out only after a period or more of smaller, clear ringing.
 - A swing that grows by up to half over those periods counts as one with no decay, since noise can
   do that. One that grows more is irregular.
 - A swing that explains less than three quarters of those readings' variance is irregular. The

@@ -60,12 +60,17 @@ pub fn measure(readings: [F64], sensor: Sensor) -> Outcome fails NotFinite {
   scale = max(high - middle, middle - low)
   scaled = readings.map(reading => (reading - middle) / scale)
 
+  first_clear = peaks.find(scaled, faint / scale).first() else return :too_few_peaks
+
   var outcome = Outcome.too_few_peaks
   for share in swing_shares {
-    found = peaks.find(scaled, max(2.0 * share, faint / scale))
+    min_swing = max(2.0 * share, faint / scale)
+    found = peaks.find(scaled, min_swing)
     if found.size < fewest_peaks { continue }
-    if free_swing(scaled, found) is some(fitted) { return in_ticks(fitted, sensor) }
     outcome = :irregular
+    fitted = free_swing(scaled, found) else continue
+    lead_in = scaled[min(first_clear.at, found[0].at)..found[0].at]
+    if not starts_late(fitted, min_swing, lead_in) { return in_ticks(fitted, sensor) }
   }
 
   outcome
@@ -94,9 +99,7 @@ fn free_swing(readings: [F64], found: [Peak]) -> Wave? {
 
   fitted = wave.through_peaks(stretch, found.map(peak => Peak { ..peak, at: peak.at - from }))
   if not is_free_swing(fitted, stretch) { return none }
-
-  (low, high) = try extremes(stretch)
-  if rides_on_slower_swing(fitted, high - low, readings) { none } else { fitted }
+  if rides_on_slower_swing(fitted, span_of(stretch), readings) { none } else { fitted }
 }
 
 // Says whether the readings really are this wave. Any NaN makes it false.
@@ -119,13 +122,30 @@ fn is_free_swing(fitted: Wave, readings: [F64]) -> Bool {
     and fitted.half_period > 1.0
 }
 
+// Says whether the wave was missing for a whole period between the first peak that's clear of the
+// noise and its own first. The ringing that a move leaves is largest at first, so one that stands
+// out only later has been driven, or started by something else. A sensor that's still settling can
+// hide the first peaks too, but then the readings are no stiller than the wave.
+fn starts_late(fitted: Wave, min_swing: F64, lead_in: [F64]) -> Bool {
+  whole_periods(fitted, lead_in).any(period => span_of(period) <= min_swing)
+}
+
 // Says whether the level that the wave swings about goes out and back, by over half of the wave's
 // own span. Near the top of a slow swing, a ripple on it fits a wave well, so it takes all the
 // readings to show this. A drift only goes one way, and doesn't count.
 fn rides_on_slower_swing(fitted: Wave, span: F64, readings: [F64]) -> Bool {
-  period = (2.0 * fitted.half_period).round().to_int(low: 1) else return false
-  levels = readings.chunks(period).filter(cycle => cycle.size == period).map(cycle => level(cycle))
+  levels = whole_periods(fitted, readings).map(period => level(period))
   not peaks.find(levels, span / 2.0).is_empty()
+}
+
+fn whole_periods(fitted: Wave, readings: [F64]) -> List<[F64]> {
+  size = (2.0 * fitted.half_period).round().to_int(low: 1) else return []
+  readings.chunks(size).filter(period => period.size == size)
+}
+
+fn span_of(readings: [F64]) -> F64 {
+  (low, high) = extremes(readings) else return 0.0
+  high - low
 }
 
 // The mean of the middle half of the readings, which a stray one doesn't move.

@@ -212,6 +212,12 @@ test "readings may begin at rest, before the ringing does" (rest: u8, seed: Int)
     .is_close(40.0, 0.1, 0.005)
 }
 
+test "or with a sensor that's still settling, which hides the first peaks" {
+  settling = List.filled_by(800, at => 10.0 * (-F64(at) / 40.0).exp())
+  expect learned(plus(ringing(800, 40.0, 0.02), settling), Sensor { noise: 0.01 })
+    .is_close(40.0, 0.02, 0.005)
+}
+
 // It grows by this factor over the eight and a half periods that an estimate comes from.
 fn growing(factor: F64) -> List<F64> { ringing(2000, 100.0, -factor.ln() / 8.5) }
 
