@@ -48,6 +48,13 @@ test "nor does a jolt as the move stops" {
   expect learned(readings, Sensor { noise: 0.01 }).is_close(60.0, 0.1, 1.0e-4)
 }
 
+test "nor one that comes a reading later, or at another point in the swing" {
+  (at, phase) = each((1, 0.0), (2, 1.0), (0, 4.0))
+  var readings = ringing(600, 60.0, 0.1, phase)
+  readings[at] = each(-30.0, 30.0)
+  expect learned(readings, Sensor { noise: 0.01 }).is_close(60.0, 0.1, 1.0e-4)
+}
+
 test "nor do a jolt and a faster vibration together" {
   var readings = plus(ringing(600, 60.0, 0.1), times(ringing(600, 7.0, 0.01), 0.25))
   readings[0] = each(8.0, 16.0)
