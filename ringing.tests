@@ -103,6 +103,26 @@ test "a weaker vibration is never learned in place of the swing" (
   }
 }
 
+// The jolt is one to four readings of anything, and may be far smaller or larger than the swing.
+test "no jolt in the first quarter of a period hides the swing" (
+  period: u8,
+  decay: u8,
+  phase: u8,
+  start: u8,
+  jolt: (i8, [i8?; 3]),
+  height: u8,
+) {
+  actual = between(20.0, 120.0, period)
+  var readings = ringing(600, actual, between(0.0, 0.5, decay), F64(phase))
+  steps = [jolt.0] + jolt.1.filter_map(step => step)
+  from = between(0.0, actual / 4.0 - F64(steps.size), start).to_int_clamped(0, 30)
+  for at, step in steps {
+    readings[from + at] += F64(step) / 128.0 * 10.0.pow(between(-1.0, 3.0, height))
+  }
+
+  expect (learned(readings, Sensor { noise: 0.01 }).period / actual - 1.0).abs() < 0.03
+}
+
 test "a vibration that's a fifth as high, faster or slower, doesn't stop the swing being learned" (
   decay: u8,
   ratio: u8,
