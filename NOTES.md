@@ -26,6 +26,8 @@
   do that. One that grows more is irregular.
 - A swing that explains less than three quarters of those readings' variance is irregular. The
   fewer the readings, the more it has to explain.
+- To get past a jolt, up to a period of the first readings is left out, if the swing then leaves
+  under a third as much of the variance unexplained, and under a twelfth of it.
 - A swing is irregular if, anywhere in the readings, the level that it swings about goes out and
   back by over half of the swing's span. A drift one way, or a stray reading, doesn't count.
 - Estimates are forgotten only when newer ones push them out. So if a long shaper leaves the load

@@ -42,7 +42,7 @@ Commands are whole-number positions, such as motor steps, sent at a steady rate.
 A move lasts until you finish it, even if its commands hold still. What's learned meanwhile applies from the next move.
 
 ## Measuring
-Start the readings once the move's last shaped command has been sent, and take at least two and a half periods at ten or more readings each. Nothing else should move the load meanwhile, since a steady vibration from a motor looks just like a swing with no decay. A slower sensor, down to four readings a period, needs more periods to tell the swing from noise. The readings can be of position, angle or acceleration, in any unit and with any constant bias. If they don't come one to a tick, set the sensor's `ticks_per_reading`.
+Start the readings once the move's last shaped command has been sent, and take at least two and a half periods at ten or more readings each. Nothing else should move the load meanwhile, since a steady vibration from a motor looks just like a swing with no decay. A slower sensor, down to four readings a period, needs more periods to tell the swing from noise. The readings can be of position, angle or acceleration, in any unit and with any constant bias. A jolt in the first quarter of a period is passed over, if the ringing after it is clean. If they don't come one to a tick, set the sensor's `ticks_per_reading`.
 
 Set `noise` to the most that a reading strays when the machine is at rest, including any hum or slow wander. For Gaussian noise, take three or four standard deviations. If it's set too low, hiss is still turned away, but hum or wander can pass for a swing.
 
@@ -101,7 +101,7 @@ Where the proofs stop:
 - Making a `Sensor`, an `Estimate` or an `Axis` from a number that's out of range, such as a period of 2 or a NaN, is checked at run time, and panics in your code. Test such a number first, as with `Period.of(x)`.
 
 Only tested, on made-up signals and a simulated crane, and not on a real machine:
-- That clear ringing is learned from and the estimates are accurate, and that hiss, a swing that's building up, or faint ringing with a jolt or a drift on top, teaches nothing.
+- That clear ringing is learned from, even after a jolt, and the estimates are accurate, and that hiss, a swing that's building up, or faint ringing with a jolt or a drift on top, teaches nothing.
 - That a weaker vibration on top, or one that starts later, isn't learned in place of the swing.
 - That a shaper cancels the swing that it's tuned to, and adds to no other, and that `residual` is what a simulated load is left with.
 - That the shaper gets longer as the estimates disagree, and that a `:zvdd` serves as many of the newest as it can.

@@ -34,6 +34,11 @@ const swing_shares = [1.0 / 2.0, 1.0 / 4.0, 1.0 / 8.0, 1.0 / 16.0, 1.0 / 64.0, 1
 // Noise alone spans up to twice `noise`, and ringing that's no larger than the noise adds as much.
 const faint_span = 4.0
 
+// Shares of the readings' variance that a swing leaves unexplained: the most that it may, and so
+// little that there's no jolt in it that matters.
+const loosest_fit = 0.25
+const close_fit = 0.01
+
 pub spec fn is_faint(readings: [F64], noise: F64) -> Bool {
   every a in readings {
     every b in readings { a - b <= 4.0 * noise }
@@ -50,9 +55,36 @@ pub fn measure(readings: [F64], sensor: Sensor) -> Outcome fails NotFinite {
     fail NotFinite { index }
   }
 
-  (low, high) = extremes(readings) else return :too_faint
+  var best = first_swing(readings, sensor), start = 1
+  if best.outcome is :too_faint { return :too_faint }
+
+  // A jolt as the move stops makes false peaks, or bends the true ones. So this starts later and
+  // later, by up to a period, and one of the starts is past any jolt in the first quarter of one.
+  // Each is another chance for noise to pass for a swing, so it has to fit far better to count.
+  while best.unexplained > close_fit and start <= readings.size / 3 {
+    invariant start >= 1
+    decreases readings.size - start
+
+    later = first_swing(readings[start..], sensor)
+    is_early =
+      later.outcome is :learned(swing) and F64(start) * sensor.ticks_per_reading <= swing.period
+    if is_early and later.unexplained < best.unexplained / 3.0 { best = later }
+    start *= 4
+  }
+
+  best.outcome
+}
+
+// With no swing, it counts as the loosest fit.
+type Attempt { outcome: Outcome, unexplained: F64 = loosest_fit }
+
+// Measures the swing that the readings begin with.
+fn first_swing(readings: [F64], sensor: Sensor) -> Attempt {
+  claim if is_faint(readings, sensor.noise) { result.outcome is :too_faint }
+
+  (low, high) = extremes(readings) else return Attempt { outcome: :too_faint }
   faint = faint_span * sensor.noise
-  if high - low <= faint { return :too_faint }
+  if high - low <= faint { return Attempt { outcome: :too_faint } }
 
   // The readings are brought within -1 to 1, so that no unit can overflow the sums of their
   // squares.
@@ -60,7 +92,8 @@ pub fn measure(readings: [F64], sensor: Sensor) -> Outcome fails NotFinite {
   scale = max(high - middle, middle - low)
   scaled = readings.map(reading => (reading - middle) / scale)
 
-  first_clear = peaks.find(scaled, faint / scale).first() else return :too_few_peaks
+  first_clear = peaks.find(scaled, faint / scale).first()
+    else return Attempt { outcome: :too_few_peaks }
 
   var outcome = Outcome.too_few_peaks
   for share in swing_shares {
@@ -68,12 +101,14 @@ pub fn measure(readings: [F64], sensor: Sensor) -> Outcome fails NotFinite {
     found = peaks.find(scaled, min_swing)
     if found.size < fewest_peaks { continue }
     outcome = :irregular
-    fitted = free_swing(scaled, found) else continue
+    (fitted, stretch) = free_swing(scaled, found) else continue
     lead_in = scaled[min(first_clear.at, found[0].at)..found[0].at]
-    if not starts_late(fitted, min_swing, lead_in) { return in_ticks(fitted, sensor) }
+    if starts_late(fitted, min_swing, lead_in) { continue }
+
+    return Attempt { outcome: in_ticks(fitted, sensor), unexplained: fitted.unexplained(stretch) }
   }
 
-  outcome
+  Attempt { outcome }
 }
 
 fn extremes(readings: [F64]) -> (F64, F64)? {
@@ -85,9 +120,9 @@ fn extremes(readings: [F64]) -> (F64, F64)? {
   (try readings.min_by(reading => reading), try readings.max_by(reading => reading))
 }
 
-// The wave that has these peaks, if the readings bear it out. It goes by the readings to a quarter
-// of a period beyond the peaks, which leaves out the jolt with which a move may stop.
-fn free_swing(readings: [F64], found: [Peak]) -> Wave? {
+// The wave that has these peaks, if the readings bear it out, and the stretch of them that it goes
+// by. That runs to a quarter of a period beyond the peaks.
+fn free_swing(readings: [F64], found: [Peak]) -> (Wave, [F64])? {
   proved require found.size >= fewest_peaks
   proved require every peak in found { found[0].at <= peak.at <= found[found.size - 1].at }
   proved require found[found.size - 1].at < readings.size
@@ -99,7 +134,7 @@ fn free_swing(readings: [F64], found: [Peak]) -> Wave? {
 
   fitted = wave.through_peaks(stretch, found.map(peak => Peak { ..peak, at: peak.at - from }))
   if not is_free_swing(fitted, stretch) { return none }
-  if rides_on_slower_swing(fitted, span_of(stretch), readings) { none } else { fitted }
+  if rides_on_slower_swing(fitted, span_of(stretch), readings) { none } else { (fitted, stretch) }
 }
 
 // Says whether the readings really are this wave. Any NaN makes it false.
@@ -117,7 +152,7 @@ fn is_free_swing(fitted: Wave, readings: [F64]) -> Bool {
 
   spare_readings > 0.0
     and unexplained <= by_chance
-    and unexplained <= 0.25
+    and unexplained <= loosest_fit
     and growth <= 1.5
     and fitted.half_period > 1.0
 }

@@ -57,8 +57,21 @@ test "nor one that comes a reading later, or at another point in the swing" {
 
 test "nor do a jolt and a faster vibration together" {
   var readings = plus(ringing(600, 60.0, 0.1), times(ringing(600, 7.0, 0.01), 0.25))
-  readings[0] = each(8.0, 16.0)
+  readings[each(0, 1, 9)] = each(8.0, 16.0, -16.0)
   expect learned(readings, Sensor { noise: 0.01 }).is_close(60.0, 0.1, 0.01)
+}
+
+test "a jolt that's too small to hide the swing doesn't bend it either" {
+  var readings = ringing(600, 35.3, 0.32, 3.0)
+  for at, step in [-0.1, 0.65, 0.93, 0.92] { readings[at] += step }
+  expect learned(readings, Sensor { noise: 0.01 }).is_close(35.3, 0.32, 0.01)
+}
+
+test "no more than a period is passed over, whatever the sensor's rate" {
+  sensor = Sensor { noise: 0.01, ticks_per_reading: each(0.25, 1.0, 4.0) }
+  swing = ringing(600, 20.0, 0.0)
+  expect measure(hiss(16, 30.0, 1) + swing, sensor) is :learned(_)
+  expect measure(hiss(64, 30.0, 1) + swing, sensor) is :too_few_peaks | :irregular
 }
 
 test "nor does a sensor that clips, counts in steps or drifts" {
