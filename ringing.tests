@@ -61,10 +61,25 @@ test "nor do a jolt and a faster vibration together" {
   expect learned(readings, Sensor { noise: 0.01 }).is_close(60.0, 0.1, 0.01)
 }
 
-test "a jolt that's too small to hide the swing doesn't bend it either" {
+test "starting partway through a jolt doesn't bend the swing" {
   var readings = ringing(600, 35.3, 0.32, 3.0)
   for at, step in [-0.1, 0.65, 0.93, 0.92] { readings[at] += step }
   expect learned(readings, Sensor { noise: 0.01 }).is_close(35.3, 0.32, 0.01)
+}
+
+test "nor does a jolt that's too small to hide it" {
+  (phase, from, height) = each((4.9, 1, 0.5), (6.0, 0, -1.0))
+  var readings = ringing(600, 40.0, 0.3, phase)
+  for at in from..from + 4 { readings[at] += height }
+  expect learned(readings, Sensor { noise: 0.01 }).is_close(40.0, 0.3, 1.0e-4)
+}
+
+// A second vibration has 7% of the variance at 0.28, and 9% at 0.32.
+test "after a jolt, a swing has to explain eleven twelfths of the variance" {
+  (height, is_learned) = each((0.28, true), (0.32, false))
+  var readings = plus(ringing(1200, 120.0, 0.0), times(ringing(1200, 7.0, 0.0), height))
+  readings[1] = 30.0
+  expect (measure(readings, quiet) is :learned(_)) == is_learned
 }
 
 test "no more than a period is passed over, whatever the sensor's rate" {
