@@ -8,6 +8,14 @@
 - **How faint is "too faint to tell from noise"?** The caller says how far a reading can be off.
   Ringing no larger than that, with the noise on top, spans at most four times as much, so
   readings that span no more than that are too faint.
+- **Which of two vibrations is "the" swing?** Taken as the one that's highest when the readings
+  begin. So a frame's clang that's 15 times as high, and rings for a few of its own periods, can be
+  learned in place of a sway that lasts far longer, and the sway is then left uncancelled. An
+  accelerometer makes that likely. Preferring the one that lasts would instead shape a printer for
+  its table's wobble. A range of expected periods in `Sensor` would settle it.
+- **Should one estimate be able to overrule the rest?** Taken as yes: when no shaper serves them
+  all, the newest wins, so a new load costs one swinging move. But so does one wrong estimate, as
+  from a motor's steady hum. Waiting for a second that agrees would cost a new load two moves.
 
 ## Rules that must always hold
 1. A move ends at exactly the position that I asked for.

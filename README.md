@@ -54,12 +54,12 @@ Set `noise` to the most that a reading strays when the machine is at rest, inclu
 | `:irregular` | The peaks weren't those of one free swing. For example, they grew, or were a ripple on a slower swing. |
 | `:out_of_range` | The period was two ticks or fewer, which commands can't cancel, or over 10^14. |
 
-Only one swing is learned, so a weaker vibration at another frequency isn't cancelled.
+Only one swing is learned, the one that's highest when the readings begin, so a weaker vibration at another frequency isn't cancelled. If a brief, loud clang comes first, start the readings after it. Two vibrations of similar height and period can be learned as one that suits neither. A stray reading in the first few periods can keep anything from being learned from that move.
 
 ## Which shaper is used
 It's the shortest kind that can be tuned to leave, under every estimate kept, at most `tolerance` of the ringing that an unshaped step would. If none can, it's the longest, tuned to as many of the newest estimates as it can serve.
 
-A shaper is tuned to the middle of the estimates if that serves them, and otherwise to the best period and decay that a search finds between their extremes, up to twice the shortest period. It's never detuned just to save a few ticks. The search can miss a tuning that only just serves: by about 1% of the tolerance, or by more if the swing takes only a few ticks or fades noticeably in one.
+A shaper is tuned to the middle of the estimates if that serves them, and otherwise to the best period and decay that a search finds between their extremes, up to twice the shortest period. It's never detuned just to save a few ticks. The search can miss a tuning that only just serves: by about 1% of the tolerance, or by more if the swing takes only a few ticks or fades noticeably in one, where misses of nearly half have been seen. A longer kind is then used, or a `:zvdd` serves fewer of the older estimates.
 
 | Kind | Adds to a move | Error in frequency that it forgives, at 5% |
 |-|-|-|
@@ -102,7 +102,7 @@ Where the proofs stop:
 
 Only tested, on made-up signals and a simulated crane, and not on a real machine:
 - That clear ringing is learned from, even after a jolt, and the estimates are accurate, and that hiss, a swing that's building up, or faint ringing with a jolt or a drift on top, teaches nothing.
-- That a weaker vibration on top, or one that starts later, isn't learned in place of the swing.
+- That a weaker, much faster vibration on top, or one that starts later, isn't learned in place of the swing.
 - That a shaper cancels the swing that it's tuned to, and adds to no other, and that `residual` is what a simulated load is left with.
 - That the shaper gets longer as the estimates disagree, and that a `:zvdd` serves as many of the newest as it can.
 - That no tuning of a shorter kind would serve. That's compared with a grid of tunings, for periods of 20 ticks or more and decays of up to 1.
