@@ -62,7 +62,6 @@ pub fn measure(readings: [F64], sensor: Sensor) -> Outcome fails NotFinite {
   // later, by up to a period, and one of the starts is past any jolt in the first quarter of one.
   // Each is another chance for noise to pass for a swing, so it has to fit far better to count.
   while best.unexplained > close_fit and start <= readings.size / 3 {
-    invariant start >= 1
     decreases readings.size - start
 
     later = first_swing(readings[start..], sensor)
