@@ -1,32 +1,23 @@
 # Notes
 
 ## Open questions
-- **Does "the range of the original commands" include where the move starts?** Taken as yes. A move
-  from 0 with the one command 100 has to pass through the positions between, or it can't be split.
-- **What ends a move?** The caller says so. A command that holds still might be a pause, or a slow
-  move between two whole numbers, and guessing wrong would change the shaper partway through.
-- **How faint is "too faint to tell from noise"?** The caller says how far a reading can be off.
-  Ringing no larger than that, with the noise on top, spans at most four times as much, so
-  readings that span no more than that are too faint.
-- **Which of two vibrations is "the" swing?** Taken as the one that's highest when the readings
-  begin. So a frame's clang that's 15 times as high, and rings for a few of its own periods, can be
-  learned in place of a sway that lasts far longer, and the sway is then left uncancelled. An
-  accelerometer makes that likely. Preferring the one that lasts would instead shape a printer for
-  its table's wobble. A range of expected periods in `Sensor` would settle it.
-- **Should one estimate be able to overrule the rest?** Taken as yes: when no shaper serves them
-  all, the newest wins, so a new load costs one swinging move. But so does one wrong estimate, as
-  from a motor's steady hum. Waiting for a second that agrees would cost a new load two moves.
+None.
 
 ## Rules that must always hold
 1. A move ends at exactly the position that I asked for.
 2. The machine is never sent outside the range of my commands and the position that it started from.
 3. One shaper is used for the whole of a move, whatever is learned meanwhile.
-4. Ringing too faint to tell from noise never alters the estimates.
+4. Ringing too faint to tell from noise never alters the estimates, whatever jolt or clang is on
+   top of it.
 5. Once the swing is known, a shaped move leaves next to no ringing, and shaping never adds to it,
    apart from what rounding to whole positions does.
 6. When the estimates disagree, I get a longer shaper that forgives the difference.
 
 ## Other rules
+- Ringing is too faint to tell from noise if it's no larger than `noise`. With the noise on top,
+  that spans at most four times as much, which is where the limit for `:too_faint` comes from.
+- When no shaper serves all the estimates, the newest wins at once, with no wait for a second that
+  agrees. So a new load costs one swinging move, and so does one wrong estimate.
 - An estimate comes from at most eight and a half periods of the readings, starting a quarter of a
   period before the first of its peaks. The readings may begin at rest, or still settling. But a
   swing isn't learned if it stands out only after a period or more of smaller, clear ringing.

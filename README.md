@@ -54,7 +54,7 @@ Set `noise` to the most that a reading strays when the machine is at rest, inclu
 | `:irregular` | The peaks weren't those of one free swing. For example, they grew, or were a ripple on a slower swing. |
 | `:out_of_range` | The period was two ticks or fewer, which commands can't cancel, or over 10^14. |
 
-Only one swing is learned, the one that's highest when the readings begin, so a weaker vibration at another frequency isn't cancelled. If a brief, loud clang comes first, start the readings after it. Two vibrations of similar height and period can be learned as one that suits neither. A stray reading in the first few periods can keep anything from being learned from that move.
+Only one swing is learned, the one that's highest when the readings begin, so a weaker vibration at another frequency isn't cancelled. If a brief, loud clang comes first, start the readings after it. Two vibrations of similar height and period can be learned as one that suits neither. A stray reading in the first few periods can keep anything from being learned from that move, and so can a strong drift. A sensor that clips hard can give a rough estimate.
 
 ## Which shaper is used
 It's the shortest kind that can be tuned to leave, under every estimate kept, at most `tolerance` of the ringing that an unshaped step would. If none can, it's the longest, tuned to as many of the newest estimates as it can serve.
