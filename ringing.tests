@@ -209,6 +209,50 @@ test "faint ringing isn't let in by a jolt or a drift that widens the span" (see
   expect measure(each(readings, drifting), Sensor { noise: 1.0 }) == :too_few_peaks
 }
 
+test "nor by a later start, which has only the faint ringing left to look at" {
+  var readings = ringing(200, 20.0, 0.0)
+  readings[0] = 50.0
+  expect measure(readings, Sensor { noise: 1.0 }) == :too_few_peaks
+}
+
+// With no hiss on top, the ringing can be nearly twice the noise and still be too faint by itself.
+// It's then a perfect fit, so only the noise keeps it out.
+test "no jolt lets in ringing that's too faint by itself" (
+  period: u8,
+  phase: u8,
+  start: u8,
+  jolt: (i8, [i8?; 3]),
+  height: u8,
+) {
+  sensor = Sensor { noise: each(0.51, 1.0), ticks_per_reading: each(0.5, 3.0) }
+  actual = between(8.0, 100.0, period)
+  var readings = ringing(600, actual, 0.0, F64(phase))
+  expect measure(readings, sensor) == :too_faint
+
+  from = between(0.0, actual, start).to_int_clamped(0, 100)
+  for at, step in [jolt.0] + jolt.1.filter_map(step => step) {
+    readings[from + at] += F64(step) / 128.0 * 10.0.pow(between(0.5, 3.0, height))
+  }
+
+  expect measure(readings, sensor) is not :learned(_)
+}
+
+// The clang isn't faint, so it may be learned.
+test "no clang lets in ringing that's no larger than the noise" (
+  phase: u8,
+  faster: u8,
+  decay: u8,
+  height: u8,
+  seed: Int,
+) {
+  period = 100.0 / between(2.0, 25.0, faster)
+  clang = times(ringing(800, period, between(0.0, 3.0, decay)), 10.0.pow(between(0.0, 3.0, height)))
+  faint = plus(ringing(800, 100.0, 0.0, F64(phase)), hiss(800, each(0.0, 1.0), seed))
+  if measure(plus(faint, clang), Sensor { noise: 1.0 }) is :learned(estimate) {
+    expect (estimate.period / period - 1.0).abs() < 0.2
+  }
+}
+
 test "hiss teaches nothing, even from a sensor that's said to have none" {
   for seed in 0..2000 {
     expect measure(hiss(6 + seed % 100, 1.0, seed), quiet) is :too_few_peaks | :irregular
