@@ -89,7 +89,7 @@ Proved, for every Int position and every shaper:
 - No shaped command leaves the range of the move's start and its commands.
 - A move made by `shape` from rest never takes a larger step than its commands do, in either direction, so it never backs up unless they do.
 - No call changes the shaper of a move that's under way.
-- Readings that span no more than four times `noise` are `:too_faint`. An outcome other than `:learned`, or a failure, changes nothing.
+- Readings that span no more than four times `noise` are `:too_faint`, and no search for a swing, such as one that starts after a jolt, is given a lower `noise` than the sensor's. An outcome other than `:learned`, or a failure, changes nothing.
 - The estimates are the latest `memory` that were learned or remembered, and moving changes none of them. The next move's shaper is the one chosen for them, and is `:unshaped` only if there are none.
 - A `:zv` or a `:zvd` is chosen only if its `residual` is within `tolerance` under every estimate. That's checked on every choice, and the proof is that the check can't be skipped.
 - `push`, `finish`, `shape`, `observe` and `remember` never panic and always end, whatever the readings and estimates, given the memory for the readings and the shaper's length.
@@ -101,7 +101,7 @@ Where the proofs stop:
 - Making a `Sensor`, an `Estimate` or an `Axis` from a number that's out of range, such as a period of 2 or a NaN, is checked at run time, and panics in your code. Test such a number first, as with `Period.of(x)`.
 
 Only tested, on made-up signals and a simulated crane, and not on a real machine:
-- That clear ringing is learned from, even after a jolt, and the estimates are accurate, and that hiss, a swing that's building up, or faint ringing with a jolt or a drift on top, teaches nothing.
+- That clear ringing is learned from, even after a jolt, and the estimates are accurate, and that hiss, a swing that's building up, or faint ringing with a jolt, a clang or a drift on top, teaches nothing.
 - That a weaker, much faster vibration on top, or one that starts later, isn't learned in place of the swing.
 - That a shaper cancels the swing that it's tuned to, and adds to no other, and that `residual` is what a simulated load is left with.
 - That the shaper gets longer as the estimates disagree, and that a `:zvdd` serves as many of the newest as it can.

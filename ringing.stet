@@ -48,6 +48,9 @@ pub spec fn is_faint(readings: [F64], noise: F64) -> Bool {
 pub fn measure(readings: [F64], sensor: Sensor) -> Outcome fails NotFinite {
   claim fails == readings.any(reading => not reading.is_finite())
   claim if succeeds and is_faint(readings, sensor.noise) { result is :too_faint }
+
+  // However the readings are looked at, it's never with less noise than the caller said.
+  claim before first_swing(_, assumed) { assumed.noise >= sensor.noise }
   claim never panics
   claim terminates
 
