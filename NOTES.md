@@ -12,6 +12,7 @@ None.
 5. Once the swing is known, a shaped move leaves next to no ringing, and shaping never adds to it,
    apart from what rounding to whole positions does.
 6. When the estimates disagree, I get a longer shaper that forgives the difference.
+7. When I've given a range of expected periods, no readings ever teach a period outside it.
 
 ## Other rules
 - Ringing is too faint to tell from noise if it's no larger than `noise`. With the noise on top,

@@ -6,6 +6,9 @@ import math { tau }
 // shaper, of a period and a half, within the 2^48 commands that a list can hold.
 pub type Period = F64 where 2.0 < it <= 1.0e14
 
+// It includes both ends.
+pub data PeriodRange { shortest: Period, longest: Period } where shortest <= longest
+
 // The logarithmic decrement: each peak is e^-decay times as high as the one a period before it.
 pub type Decay = F64 where 0.0 <= it <= F64.max_value()
 

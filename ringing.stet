@@ -1,5 +1,5 @@
 // Turns the vibration that was measured after a move into an estimate, or says why it can't.
-import ./estimate { Decay, Estimate, Period }
+import ./estimate { Decay, Estimate, Period, PeriodRange }
 import ./peaks { Peak }
 import ./wave { Wave }
 
@@ -7,8 +7,13 @@ pub type Noise = F64 where 0.0 <= it <= F64.max_value()
 pub type Interval = F64 where 0.0 < it <= F64.max_value()
 
 // `noise` is the most that a reading may be off by, in the readings' own unit. `ticks_per_reading`
-// is 0.5 for a sensor that's read twice for each command.
-pub data Sensor { noise: Noise, ticks_per_reading: Interval = 1.0 }
+// is 0.5 for a sensor that's read twice for each command. `expected_periods` is in ticks, whatever
+// the sensor's rate.
+pub data Sensor {
+  noise: Noise,
+  ticks_per_reading: Interval = 1.0,
+  expected_periods: PeriodRange? = none,
+}
 
 pub type Outcome =
   | learned(Estimate)

@@ -17,6 +17,7 @@ import ./shaper
 
 pub type Estimate = estimate.Estimate
 pub type Period = estimate.Period
+pub type PeriodRange = estimate.PeriodRange
 pub type Decay = estimate.Decay
 
 pub type Sensor = ringing.Sensor
