@@ -1,7 +1,21 @@
 // A sensor with a range of expected periods, as a user sees it.
 import sim
 import tasks
-import wobble { PeriodRange, Sensor }
+import wobble { Axis, Estimate, Outcome, PeriodRange, Sensor }
+import ../signals { plus, ringing, times }
+
+const usual = PeriodRange { shortest: 100.0, longest: 400.0 }
+const sensor = Sensor { noise: 0.01, expected_periods: usual }
+const sway = Estimate { period: 200.0, decay: 0.05 }
+
+fn ring(period: F64, decay: F64, height: F64, size: Size = 1200) -> List<F64> {
+  times(ringing(size, period, decay), height)
+}
+
+// Says whether the period that was learned is within 1% of this one.
+fn is_about(outcome: Outcome, period: F64) -> Bool {
+  outcome is :learned(swing) and (swing.period / period - 1.0).abs() < 0.01
+}
 
 fn is_allowed(shortest: F64, longest: F64) -> Bool {
   _ = tasks.isolated(() => PeriodRange { shortest, longest }) catch _ { return false }
@@ -15,4 +29,28 @@ test "a range is optional, and a bad one panics in the code that makes it" {
   expect not is_allowed(100.0, 99.9)
   expect not is_allowed(each(2.0, F64.nan()), 400.0)
   expect not is_allowed(100.0, each(1.1e14, F64.infinity(), F64.nan()))
+}
+
+test "once the sway is cancelled, the clang that's left isn't learned" {
+  var axis = Axis(0, sensor)
+  axis.remember(sway)
+  expect axis.observe(plus(ring(200.0, 0.05, 0.005), ring(10.0, 0.3, 0.5))) == :out_of_range
+  expect axis.estimates == [sway]
+  expect axis.shaper().kind == :zv and axis.shaper().length == 100
+}
+
+test "a swing that's too slow isn't learned, but it can be remembered" {
+  var axis = Axis(0, sensor)
+  expect axis.observe(ring(500.0, 0.05, 1.0, 3000)) == :out_of_range
+  expect axis.estimates.is_empty()
+
+  axis.remember(Estimate { period: 500.0, decay: 0.05 })
+  expect axis.estimates.size == 1
+  expect axis.shaper().kind == :zv and axis.shaper().length == 250
+}
+
+test "the range is in ticks, whatever the sensor's rate" {
+  var axis = Axis(0, Sensor { ..sensor, ticks_per_reading: 2.0 })
+  expect is_about(axis.observe(ring(60.0, 0.05, 1.0)), 120.0)
+  expect axis.observe(ring(240.0, 0.05, 1.0)) == :out_of_range
 }
