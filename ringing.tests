@@ -1,4 +1,4 @@
-import ./signals { hiss, plus, ringing, times }
+import ./signals { between, hiss, plus, ringing, times }
 
 const quiet = Sensor { noise: 0.0 }
 
@@ -109,9 +109,6 @@ test "a faster vibration isn't learned from a top of the main swing" {
 
   expect measure(readings, Sensor { noise: 0.01 }) == :irregular
 }
-
-// A number from `low` to `high`, for a drawn byte.
-fn between(low: F64, high: F64, drawn: u8) -> F64 { low + (high - low) * F64(drawn) / 255.0 }
 
 // The readings may be too short for the swing, or it may fade until the vibration is the larger.
 // Learning nothing is right then, and learning the vibration never is.

@@ -19,3 +19,6 @@ pub fn hiss(size: Size, noise: F64, seed: Int) -> List<F64> {
 pub fn plus(a: [F64], b: [F64]) -> List<F64> { List.filled_by(a.size, at => a[at] + b[at]) }
 
 pub fn times(readings: [F64], factor: F64) -> List<F64> { readings.map(value => value * factor) }
+
+// A number from `low` to `high`, for a drawn byte.
+pub fn between(low: F64, high: F64, drawn: u8) -> F64 { low + (high - low) * F64(drawn) / 255.0 }

@@ -187,6 +187,10 @@ pub fn Axis.shape(edit self, commands: [Int]) -> List<Int> {
 pub fn Axis.observe(edit self, readings: [F64]) -> Outcome fails NotFinite {
   claim fails == readings.any(reading => not reading.is_finite())
   claim if succeeds and ringing.is_faint(readings, old @sensor.noise) { result is :too_faint }
+  claim if succeeds and result is :learned(swing) and old @sensor.expected_periods is some(range) {
+    range.shortest <= swing.period <= range.longest
+  }
+
   claim if succeeds and result is :learned(swing) {
     identical(@estimates, (old self).estimates_with(swing))
       and identical(@estimates.last(), some(swing))

@@ -2,7 +2,7 @@
 import sim
 import tasks
 import wobble { Axis, Estimate, Outcome, PeriodRange, Sensor }
-import ../signals { plus, ringing, times }
+import ../signals { between, plus, ringing, times }
 
 const usual = PeriodRange { shortest: 100.0, longest: 400.0 }
 const sensor = Sensor { noise: 0.01, expected_periods: usual }
@@ -10,6 +10,15 @@ const sway = Estimate { period: 200.0, decay: 0.05 }
 
 fn ring(period: F64, decay: F64, height: F64, size: Size = 1200) -> List<F64> {
   times(ringing(size, period, decay), height)
+}
+
+fn observed(readings: [F64], with_sensor: Sensor) -> Outcome {
+  var axis = Axis(0, with_sensor)
+  axis.observe(readings)
+}
+
+fn expecting(shortest: F64, longest: F64, noise: F64 = 0.01) -> Sensor {
+  Sensor { noise, expected_periods: PeriodRange { shortest, longest } }
 }
 
 // Says whether the period that was learned is within 1% of this one.
@@ -53,4 +62,40 @@ test "the range is in ticks, whatever the sensor's rate" {
   var axis = Axis(0, Sensor { ..sensor, ticks_per_reading: 2.0 })
   expect is_about(axis.observe(ring(60.0, 0.05, 1.0)), 120.0)
   expect axis.observe(ring(240.0, 0.05, 1.0)) == :out_of_range
+}
+
+test "the range includes both ends, and an estimate isn't moved to fit it" {
+  readings = ring(15.0, 0.05, 1.0)
+  :learned(swing) = observed(readings, Sensor { noise: 0.01 }) else panic("it's clean ringing")
+  expect observed(readings, expecting(swing.period, swing.period)) == :learned(swing)
+  expect observed(readings, each(expecting(15.001, 400.0), expecting(3.0, 14.999))) == :out_of_range
+  expect observed(ring(each(99.99, 400.01), 0.05, 1.0), sensor) == :out_of_range
+}
+
+// The readings are two vibrations of any periods and heights.
+test "a range keeps what's learned without it if that's within it, and nothing else gets in" (
+  first: (u8, u8, u8),
+  second: (u8, u8, u8),
+  from: u8,
+  ratio: u8,
+) {
+  var readings = List.filled(600, 0.0)
+  for (period, decay, height) in [first, second] {
+    vibration = ringing(600, 2.0.pow(between(2.0, 8.0, period)), between(0.0, 1.0, decay))
+    readings = plus(readings, times(vibration, 10.0.pow(between(-2.5, 1.5, height))))
+  }
+
+  shortest = 2.0.pow(between(1.1, 8.0, from))
+  longest = shortest * between(1.0, 10.0, ratio)
+  ranged = Sensor { ..expecting(shortest, longest), ticks_per_reading: each(0.4, 1.0, 2.0) }
+  with_range = observed(readings, ranged)
+  without = observed(readings, Sensor { ..ranged, expected_periods: none })
+
+  if without is :learned(swing) and shortest <= swing.period <= longest {
+    expect with_range == without
+  } else if with_range is :learned(swing) {
+    expect shortest <= swing.period <= longest
+  } else {
+    expect with_range == if without is :learned(_) { :out_of_range } else { without }
+  }
 }
