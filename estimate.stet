@@ -9,6 +9,8 @@ pub type Period = F64 where 2.0 < it <= 1.0e14
 // It includes both ends.
 pub data PeriodRange { shortest: Period, longest: Period } where shortest <= longest
 
+pub fn PeriodRange.has(self, period: Period) -> Bool { @shortest <= period <= @longest }
+
 // The logarithmic decrement: each peak is e^-decay times as high as the one a period before it.
 pub type Decay = F64 where 0.0 <= it <= F64.max_value()
 

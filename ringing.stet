@@ -20,7 +20,7 @@ pub type Outcome =
   | too_faint      // The readings could be noise alone.
   | too_few_peaks  // The readings end, or the ringing dies, before four clear peaks.
   | irregular      // There are peaks, but not those of one swing that's been left to itself.
-  | out_of_range   // The period isn't a Period, as when it's two ticks or fewer.
+  | out_of_range   // The period isn't an expected one, or isn't a Period at all.
 
 // The reading at this index is infinite or NaN.
 pub data NotFinite { index: Size }
@@ -53,6 +53,9 @@ pub spec fn is_faint(readings: [F64], noise: F64) -> Bool {
 pub fn measure(readings: [F64], sensor: Sensor) -> Outcome fails NotFinite {
   claim fails == readings.any(reading => not reading.is_finite())
   claim if succeeds and is_faint(readings, sensor.noise) { result is :too_faint }
+  claim if succeeds and result is :learned(swing) and sensor.expected_periods is some(range) {
+    range.has(swing.period)
+  }
 
   // However the readings are looked at, it's never with less noise than the caller said.
   claim before first_swing(_, assumed) { assumed.noise >= sensor.noise }
@@ -62,6 +65,15 @@ pub fn measure(readings: [F64], sensor: Sensor) -> Outcome fails NotFinite {
   if readings.find_where(reading => not reading.is_finite()) is some(index) {
     fail NotFinite { index }
   }
+
+  highest = highest_swing(readings, sensor)
+  range = sensor.expected_periods else return highest
+  if highest is :learned(swing) and not range.has(swing.period) { :out_of_range } else { highest }
+}
+
+// Measures the vibration that's highest when the readings begin, whatever its period.
+fn highest_swing(readings: [F64], sensor: Sensor) -> Outcome {
+  claim if is_faint(readings, sensor.noise) { result is :too_faint }
 
   var best = first_swing(readings, sensor), start = 1
   if best.outcome is :too_faint { return :too_faint }
