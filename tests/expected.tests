@@ -99,3 +99,15 @@ test "a range keeps what's learned without it if that's within it, and nothing e
     expect with_range == if without is :learned(_) { :out_of_range } else { without }
   }
 }
+
+test "the sway is learned from under a clang, whether that dies away or keeps going" {
+  var axis = Axis(0, sensor)
+  clang = each(ring(10.0, 0.3, 8.0), ring(16.0, 0.0, 30.0))
+  expect is_about(axis.observe(plus(ring(200.0, 0.05, 1.0), clang)), 200.0)
+  expect axis.shaper().kind == :zv and axis.shaper().residual(sway) < 0.05
+}
+
+test "with no range, the clang is learned, since it's the highest" {
+  readings = plus(ring(200.0, 0.05, 1.0), ring(10.0, 0.3, 8.0))
+  expect is_about(observed(readings, Sensor { noise: 0.01 }), 10.0)
+}
