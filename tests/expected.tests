@@ -2,7 +2,7 @@
 import sim
 import tasks
 import wobble { Axis, Estimate, Outcome, PeriodRange, Sensor }
-import ../signals { between, plus, ringing, times }
+import ../signals { between, hiss, plus, ringing, times }
 
 const usual = PeriodRange { shortest: 100.0, longest: 400.0 }
 const sensor = Sensor { noise: 0.01, expected_periods: usual }
@@ -110,4 +110,116 @@ test "the sway is learned from under a clang, whether that dies away or keeps go
 test "with no range, the clang is learned, since it's the highest" {
   readings = plus(ring(200.0, 0.05, 1.0), ring(10.0, 0.3, 8.0))
   expect is_about(observed(readings, Sensor { noise: 0.01 }), 10.0)
+}
+
+// A faster vibration that's within README.md's limits. Times are in readings here.
+data Clang { period: u8, decay: u8?, height: u8, phase: u8 }
+
+fn Clang.readings(self, size: Size, shortest: F64) -> List<F64> {
+  decay = between(0.0, 2.0, @decay else 0)
+  clang = ringing(size, between(shortest / 5.0, 4.0, @period), decay, F64(@phase))
+  times(clang, 30.0.pow(between(1.0, -0.3, @height)))
+}
+
+// The sensor has as much hiss as README.md allows: a fifth of what's left after four periods.
+test "no faster vibration within the limits hides a clear swing" (
+  rate: u8,
+  period: u8,
+  decay: u8,
+  phase: u8,
+  clang: Clang,
+  seed: Int,
+) {
+  shortest = between(20.0, 60.0, rate)
+  actual = shortest * between(1.03, 3.9, period)
+  fading = between(0.0, 1.0, decay)
+  size = (4.0 * actual).ceil().to_int_clamped(0, 1000)
+  noise = (-4.0 * fading).exp() / 5.0
+  swing = plus(ringing(size, actual, fading, F64(phase)), hiss(size, noise, seed))
+
+  ticks_per_reading = each(0.25, 3.0)
+  ranged = expecting(shortest * ticks_per_reading, 4.0 * shortest * ticks_per_reading, noise)
+  readings = plus(swing, clang.readings(size, shortest))
+  outcome = observed(readings, Sensor { ..ranged, ticks_per_reading })
+  expect outcome is :learned(found)
+    and (found.period / (actual * ticks_per_reading) - 1.0).abs() < 0.03
+    and (found.decay - fading).abs() < 0.15
+}
+
+test "at all of the limits at once, the estimate is close" {
+  (shortest, faster) = each((20.0, 4.0), (20.7, 4.14), (100.0, 20.0), (100.0, 19.0), (100.0, 4.0))
+  actual = shortest * each(1.002, 3.99)
+  size = (4.0 * actual).ceil().to_int_clamped(0, 2000)
+  swing = ringing(size, actual, 0.05, each(0.0, 1.6, 3.0))
+  readings = plus(swing, ring(faster, each(0.0, 0.3), 30.0, size))
+  expect observed(readings, expecting(shortest, 4.0 * shortest)) is :learned(found)
+    and (found.period / actual - 1.0).abs() < 0.001
+    and (found.decay - 0.05).abs() < 0.005
+}
+
+test "nor do two clangs, a jolt as well, or the sensor's unit and bias hide the sway" {
+  clanging = plus(ring(200.0, 0.05, 1.0), ring(10.0, 0.3, 8.0))
+  var jolted = copy clanging
+  jolted[30] = 1000.0
+  readings = each(
+    plus(clanging, ring(17.0, 0.0, 12.0)),
+    jolted,
+    clanging.map(reading => reading - 1.0e6),
+    times(clanging, 1.0e-300),
+    times(clanging, F64.max_value() / 9.0),
+  )
+
+  expect is_about(observed(readings, expecting(100.0, 400.0, noise: 0.0)), 200.0)
+}
+
+test "a swing that's under a clang has to be within the range too" {
+  readings = plus(ring(each(90.0, 99.0, 404.0), 0.05, 1.0, 2400), ring(10.0, 0.0, 8.0, 2400))
+  expect observed(readings, sensor) == :out_of_range
+}
+
+test "with a range, a jolt still doesn't let faint ringing in" {
+  var readings = ring(20.0, 0.0, 1.0, 200)
+  readings[0] = 50.0
+  var axis = Axis(0, each(Sensor { noise: 1.0 }, expecting(10.0, 40.0, noise: 1.0)))
+  expect axis.observe(readings) == :too_few_peaks
+  expect axis.estimates.is_empty()
+}
+
+// Noise that keeps time with the ringing is the worst, and with it the readings span nearly four
+// times the noise.
+test "faint ringing is never learned from under a clang and a jolt" (
+  period: u8,
+  phase: u8,
+  clang: Clang,
+  loudness: u8,
+  jolt: (u8, i8)?,
+  seed: Int,
+) {
+  faint = ringing(600, between(40.0, 160.0, period), 0.0, F64(phase))
+  noise = each(hiss(600, 1.0, seed), times(faint, 0.99), faint.map(reading => reading.sign()))
+  louder = times(clang.readings(600, 40.0), 10.0.pow(between(1.0, 7.0, loudness)))
+  var readings = plus(plus(faint, noise), louder)
+  if jolt is some((at, height)) { readings[at] += 10.0 * F64(height) }
+  expect observed(readings, expecting(40.0, 160.0, noise: 1.0)) is not :learned(_)
+}
+
+test "a clang alone teaches nothing, even from a sensor that's said to have no noise" (
+  period: u8,
+  decay: u8?,
+) {
+  readings = ringing(600, between(2.0, 39.0, period), between(0.0, 0.3, decay else 0))
+  expect observed(readings, expecting(40.0, 400.0, noise: 0.0)) is not :learned(_)
+}
+
+test "and nor does hiss, with or without a clang" {
+  for seed in 0..500 {
+    size = 60 + seed % 140
+    readings = plus(hiss(size, 1.0, seed), ring(4.0, 0.1, F64(seed % 2 * 30), size))
+    expect observed(readings, expecting(20.0, 200.0, noise: 0.0)) is not :learned(_)
+  }
+}
+
+test "a swing that's being driven isn't learned from under a clang" {
+  readings = plus(ring(200.0, -0.3, 1.0), ring(10.0, 0.0, 30.0))
+  expect observed(readings, sensor) == :out_of_range
 }
