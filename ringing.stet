@@ -1,6 +1,7 @@
 // Turns the vibration that was measured after a move into an estimate, or says why it can't.
 import ./estimate { Decay, Estimate, Period, PeriodRange }
 import ./peaks { Peak }
+import ./smoothing
 import ./wave { Wave }
 
 pub type Noise = F64 where 0.0 <= it <= F64.max_value()
@@ -68,7 +69,31 @@ pub fn measure(readings: [F64], sensor: Sensor) -> Outcome fails NotFinite {
 
   highest = highest_swing(readings, sensor)
   range = sensor.expected_periods else return highest
-  if highest is :learned(swing) and not range.has(swing.period) { :out_of_range } else { highest }
+  if highest is :too_faint { return :too_faint }
+  if highest is :learned(swing) and range.has(swing.period) { return highest }
+
+  if swing_under_clang(readings, sensor, range.shortest) is some(swing)
+      and range.has(swing.period) {
+    return :learned(swing)
+  }
+
+  if highest is :learned(_) { :out_of_range } else { highest }
+}
+
+// Measures the swing that's left when what's much faster than `shortest` has been averaged out.
+fn swing_under_clang(readings: [F64], sensor: Sensor, shortest: Period) -> Estimate? {
+  averages = smoothing.averages(readings, shortest / sensor.ticks_per_reading)
+
+  // What's left of the clang counts as noise. At the averages' slower rate it can look like a swing
+  // of any period, and it could lift faint ringing over the limit.
+  (low, high) = try extremes(readings)
+  leftover = smoothing.leak * (high / 2.0 - low / 2.0).abs()
+  averaged = Sensor {
+    noise: try Noise.of(sensor.noise + leftover),
+    ticks_per_reading: try Interval.of(shortest / smoothing.averages_per_period),
+  }
+
+  if highest_swing(averages, averaged) is :learned(swing) { swing } else { none }
 }
 
 // Measures the vibration that's highest when the readings begin, whatever its period.

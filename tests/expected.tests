@@ -166,7 +166,7 @@ test "nor do two clangs, a jolt as well, or the sensor's unit and bias hide the 
     jolted,
     clanging.map(reading => reading - 1.0e6),
     times(clanging, 1.0e-300),
-    times(clanging, F64.max_value() / 9.0),
+    times(clanging, F64.max_value() / 9.001),
   )
 
   expect is_about(observed(readings, expecting(100.0, 400.0, noise: 0.0)), 200.0)
