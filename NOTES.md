@@ -32,7 +32,8 @@ None.
   back by over half of the swing's span. A drift one way, or a stray reading, doesn't count.
 - With a range, readings that would teach nothing within it get a second look, with what's much
   faster than the range averaged out. The rules above then apply to the averages, which leave out
-  four tenths of the shortest period at each end. If they teach nothing either, the outcome is the
+  four tenths of the shortest period at each end. The swing that's fitted to them also has to be
+  over twice `noise`, halfway through its periods. If they teach nothing either, the outcome is the
   first look's, or `:out_of_range` if that found a swing.
 - Estimates are forgotten only when newer ones push them out. So if a long shaper leaves the load
   quiet, it stays in use. A new `Axis` starts afresh.

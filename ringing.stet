@@ -67,16 +67,13 @@ pub fn measure(readings: [F64], sensor: Sensor) -> Outcome fails NotFinite {
     fail NotFinite { index }
   }
 
-  highest = highest_swing(readings, sensor)
+  highest = highest_swing(readings, sensor).outcome
   range = sensor.expected_periods else return highest
   if highest is :too_faint { return :too_faint }
   if highest is :learned(swing) and range.has(swing.period) { return highest }
 
-  if swing_under_clang(readings, sensor, range.shortest) is some(swing)
-      and range.has(swing.period) {
-    return :learned(swing)
-  }
-
+  hidden = swing_under_clang(readings, sensor, range.shortest)
+  if hidden is some(swing) and range.has(swing.period) { return :learned(swing) }
   if highest is :learned(_) { :out_of_range } else { highest }
 }
 
@@ -93,15 +90,18 @@ fn swing_under_clang(readings: [F64], sensor: Sensor, shortest: Period) -> Estim
     ticks_per_reading: try Interval.of(shortest / smoothing.averages_per_period),
   }
 
-  if highest_swing(averages, averaged) is :learned(swing) { swing } else { none }
+  // More is left of a slower clang, and it lifts the peaks, so the swing has to be clear by itself.
+  found = highest_swing(averages, averaged)
+  is_clear = 2.0 * found.height > faint_span * averaged.noise
+  if is_clear and found.outcome is :learned(swing) { swing } else { none }
 }
 
 // Measures the vibration that's highest when the readings begin, whatever its period.
-fn highest_swing(readings: [F64], sensor: Sensor) -> Outcome {
-  claim if is_faint(readings, sensor.noise) { result is :too_faint }
+fn highest_swing(readings: [F64], sensor: Sensor) -> Attempt {
+  claim if is_faint(readings, sensor.noise) { result.outcome is :too_faint }
 
   var best = first_swing(readings, sensor), start = 1
-  if best.outcome is :too_faint { return :too_faint }
+  if best.outcome is :too_faint { return best }
 
   // A jolt as the move stops makes false peaks, or bends the true ones. So this starts later and
   // later, by up to a period, and one of the starts is past any jolt in the first quarter of one.
@@ -116,11 +116,11 @@ fn highest_swing(readings: [F64], sensor: Sensor) -> Outcome {
     start *= 4
   }
 
-  best.outcome
+  best
 }
 
-// With no swing, it counts as the loosest fit.
-type Attempt { outcome: Outcome, unexplained: F64 = loosest_fit }
+// With no swing, it counts as the loosest fit. `height` is the swing's, in the readings' unit.
+type Attempt { outcome: Outcome, unexplained: F64 = loosest_fit, height: F64 = 0.0 }
 
 // Measures the swing that the readings begin with.
 fn first_swing(readings: [F64], sensor: Sensor) -> Attempt {
@@ -149,7 +149,8 @@ fn first_swing(readings: [F64], sensor: Sensor) -> Attempt {
     lead_in = scaled[min(first_clear.at, found[0].at)..found[0].at]
     if starts_late(fitted, min_swing, lead_in) { continue }
 
-    return Attempt { outcome: in_ticks(fitted, sensor), unexplained: fitted.unexplained(stretch) }
+    (unexplained, height) = fitted.unexplained_and_height(stretch)
+    return Attempt { outcome: in_ticks(fitted, sensor), unexplained, height: height * scale }
   }
 
   Attempt { outcome }

@@ -34,6 +34,12 @@ pub fn through_peaks(readings: [F64], found: [Peak]) -> Wave {
 // phase and level suit them best.
 pub fn Wave.unexplained(self, readings: [F64]) -> F64 { fit(readings, 0, self).unexplained }
 
+// The same share, and the height of the wave that suits the readings, halfway through them.
+pub fn Wave.unexplained_and_height(self, readings: [F64]) -> (F64, F64) {
+  Fit { cosine, sine, unexplained } = fit(readings, 0, self)
+  (unexplained, cosine.hypot(sine) * (-@fade * F64(readings.size - 1) / 2.0).exp())
+}
+
 type Top { time: F64, height: F64 }
 
 // The highest reading is a poor guide to a peak: it's on a whole sample, and noise moves it far

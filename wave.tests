@@ -21,5 +21,11 @@ test "a wave explains its own readings, and not another's" {
   expect wave.unexplained(sampled(Wave { ..wave, half_period: 7.0 }, 1.0)) > 0.9
 }
 
+test "a wave's height is taken halfway through the readings" {
+  wave = Wave { half_period: 10.0, fade: 0.01 }
+  (_, height) = wave.unexplained_and_height(sampled(wave, each(0.0, 1.0))[..101])
+  expect (height - (-0.5).exp()).abs() < 1.0e-12
+}
+
 expect slope([1.0, 3.0, 5.0, 7.0]) == 2.0
 expect slope([0.0, 5.0, 0.0]) == 0.0

@@ -203,6 +203,25 @@ test "faint ringing is never learned from under a clang and a jolt" (
   expect observed(readings, expecting(40.0, 160.0, noise: 1.0)) is not :learned(_)
 }
 
+// Averaging leaves some of a clang that's this slow, and that lifts the ringing's peaks.
+test "nor from under a clang that's beyond the limits" (period: u8, faster: u8, height: u8) {
+  faint = ring(between(42.0, 150.0, period), 0.0, 1.9, 600)
+  expect observed(faint, Sensor { noise: 1.0 }) == :too_faint
+
+  clang = ring(40.0 / between(2.0, 5.0, faster), 0.0, between(3.0, 30.0, height), 600)
+  expect observed(plus(faint, clang), expecting(40.0, 160.0, noise: 1.0)) is not :learned(_)
+}
+
+test "such as one that's only three times as fast as the shortest period" {
+  readings = plus(ring(64.4, 0.0, 1.9, 600), ring(13.55, 0.0, 6.07, 600))
+  expect observed(readings, expecting(40.0, 160.0, noise: 1.0)) == :out_of_range
+}
+
+test "but ringing that's three times the noise is clear, even at the shortest period" {
+  readings = plus(ringing(404, 101.0, 0.0, F64(each(0..21)) * 0.3), ring(20.0, 0.0, 30.0, 404))
+  expect is_about(observed(readings, expecting(100.0, 400.0, noise: 1.0 / 3.0)), 101.0)
+}
+
 test "a clang alone teaches nothing, even from a sensor that's said to have no noise" (
   period: u8,
   decay: u8?,
