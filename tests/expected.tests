@@ -185,8 +185,8 @@ test "with a range, a jolt still doesn't let faint ringing in" {
   expect axis.estimates.is_empty()
 }
 
-// Noise that keeps time with the ringing is the worst, and with it the readings span nearly four
-// times the noise.
+// Noise that keeps time with the ringing takes it right to the limit, where the least ripple makes
+// it count with no range. That answer has to stand, but looking under the clang mustn't add to it.
 test "faint ringing is never learned from under a clang and a jolt" (
   period: u8,
   phase: u8,
@@ -196,11 +196,31 @@ test "faint ringing is never learned from under a clang and a jolt" (
   seed: Int,
 ) {
   faint = ringing(600, between(40.0, 160.0, period), 0.0, F64(phase))
-  noise = each(hiss(600, 1.0, seed), times(faint, 0.99), faint.map(reading => reading.sign()))
+  (noise, keeps_time) = each(
+    (hiss(600, 1.0, seed), false),
+    (times(faint, 0.99), true),
+    (faint.map(reading => reading.sign()), true),
+  )
+
   louder = times(clang.readings(600, 40.0), 10.0.pow(between(1.0, 7.0, loudness)))
   var readings = plus(plus(faint, noise), louder)
   if jolt is some((at, height)) { readings[at] += 10.0 * F64(height) }
-  expect observed(readings, expecting(40.0, 160.0, noise: 1.0)) is not :learned(_)
+  outcome = observed(readings, expecting(40.0, 160.0, noise: 1.0))
+  expect outcome is not :learned(_)
+    or (keeps_time and outcome == observed(readings, Sensor { noise: 1.0 }))
+}
+
+// NOTES.md has an open question about this.
+test "readings that are only just too faint can count once a clang widens them, as with no range" {
+  wave = ringing(600, 40.0, 0.0)
+  (faint, clang) = each(
+    (plus(wave, wave.map(reading => reading.sign())), ring(8.0, 1.1, 14.2, 600)),
+    (times(wave, 1.9), ring(7.0, 0.0, 0.5, 600)),
+  )
+
+  noisy = each(Sensor { noise: 1.0 }, expecting(30.0, 160.0, noise: 1.0))
+  expect observed(faint, noisy) == :too_faint
+  expect is_about(observed(plus(faint, clang), noisy), 40.0)
 }
 
 // Averaging leaves some of a clang that's this slow, and that lifts the ringing's peaks.
