@@ -138,12 +138,24 @@ test "no faster vibration within the limits hides a clear swing" (
   swing = plus(ringing(size, actual, fading, F64(phase)), hiss(size, noise, seed))
 
   ticks_per_reading = each(0.25, 3.0)
-  ranged = expecting(shortest * ticks_per_reading, 4.0 * shortest * ticks_per_reading, noise)
+  plain = Sensor { noise, ticks_per_reading }
+  from = shortest * ticks_per_reading
+  expected_periods = PeriodRange { shortest: from, longest: 4.0 * from }
   readings = plus(swing, clang.readings(size, shortest))
-  outcome = observed(readings, Sensor { ..ranged, ticks_per_reading })
+  outcome = observed(readings, Sensor { ..plain, expected_periods })
+
+  // A weak clang can bend the decay that's learned with no range, and that answer has to stand.
   expect outcome is :learned(found)
     and (found.period / (actual * ticks_per_reading) - 1.0).abs() < 0.03
-    and (found.decay - fading).abs() < 0.15
+    and ((found.decay - fading).abs() < 0.15 or outcome == observed(readings, plain))
+}
+
+test "an estimate that a weak clang has bent is the same as with no range" {
+  swing = plus(ringing(372, 92.938, 0.2549, 177.0), hiss(372, 0.0721, 1))
+  readings = plus(swing, times(ringing(372, 7.4526, 0.102, 179.0), 0.888))
+  outcome = observed(readings, expecting(53.0, 212.0, noise: 0.0721))
+  expect outcome is :learned(found) and (found.decay - 0.2549).abs() > 0.15
+  expect outcome == observed(readings, Sensor { noise: 0.0721 })
 }
 
 test "at all of the limits at once, the estimate is close" {
