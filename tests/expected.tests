@@ -169,7 +169,15 @@ test "at all of the limits at once, the estimate is close" {
     and (found.decay - 0.05).abs() < 0.005
 }
 
-test "nor do two clangs, a jolt as well, or the sensor's unit and bias hide the sway" {
+test "a swing with a decay of 2 is found under the loudest clang" {
+  actual = each(103.0, 200.0, 390.0)
+  size = (4.0 * actual).to_int_clamped(0, 2000)
+  swing = ringing(size, actual, 2.0, F64(each(0..7)) * 0.45)
+  readings = plus(swing, ring(each(20.0, 18.0), each(0.0, 0.3), 30.0, size))
+  expect is_about(observed(readings, expecting(100.0, 400.0, noise: 6.0e-5)), actual)
+}
+
+test "the sway isn't hidden by two clangs, a jolt as well, or the sensor's unit and bias" {
   clanging = plus(ring(200.0, 0.05, 1.0), ring(10.0, 0.3, 8.0))
   var jolted = copy clanging
   jolted[30] = 1000.0
