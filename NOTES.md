@@ -1,7 +1,15 @@
 # Notes
 
 ## Open questions
-None.
+- **Should a clang be able to lift readings that are only just too faint?** Taken as yes, since
+  refusing them would change what's learned with no range. Ringing of 1.9 times `noise` is
+  `:too_faint` alone, but is learned with a steady clang of 0.5 on top, as it could be with noise on
+  top. The same goes for ringing as large as `noise`, if the noise keeps time with it. The period is
+  then the ringing's own. Asking every fitted swing for more height would stop this, and would lose
+  some swings that are learned today.
+- **Should a range improve an estimate that's already within it?** Taken as no. So a weak clang can
+  bend an estimate as it does with no range: by up to 3% of the period at a decay of up to 1, and
+  by 9% at up to 2. Under a louder clang, the estimate is within about 1%.
 
 ## Rules that must always hold
 1. A move ends at exactly the position that I asked for.

@@ -44,7 +44,7 @@ A move lasts until you finish it, even if its commands hold still. What's learne
 ## Measuring
 Start the readings once the move's last shaped command has been sent, and take at least two and a half periods at ten or more readings each. Nothing else should move the load meanwhile, since a steady vibration from a motor looks just like a swing with no decay. A slower sensor, down to four readings a period, needs more periods to tell the swing from noise. The readings can be of position, angle or acceleration, in any unit and with any constant bias. A jolt in the first quarter of a period is passed over, if the ringing after it is clean. If they don't come one to a tick, set the sensor's `ticks_per_reading`.
 
-Set `noise` to the most that a reading strays when the machine is at rest, including any hum or slow wander. For Gaussian noise, take three or four standard deviations. If it's set too low, hiss is still turned away, but hum or wander can pass for a swing.
+Set `noise` to the most that a reading strays when the machine is at rest, including any hum or slow wander. For Gaussian noise, take three or four standard deviations. If it's set too low, hiss is still turned away (with a range of expected periods, all but about once in 100,000 tries), but hum or wander can pass for a swing.
 
 | Outcome | Meaning |
 |-|-|
@@ -52,9 +52,31 @@ Set `noise` to the most that a reading strays when the machine is at rest, inclu
 | `:too_faint` | The readings span no more than four times `noise`. This is what a well-shaped move gives. |
 | `:too_few_peaks` | There weren't four evenly spaced crests and troughs that stood clear of the noise. |
 | `:irregular` | The peaks weren't those of one free swing. For example, they grew, or were a ripple on a slower swing. |
-| `:out_of_range` | The period was two ticks or fewer, which commands can't cancel, or over 10^14. |
+| `:out_of_range` | The period was two ticks or fewer, which commands can't cancel, or over 10^14. Or it was outside `expected_periods`, and no swing was found within them. |
 
-Only one swing is learned, the one that's highest when the readings begin, so a weaker vibration at another frequency isn't cancelled. If a brief, loud clang comes first, start the readings after it. Two vibrations of similar height and period can be learned as one that suits neither. A stray reading in the first few periods can keep anything from being learned from that move, and so can a strong drift. A sensor that clips hard can give a rough estimate.
+Only one swing is learned, so a vibration at another frequency isn't cancelled. With no range of expected periods, it's the one that's highest when the readings begin, even if that's a brief, loud clang. Two vibrations of similar height and period can be learned as one that suits neither. A stray reading in the first few periods can keep anything from being learned from that move, and so can a strong drift. A sensor that clips hard can give a rough estimate.
+
+## A range of expected periods
+If the frame rings as a move stops, tell the sensor roughly how your load swings.
+
+```stet
+import motion/wobble { Axis, PeriodRange, Sensor }
+
+fn new_axis() -> Axis {
+  expected_periods = PeriodRange { shortest: 100.0, longest: 400.0 }
+  Axis(0, Sensor { noise: 0.01, expected_periods })
+}
+```
+
+The range is in ticks, whatever `ticks_per_reading` is, and includes both ends. Each end is a `Period`, and `shortest` is no longer than `longest`. `observe` never learns a period outside it, and never moves an estimate to fit it. So leave a few percent to spare, since a swing that's right at one end may be measured just outside. The range doesn't limit `remember`.
+
+If the highest vibration is within the range, it's learned just as it would be with no range. Otherwise a clear swing within the range is found under a faster vibration, whether that dies away or keeps going, up to these limits:
+- The vibration's period is at most a fifth of `shortest`.
+- It's read at least four times a period.
+- It's at most 30 times as high as the swing.
+- The readings cover four of the swing's periods.
+
+A swing is clear if it's still five times `noise` after those four periods, and its decay is at most 2. Fainter ones are often found too, down to about three times `noise`. Beyond the limits, the readings may teach nothing.
 
 ## Which shaper is used
 It's the shortest kind that can be tuned to leave, under every estimate kept, at most `tolerance` of the ringing that an unshaped step would. If none can, it's the longest, tuned to as many of the newest estimates as it can serve.
@@ -90,6 +112,7 @@ Proved, for every Int position and every shaper:
 - A move made by `shape` from rest never takes a larger step than its commands do, in either direction, so it never backs up unless they do.
 - No call changes the shaper of a move that's under way.
 - Readings that span no more than four times `noise` are `:too_faint`, and no search for a swing, such as one that starts after a jolt, is given a lower `noise` than the sensor's. An outcome other than `:learned`, or a failure, changes nothing.
+- With a range of expected periods, no readings teach a period outside it.
 - The estimates are the latest `memory` that were learned or remembered, and moving changes none of them. The next move's shaper is the one chosen for them, and is `:unshaped` only if there are none.
 - A `:zv` or a `:zvd` is chosen only if its `residual` is within `tolerance` under every estimate. That's checked on every choice, and the proof is that the check can't be skipped.
 - `push`, `finish`, `shape`, `observe` and `remember` never panic and always end, whatever the readings and estimates, given the memory for the readings and the shaper's length.
@@ -97,12 +120,13 @@ Proved, for every Int position and every shaper:
 Where the proofs stop:
 - They take a shaper's impulses as they come. Its weights are proved to add up to `total_weight`, and its delays to be within its `length`, but not to be the right ones for the swing.
 - They take `residual` at its word.
-- They say when readings teach nothing, and not that clear ringing teaches anything.
-- Making a `Sensor`, an `Estimate` or an `Axis` from a number that's out of range, such as a period of 2 or a NaN, is checked at run time, and panics in your code. Test such a number first, as with `Period.of(x)`.
+- They say when readings teach nothing, and not that clear ringing teaches anything. That faint ringing stays out when a jolt or a clang widens the span is only tested. A clang can still tip in readings that span nearly four times `noise` without it.
+- Making a `Sensor`, a `PeriodRange`, an `Estimate` or an `Axis` from a number that's out of range, such as a period of 2, a NaN or a `shortest` that's over `longest`, is checked at run time, and panics in your code. Test such a number first, as with `Period.of(x)`.
 
 Only tested, on made-up signals and a simulated crane, and not on a real machine:
 - That clear ringing is learned from, even after a jolt, and the estimates are accurate, and that hiss, a swing that's building up, or faint ringing with a jolt, a clang or a drift on top, teaches nothing.
 - That a weaker, much faster vibration on top, or one that starts later, isn't learned in place of the swing.
+- That with a range, a clear swing is found under a faster vibration, and what's learned within the range without one is unchanged.
 - That a shaper cancels the swing that it's tuned to, and adds to no other, and that `residual` is what a simulated load is left with.
 - That the shaper gets longer as the estimates disagree, and that a `:zvdd` serves as many of the newest as it can.
 - That no tuning of a shorter kind would serve. That's compared with a grid of tunings, for periods of 20 ticks or more and decays of up to 1.
