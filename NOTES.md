@@ -1,30 +1,30 @@
 # Notes
 
 ## Open questions
-- **Should a clang be able to lift readings that are only just too faint?** Taken as yes, since
-  refusing them would change what's learned with no range. Ringing of 1.9 times `noise` is
-  `:too_faint` alone, but is learned with a steady clang of 0.5 on top, as it could be with noise on
-  top. The same goes for ringing as large as `noise`, if the noise keeps time with it. The period is
-  then the ringing's own. Asking every fitted swing for more height would stop this, and would lose
-  some swings that are learned today.
-- **Should a range improve an estimate that's already within it?** Taken as no. So a weak clang can
-  bend an estimate as it does with no range: by up to 3% of the period at a decay of up to 1, and
-  by 9% at up to 2. Under a louder clang, the estimate is within about 1%.
+None.
 
 ## Rules that must always hold
 1. A move ends at exactly the position that I asked for.
 2. The machine is never sent outside the range of my commands and the position that it started from.
-3. One shaper is used for the whole of a move, whatever is learned meanwhile.
+3. One shaper is used for the whole of a move, whichever swing is learned meanwhile.
 4. Ringing too faint to tell from noise never alters the estimates, whatever jolt or clang is on
-   top of it.
+   top of it, and however loud the other swing is.
 5. Once the swing is known, a shaped move leaves next to no ringing, and shaping never adds to it,
    apart from what rounding to whole positions does.
 6. When the estimates disagree, I get a longer shaper that forgives the difference.
-7. When I've given a range of expected periods, no readings ever teach a period outside it.
+7. When I've given a range of expected periods, no readings ever teach a swing a period outside its
+   own range.
+8. Learning or supplying an estimate for one swing never changes the other's estimates.
 
 ## Other rules
 - Ringing is too faint to tell from noise if it's no larger than `noise`. With the noise on top,
   that spans at most four times as much, which is where the limit for `:too_faint` comes from.
+- A clang can lift readings that are only just too faint, as noise can. Ringing of 1.9 times `noise`
+  is `:too_faint` alone, but is learned with a steady clang of 0.5 on top. The same goes for ringing
+  as large as `noise`, if the noise keeps time with it. The period is then the ringing's own.
+- A range doesn't improve an estimate that's already within it. So a weak clang can bend an estimate
+  as it does with no range: by up to 3% of the period at a decay of up to 1, and by 9% at up to 2.
+  Under a louder clang, the estimate is within about 1%.
 - When no shaper serves all the estimates, the newest wins at once, with no wait for a second that
   agrees. So a new load costs one swinging move, and so does one wrong estimate.
 - An estimate comes from at most eight and a half periods of the readings, starting a quarter of a
@@ -43,6 +43,12 @@
   four tenths of the shortest period at each end. The swing that's fitted to them also has to be
   over twice `noise`, halfway through its periods. If they teach nothing either, the outcome is the
   first look's, or `:out_of_range` if that found a swing.
+- A fast range needs a slow one, and has to end below it. One set of readings teaches each swing at
+  most one estimate, and counts as learned if it teaches either.
+- Each swing keeps its own latest `memory` estimates, and gets the kind and tuning that they'd get
+  alone. A supplied estimate is the fast swing's if its period is at most the fast range's longest.
+- A move goes through both swings' shapers as one, and each command is rounded once. The whole
+  leaves no more of a swing than its own shaper would, give or take a millionth.
 - Estimates are forgotten only when newer ones push them out. So if a long shaper leaves the load
   quiet, it stays in use. A new `Axis` starts afresh.
 - A shaped command that's exactly halfway between two whole numbers is rounded up.
