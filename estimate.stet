@@ -2,8 +2,8 @@
 // command to the next.
 import math { tau }
 
-// Commands can't cancel a swing that takes two ticks or fewer. The upper limit keeps the longest
-// shaper, of a period and a half, within the 2^48 commands that a list can hold.
+// Commands can't cancel a swing that takes two ticks or fewer. The upper limit keeps one swing's
+// longest shaper, of a period and a half, within the 2^48 commands that a list can hold.
 pub type Period = F64 where 2.0 < it <= 1.0e14
 
 // It includes both ends.

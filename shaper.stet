@@ -18,9 +18,11 @@ pub table Kind | stages: Int {
   zvdd         | 3
 }
 
-// `length` is the number of ticks that the shaper adds to a move.
+// `length` is the number of ticks that the shaper adds to a move. With two swings, `kind` is the
+// slow one's, and `impulses` and `length` are those of both together.
 pub type Shaper {
   pub readonly kind: Kind,
+  pub readonly fast_kind: Kind = :unshaped,
   pub readonly impulses: List<Impulse>,
   pub readonly length: Size,
 }
@@ -33,7 +35,7 @@ pub fn Shaper.unshaped() -> Shaper {
 }
 
 pub fn Shaper.new(kind: Kind, swing: Estimate) -> Shaper {
-  claim result.kind == kind
+  claim result.kind == kind and result.fast_kind == :unshaped
   claim never panics
   claim terminates
   tested claim kind == :unshaped or result.residual(swing) < 1.0e-7
@@ -50,6 +52,54 @@ pub fn Shaper.new(kind: Kind, swing: Estimate) -> Shaper {
   // This doesn't depend on the weights. In a swing that dies very fast they round to 0, and it's
   // the wait that ends the ringing.
   length: Size = kind.stages * stage_length
+
+  Shaper { kind, impulses: rounded(parts, length), length }
+}
+
+// Makes one shaper of two. Each copy that one makes is delayed and scaled by each of the other's,
+// so the share of any ringing that's left is the product of theirs.
+pub fn combine(slow: Shaper, fast: Shaper) -> Shaper {
+  proved require slow.length <= 1 << 48 and fast.length <= 1 << 48
+
+  claim result.kind == slow.kind and result.fast_kind == fast.kind
+  claim result.length == slow.length + fast.length
+
+  length: Size = slow.length + fast.length
+  impulses = rounded(convolve(slow.parts(), fast.parts()), length)
+  Shaper { kind: slow.kind, fast_kind: fast.kind, impulses, length }
+}
+
+// The ringing that a shaped step leaves in a load that swings like this, as a share of what the
+// same step leaves unshaped.
+pub fn Shaper.residual(self, swing: Estimate) -> F64 {
+  var cosine = 0.0, sine = 0.0
+  for impulse in @impulses {
+    age = F64(@length - impulse.delay)
+    height = F64(impulse.weight) / F64(whole) * swing.left_after(age)
+
+    // A slow swing's delays can be trillions of a fast one's periods, which would leave the phase
+    // few correct digits. One swing's shaper doesn't need this, and it would change its last
+    // digits.
+    ticks = if @fast_kind == :unshaped { age } else { age % swing.period }
+    cosine += height * (swing.frequency() * ticks).cos()
+    sine += height * (swing.frequency() * ticks).sin()
+  }
+
+  cosine.hypot(sine)
+}
+
+// An impulse before its weight is rounded.
+type Part { delay: Size, share: F64 }
+
+fn Shaper.parts(self) -> List<Part> {
+  @impulses.map(impulse => Part { delay: impulse.delay, share: F64(impulse.weight) / F64(whole) })
+}
+
+fn rounded(parts: [Part], length: Size) -> List<Impulse> {
+  proved require every part in parts { part.delay <= length }
+
+  claim result.sum(impulse => impulse.weight) == whole
+  claim every impulse in result { impulse.delay <= length }
 
   // The delayed parts are rounded down, and the one that isn't delayed gets the rest.
   var impulses = List<Impulse>(), rest: Weight = whole
@@ -71,25 +121,8 @@ pub fn Shaper.new(kind: Kind, swing: Estimate) -> Shaper {
   }
 
   impulses.insert(0, Impulse { delay: 0, weight: rest })
-  Shaper { kind, impulses, length }
+  impulses
 }
-
-// The ringing that a shaped step leaves in a load that swings like this, as a share of what the
-// same step leaves unshaped.
-pub fn Shaper.residual(self, swing: Estimate) -> F64 {
-  var cosine = 0.0, sine = 0.0
-  for impulse in @impulses {
-    age = F64(@length - impulse.delay)
-    height = F64(impulse.weight) / F64(whole) * swing.left_after(age)
-    cosine += height * (swing.frequency() * age).cos()
-    sine += height * (swing.frequency() * age).sin()
-  }
-
-  cosine.hypot(sine)
-}
-
-// An impulse before its weight is rounded.
-type Part { delay: Size, share: F64 }
 
 // A command, and an echo of it half a period later that cancels its ringing. Half a period seldom
 // ends on a tick, so the echo is split between the ticks on either side, in the shares that ring

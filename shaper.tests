@@ -99,3 +99,69 @@ test "each kind forgives the error in frequency that it's said to" {
   beyond = band + 0.01
   expect shaper.residual(Estimate { period: 100.0 / (1.0 + side * beyond), decay: 0.0 }) > 0.05
 }
+
+test "copies of two shapers that fall on one tick are added up" {
+  slow = Shaper(:zv, Estimate { period: 40.0, decay: 0.0 })
+  both = combine(slow, Shaper(:zvd, Estimate { period: 20.0, decay: 0.0 }))
+  expect has_shares(both, [(0, 0.125), (10, 0.25), (20, 0.25), (30, 0.25), (40, 0.125)])
+  expect (both.kind, both.fast_kind, both.length) == (:zv, :zvd, 40)
+}
+
+test "an unshaped swing adds nothing to the other's shaper" (kind: Kind, swing: Estimate) {
+  alone = Shaper(kind, swing)
+  expect combine(alone, Shaper.unshaped()) == alone
+  expect combine(Shaper.unshaped(), alone) == Shaper { ..alone, kind: :unshaped, fast_kind: kind }
+}
+
+// Of up to a hundred delayed weights, each is rounded down by less than one part.
+test "each weight of two shapers together is the product of theirs" (
+  slow: (Kind, Estimate),
+  fast: (Kind, Estimate),
+) {
+  (first, second) = (Shaper(slow.0, slow.1), Shaper(fast.0, fast.1))
+  var exact = Map<Int, Int>()
+  for a in first.impulses {
+    for b in second.impulses {
+      exact.get_or_insert(a.delay + b.delay, 0) += a.weight * b.weight
+    }
+  }
+
+  both = combine(first, second)
+  expect both.impulses.all(impulse => exact.has(impulse.delay))
+  for delay, product in exact {
+    weight = both.impulses.sum(impulse => if impulse.delay == delay { impulse.weight } else { 0 })
+    expect (weight - product / whole).abs() <= if delay == 0 { 100 } else { 1 }
+  }
+}
+
+test "two shapers together leave no more of each swing than its own does, even if that's off" (
+  slow: Estimate,
+  fast: Estimate,
+  error: i8,
+) {
+  (first, second) = (Shaper(each(Kind.all), slow), Shaper(each(Kind.all), fast))
+  both = combine(first, second)
+  for (own, tuned) in [(first, slow), (second, fast)] {
+    period = Period.of(tuned.period * (1.0 + F64(error) / 256.0)) else continue
+    actual = Estimate { ..tuned, period }
+    if own.kind != :unshaped {
+      expect both.residual(actual) <= own.residual(actual) + 1.0e-6
+    }
+  }
+}
+
+test "that holds when one swing is trillions of times as slow as the other" {
+  slow = Estimate { period: each(3622423363315.0, 1.0e14), decay: 0.0 }
+  fast = Estimate { period: each(2.0.nextafter(3.0), 5.3), decay: 0.0 }
+  both = combine(Shaper(:zvdd, slow), Shaper(each(Kind.zv, Kind.zvdd), fast))
+  expect both.residual(slow) < 1.0e-6 and both.residual(fast) < 1.0e-6
+}
+
+test "the predicted ringing of two shapers together is what a simulated load is left with" {
+  slow = Shaper(:zvd, Estimate { period: 23.0, decay: 0.1 })
+  both = combine(slow, Shaper(:zv, Estimate { period: 10.6, decay: 0.3 }))
+  actual = Estimate { period: each(7.0, 10.6, 15.0, 23.0, 60.0), decay: each(0.0, 0.3) }
+  share = simulated_sway(both.impulses, both.length, actual)
+    / simulated_sway([Impulse { delay: 0, weight: whole }], 0, actual)
+  expect (both.residual(actual) - share).abs() < 0.002
+}
