@@ -43,19 +43,23 @@ pub type Axis {
   sensor: Sensor,
   tolerance: Tolerance,
   memory: Memory,
-  pub readonly estimates: List<Estimate>,  // Oldest first.
+  pub readonly estimates: List<Estimate>,       // Of the slow swing, or the only one. Oldest first.
+  pub readonly fast_estimates: List<Estimate>,  // There are none without a fast range.
   next_shaper: Shaper,
   move: Move,  // The move that's under way, or else the last one.
   pub readonly is_moving: Bool,
 }
   claim @is_moving or (@move.position == @move.target and @move.ticks_to_settle == 0)
-  claim @estimates.size <= @memory
+  claim @estimates.size <= @memory and @fast_estimates.size <= @memory
+  claim if @sensor.fast_periods is none { @fast_estimates.is_empty() }
 
   // Once anything has been learned, the next move is shaped.
   claim (@next_shaper.kind == :unshaped) == @estimates.is_empty()
+  claim (@next_shaper.fast_kind == :unshaped) == @fast_estimates.is_empty()
 
-  // A shaper that isn't the longest forgives all the differences between the estimates.
-  claim if @next_shaper.kind is :zv | :zvd {
+  // A shaper that isn't the longest forgives all the differences between the estimates. With two
+  // swings, `choice.choose` claims this of each one's own shaper.
+  claim if @fast_estimates.is_empty() and @next_shaper.kind is :zv | :zvd {
     every swing in @estimates { @next_shaper.residual(swing) <= @tolerance }
   }
 
@@ -66,7 +70,9 @@ pub type Axis {
 
   // Moving teaches nothing.
   claim every pub method except [observe, remember] {
-    identical(@estimates, old @estimates) and identical(@next_shaper, old @next_shaper)
+    identical(@estimates, old @estimates)
+      and identical(@fast_estimates, old @fast_estimates)
+      and identical(@next_shaper, old @next_shaper)
   }
 
   // Shapers change only between moves.
@@ -86,6 +92,7 @@ pub fn Axis.new(
 ) -> Axis {
   claim result.position() == start and not result.is_moving
   claim result.estimates.is_empty() and result.shaper().kind == :unshaped
+  claim result.fast_estimates.is_empty() and result.shaper().fast_kind == :unshaped
   claim identical((result.sensor, result.tolerance, result.memory), (sensor, tolerance, memory))
 
   Axis {
@@ -93,6 +100,7 @@ pub fn Axis.new(
     tolerance,
     memory,
     estimates: [],
+    fast_estimates: [],
     next_shaper: Shaper.unshaped(),
     move: Move(Shaper.unshaped(), start),
     is_moving: false,
@@ -192,9 +200,9 @@ pub fn Axis.observe(edit self, readings: [F64]) -> Outcome fails NotFinite {
   }
 
   claim if succeeds and result is :learned(swing) {
-    identical(@estimates, (old self).estimates_with(swing))
-      and identical(@estimates.last(), some(swing))
-      and identical(@next_shaper, choice.choose(@estimates, @tolerance))
+    @has_added(old @estimates, @estimates, swing)
+      and identical(@fast_estimates, old @fast_estimates)
+      and @is_shaper_chosen()
   } else {
     identical(self, old self)
   }
@@ -208,19 +216,28 @@ pub fn Axis.observe(edit self, readings: [F64]) -> Outcome fails NotFinite {
   outcome
 }
 
-// Adds an estimate from elsewhere, such as an earlier run or the length of a rope. A move that's
-// under way keeps the shaper that it began with.
+// Adds an estimate from elsewhere, such as an earlier run or the length of a rope. It's the fast
+// swing's if its period is no longer than the fast range's longest. A move that's under way keeps
+// the shaper that it began with.
 pub fn Axis.remember(edit self, swing: Estimate) {
-  claim identical(@estimates, (old self).estimates_with(swing))
-  claim identical(@estimates.last(), some(swing))
-  claim identical(@next_shaper, choice.choose(@estimates, @tolerance))
+  claim if old @sensor.fast_periods is some(range) and swing.period <= range.longest {
+    @has_added(old @fast_estimates, @fast_estimates, swing)
+      and identical(@estimates, old @estimates)
+  } else {
+    @has_added(old @estimates, @estimates, swing)
+      and identical(@fast_estimates, old @fast_estimates)
+  }
+
+  claim @is_shaper_chosen()
   claim identical(@move, old @move) and @is_moving == old @is_moving
   claim never panics
   claim terminates
 
-  if @estimates.size >= @memory { _ = @estimates.remove(0) }
-  @estimates.push(swing)
-  @next_shaper = choice.choose(@estimates, @tolerance)
+  is_fast = @sensor.fast_periods is some(range) and swing.period <= range.longest
+  edit kept = if is_fast { @fast_estimates } else { @estimates }
+  if kept.size >= @memory { _ = kept.remove(0) }
+  kept.push(swing)
+  @next_shaper = choice.choose_for_both(@estimates, @fast_estimates, @tolerance)
 }
 
 // The shaper that the next command will go through.
@@ -239,9 +256,15 @@ pub fn Axis.target(self) -> Int { @move.target }
 // How many commands `finish` would return. At 0, a move can end without holding up the next.
 pub fn Axis.ticks_to_settle(self) -> Size { @move.ticks_to_settle }
 
-// For the claims: the latest `memory` estimates, once this one has been added.
-pub spec fn Axis.estimates_with(self, swing: Estimate) -> [Estimate] {
-  (@estimates + [swing])[max(@estimates.size + 1 - @memory, 0)..]
+// For the claims: says that `after` is the latest `memory` estimates, once this one has been added.
+pub spec fn Axis.has_added(self, before: [Estimate], after: [Estimate], swing: Estimate) -> Bool {
+  identical(after, (before + [swing])[max(before.size + 1 - @memory, 0)..])
+    and identical(after.last(), some(swing))
+}
+
+// Says that the next move's shaper is the one for the estimates as they are now.
+pub spec fn Axis.is_shaper_chosen(self) -> Bool {
+  identical(@next_shaper, choice.choose_for_both(@estimates, @fast_estimates, @tolerance))
 }
 
 // Where this move began, and its commands so far. At rest, it's the next move.
