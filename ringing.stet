@@ -66,10 +66,7 @@ pub fn measure(readings: [F64], sensor: Sensor) -> Outcome fails NotFinite {
   claim never panics
   claim terminates
 
-  if readings.find_where(reading => not reading.is_finite()) is some(index) {
-    fail NotFinite { index }
-  }
-
+  check_finite(readings)
   highest = highest_swing(readings, sensor).outcome
   range = sensor.expected_periods else return highest
   if highest is :too_faint { return :too_faint }
@@ -80,9 +77,27 @@ pub fn measure(readings: [F64], sensor: Sensor) -> Outcome fails NotFinite {
   if highest is :learned(_) { :out_of_range } else { highest }
 }
 
+pub fn check_finite(readings: [F64]) fails NotFinite {
+  claim fails == readings.any(reading => not reading.is_finite())
+
+  if readings.find_where(reading => not reading.is_finite()) is some(index) {
+    fail NotFinite { index }
+  }
+}
+
 // Measures the swing that's left when what's much faster than `shortest` has been averaged out.
 fn swing_under_clang(readings: [F64], sensor: Sensor, shortest: Period) -> Estimate? {
-  averages = smoothing.averages(readings, shortest / sensor.ticks_per_reading)
+  (averages, averaged) = try without_clang(readings, sensor, shortest)
+
+  // More is left of a slower clang, and it lifts the peaks, so the swing has to be clear by itself.
+  found = highest_swing(averages, averaged)
+  is_clear = 2.0 * found.height > faint_span * averaged.noise
+  if is_clear and found.outcome is :learned(swing) { swing } else { none }
+}
+
+// Averages out what's much faster than `shortest`, and describes the averages as a sensor would.
+pub fn without_clang(readings: [F64], sensor: Sensor, shortest: Period) -> (List<F64>, Sensor)? {
+  claim if result is some((_, averaged)) { averaged.noise >= sensor.noise }
 
   // What's left of the clang counts as noise. At the averages' slower rate it can look like a swing
   // of any period, and it could lift faint ringing over the limit.
@@ -93,15 +108,13 @@ fn swing_under_clang(readings: [F64], sensor: Sensor, shortest: Period) -> Estim
     ticks_per_reading: try Interval.of(shortest / smoothing.averages_per_period),
   }
 
-  // More is left of a slower clang, and it lifts the peaks, so the swing has to be clear by itself.
-  found = highest_swing(averages, averaged)
-  is_clear = 2.0 * found.height > faint_span * averaged.noise
-  if is_clear and found.outcome is :learned(swing) { swing } else { none }
+  (smoothing.averages(readings, shortest / sensor.ticks_per_reading), averaged)
 }
 
 // Measures the vibration that's highest when the readings begin, whatever its period.
-fn highest_swing(readings: [F64], sensor: Sensor) -> Attempt {
+pub fn highest_swing(readings: [F64], sensor: Sensor) -> Attempt {
   claim if is_faint(readings, sensor.noise) { result.outcome is :too_faint }
+  claim before first_swing(_, assumed) { assumed.noise >= sensor.noise }
 
   var best = first_swing(readings, sensor), start = 1
   if best.outcome is :too_faint { return best }
@@ -123,7 +136,13 @@ fn highest_swing(readings: [F64], sensor: Sensor) -> Attempt {
 }
 
 // With no swing, it counts as the loosest fit. `height` is the swing's, in the readings' unit.
-type Attempt { outcome: Outcome, unexplained: F64 = loosest_fit, height: F64 = 0.0 }
+pub data Attempt { outcome: Outcome, unexplained: F64 = loosest_fit, height: F64 = 0.0 }
+
+// The swing, if it can't be faint ringing that something else has lifted. Noise that keeps time
+// with ringing as large as itself makes a wave of up to 1 + 4/π times `noise`.
+pub fn Attempt.clear_swing(self, noise: Noise) -> Estimate? {
+  if @height > 2.5 * noise and @outcome is :learned(swing) { swing } else { none }
+}
 
 // Measures the swing that the readings begin with.
 fn first_swing(readings: [F64], sensor: Sensor) -> Attempt {

@@ -11,6 +11,7 @@ must only panic explicitly
 import ./choice
 import ./copies { shaped_on }
 import ./estimate
+import ./lesson
 import ./move { Move }
 import ./ringing
 import ./shaper
@@ -24,6 +25,7 @@ pub type Sensor = ringing.Sensor
 pub type Noise = ringing.Noise
 pub type Interval = ringing.Interval
 pub type Outcome = ringing.Outcome
+pub type Lesson = lesson.Lesson
 pub type NotFinite = ringing.NotFinite
 
 pub type Shaper = shaper.Shaper
@@ -69,7 +71,7 @@ pub type Axis {
   }
 
   // Moving teaches nothing.
-  claim every pub method except [observe, remember] {
+  claim every pub method except [observe, observe_swings, remember] {
     identical(@estimates, old @estimates)
       and identical(@fast_estimates, old @fast_estimates)
       and identical(@next_shaper, old @next_shaper)
@@ -192,17 +194,23 @@ pub fn Axis.shape(edit self, commands: [Int]) -> List<Int> {
 
 // Learns from the vibration that was measured after a move's last shaped command, while nothing
 // else moved the load. Anything but `:learned` changes nothing.
+//
+// If it teaches two swings, `:learned` holds the slow one. `observe_swings` returns both.
 pub fn Axis.observe(edit self, readings: [F64]) -> Outcome fails NotFinite {
   claim fails == readings.any(reading => not reading.is_finite())
   claim if succeeds and ringing.is_faint(readings, old @sensor.noise) { result is :too_faint }
   claim if succeeds and result is :learned(swing) and old @sensor.expected_periods is some(range) {
     range.shortest <= swing.period <= range.longest
+      or (old @sensor.fast_periods is some(fast) and fast.shortest <= swing.period <= fast.longest)
   }
 
   claim if succeeds and result is :learned(swing) {
-    @has_added(old @estimates, @estimates, swing)
-      and identical(@fast_estimates, old @fast_estimates)
-      and @is_shaper_chosen()
+    @is_shaper_chosen()
+      and if @is_fast(swing) {
+        @has_added(old @fast_estimates, @fast_estimates, swing)
+      } else {
+        @has_added(old @estimates, @estimates, swing)
+      }
   } else {
     identical(self, old self)
   }
@@ -211,16 +219,50 @@ pub fn Axis.observe(edit self, readings: [F64]) -> Outcome fails NotFinite {
   claim never panics
   claim terminates
 
-  outcome = ringing.measure(readings, @sensor)
-  if outcome is :learned(swing) { @remember(swing) }
-  outcome
+  @observe_swings(readings).outcome
+}
+
+// Does what `observe` does, and also says which swings the readings taught, and what.
+pub fn Axis.observe_swings(edit self, readings: [F64]) -> Lesson fails NotFinite {
+  claim fails == readings.any(reading => not reading.is_finite())
+  claim if succeeds and ringing.is_faint(readings, old @sensor.noise) {
+    result.outcome is :too_faint
+  }
+
+  claim if succeeds { result.is_consistent() and result.is_within(old @sensor) }
+  claim if succeeds and result.slow is some(swing) {
+    @has_added(old @estimates, @estimates, swing)
+  } else {
+    identical(@estimates, old @estimates)
+  }
+
+  claim if succeeds and result.fast is some(swing) {
+    @has_added(old @fast_estimates, @fast_estimates, swing)
+  } else {
+    identical(@fast_estimates, old @fast_estimates)
+  }
+
+  claim if succeeds and result.outcome is :learned(_) {
+    @is_shaper_chosen()
+  } else {
+    identical(self, old self)
+  }
+
+  claim identical(@move, old @move) and @is_moving == old @is_moving
+  claim never panics
+  claim terminates
+
+  taught = lesson.measure(readings, @sensor)
+  if taught.slow is some(swing) { @remember(swing) }
+  if taught.fast is some(swing) { @remember(swing) }
+  taught
 }
 
 // Adds an estimate from elsewhere, such as an earlier run or the length of a rope. It's the fast
 // swing's if its period is no longer than the fast range's longest. A move that's under way keeps
 // the shaper that it began with.
 pub fn Axis.remember(edit self, swing: Estimate) {
-  claim if old @sensor.fast_periods is some(range) and swing.period <= range.longest {
+  claim if @is_fast(swing) {
     @has_added(old @fast_estimates, @fast_estimates, swing)
       and identical(@estimates, old @estimates)
   } else {
@@ -260,6 +302,11 @@ pub fn Axis.ticks_to_settle(self) -> Size { @move.ticks_to_settle }
 pub spec fn Axis.has_added(self, before: [Estimate], after: [Estimate], swing: Estimate) -> Bool {
   identical(after, (before + [swing])[max(before.size + 1 - @memory, 0)..])
     and identical(after.last(), some(swing))
+}
+
+// Says that an estimate belongs to the fast swing.
+pub spec fn Axis.is_fast(self, swing: Estimate) -> Bool {
+  @sensor.fast_periods is some(range) and swing.period <= range.longest
 }
 
 // Says that the next move's shaper is the one for the estimates as they are now.

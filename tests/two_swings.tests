@@ -1,8 +1,8 @@
 // An axis that learns and cancels two swings, as a user sees it.
 import sim
 import tasks
-import wobble { Axis, Estimate, PeriodRange, Sensor }
-import ../signals { between }
+import wobble { Axis, Estimate, Lesson, PeriodRange, Sensor }
+import ../signals { between, hiss, plus, ringing, times }
 
 const slow_range = PeriodRange { shortest: 80.0, longest: 400.0 }
 const fast_range = PeriodRange { shortest: 30.0, longest: 60.0 }
@@ -12,6 +12,19 @@ fn supplied(periods: [F64], decay: F64 = 0.05, memory: Int = 5) -> Axis {
   var axis = Axis(0, sensor, memory: memory)
   for period in periods { axis.remember(Estimate { period, decay }) }
   axis
+}
+
+fn ring(period: F64, decay: F64, height: F64, size: Size = 1200) -> List<F64> {
+  times(ringing(size, period, decay), height)
+}
+
+fn taught(readings: [F64], with_sensor: Sensor = sensor) -> Lesson {
+  var axis = Axis(0, with_sensor)
+  axis.observe_swings(readings)
+}
+
+fn is_about(learned: Estimate?, period: F64, within: F64 = 0.01) -> Bool {
+  learned is some(swing) and (swing.period / period - 1.0).abs() < within
 }
 
 fn periods_of(estimates: [Estimate]) -> List<F64> { estimates.map(swing => swing.period) }
@@ -98,4 +111,99 @@ test "each swing is kept and shaped as on an axis of its own" (
       expect both.residual(swing) <= alone.shaper().residual(swing) + 1.0e-6
     }
   }
+}
+
+test "a lone fast swing is learned, and shaped as on an axis with no ranges" {
+  var axis = Axis(0, sensor), plain = Axis(0, Sensor { noise: 0.01 })
+  :learned(swing) = axis.observe(ring(40.0, 0.05, 1.0)) else panic("it's clean ringing")
+  expect is_about(swing, 40.0) and axis.fast_estimates == [swing]
+  expect axis.estimates.is_empty() and axis.shaper().kind == :unshaped
+
+  plain.remember(swing)
+  expect axis.shaper().impulses == plain.shaper().impulses
+  expect axis.shaper().length == plain.shaper().length
+}
+
+test "a lone swing outside both ranges, or between them, is out of range" {
+  var axis = Axis(0, sensor)
+  period = each(70.0, 20.0, 29.9, 60.1, 79.9, 401.0)
+  expect axis.observe_swings(ring(period, 0.05, 1.0)) == Lesson { outcome: :out_of_range }
+  expect axis.estimates.is_empty() and axis.fast_estimates.is_empty()
+}
+
+test "readings that teach neither swing say why, as they do with one range" {
+  (readings, outcome) = each(
+    (plus(ring(100.0, 0.0, 0.01), ring(40.0, 0.0, 0.01)), wobble.Outcome.too_faint),
+    (List<F64>(), wobble.Outcome.too_faint),
+    (ring(900.0, 0.0, 1.0), wobble.Outcome.too_few_peaks),
+    (ring(40.0, -0.3, 1.0, 400), wobble.Outcome.irregular),
+    (ring(100.0, -0.3, 1.0), wobble.Outcome.irregular),
+  )
+
+  expect taught(readings) == Lesson { outcome }
+  expect taught(readings, Sensor { ..sensor, fast_periods: none }) == Lesson { outcome }
+  expect taught(readings + [F64.nan()]) fails wobble.NotFinite { index: readings.size }
+}
+
+test "with no fast range, what's learned is the slow swing's" {
+  lesson = taught(ring(40.0, 0.05, 1.0), Sensor { noise: 0.01 })
+  expect is_about(lesson.slow, 40.0) and lesson.fast is none
+}
+
+test "a loud swing is learned, and a faint one beside it isn't" {
+  var axis = supplied([100.0, 37.0])
+  first = axis.observe_swings(plus(ring(120.0, 0.05, 50.0), ring(50.0, 0.05, 0.008)))
+  expect is_about(first.slow, 120.0) and first.fast is none
+  expect axis.estimates.size == 2 and axis.estimates.last() == first.slow
+  expect periods_of(axis.fast_estimates) == [37.0]
+
+  before = copy axis.estimates
+  second = axis.observe_swings(plus(ring(200.0, 0.05, 0.008), ring(50.0, 0.05, 50.0)))
+  expect second.slow is none and is_about(second.fast, 50.0)
+  expect axis.estimates == before
+  expect axis.fast_estimates.size == 2 and axis.fast_estimates.last() == second.fast
+}
+
+test "a lone swing is found under a clang, and isn't taken for the other as well" {
+  clang = each(ring(6.0, 0.0, 30.0), ring(4.0, 0.3, 8.0))
+  slow = taught(plus(ring(200.0, 0.05, 1.0), clang))
+  expect is_about(slow.slow, 200.0) and slow.fast is none
+  fast = taught(plus(ring(40.0, 0.05, 1.0), clang))
+  expect fast.slow is none and is_about(fast.fast, 40.0)
+}
+
+test "one vibration where the ranges meet never teaches both" {
+  fast_periods = PeriodRange { shortest: 30.0, longest: 79.999_999 }
+  for seed in 0..20 {
+    readings = plus(ring(80.0, 0.05, 1.0, 400), hiss(400, 0.1, seed))
+    lesson = taught(readings, Sensor { ..sensor, noise: 0.1, fast_periods })
+    expect (lesson.slow is none) != (lesson.fast is none)
+  }
+}
+
+// Noise that keeps time with the ringing takes it right to the limit for `:too_faint`.
+test "a swing that's no larger than the noise is never learned, however loud the other is" (
+  periods: (u8, u8),
+  phases: (u8, u8),
+  decay: u8?,
+  loudness: u8,
+  seed: Int,
+) {
+  (slow, fast) = (between(82.0, 200.0, periods.0), between(31.0, 59.0, periods.1))
+  is_slow_faint = each(true, false)
+  faint = ringing(800, if is_slow_faint { slow } else { fast }, 0.0, F64(phases.0))
+  noise = each(hiss(800, 1.0, seed), faint, faint.map(reading => reading.sign()))
+
+  fading = between(0.0, 3.0, decay else 0)
+  other = ringing(800, if is_slow_faint { fast } else { slow }, fading, F64(phases.1))
+  readings = plus(plus(faint, noise), times(other, 10.0.pow(between(-1.0, 8.0, loudness))))
+  lesson = taught(readings, Sensor { ..sensor, noise: 1.0 })
+  expect (if is_slow_faint { lesson.slow } else { lesson.fast }) is none
+}
+
+test "not even if a weak swing lifts its peaks enough to count with one range" {
+  faint = ring(100.0, 0.0, 1.0)
+  readings = plus(plus(faint, faint.map(reading => reading.sign())), ring(33.0, 0.0, 0.5))
+  expect is_about(taught(readings, Sensor { noise: 1.0, expected_periods: slow_range }).slow, 100.0)
+  expect taught(readings, Sensor { ..sensor, noise: 1.0 }) == Lesson { outcome: :too_few_peaks }
 }

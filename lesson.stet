@@ -1,0 +1,75 @@
+// Works out what one set of readings teaches each of the two swings.
+import ./estimate { Estimate, PeriodRange }
+import ./ringing { Attempt, NotFinite, Outcome, Sensor }
+
+// The outcome is `:learned` if either swing was taught, and holds the slow one if both were. With
+// no fast range, the only swing is the slow one.
+pub data Lesson { outcome: Outcome, slow: Estimate? = none, fast: Estimate? = none }
+
+pub spec fn Lesson.is_consistent(self) -> Bool {
+  match @outcome {
+    :learned(swing) => identical(some(swing), if @slow is none { @fast } else { @slow })
+    else => @slow is none and @fast is none
+  }
+}
+
+// Says that each swing that was taught is within its own range.
+pub spec fn Lesson.is_within(self, sensor: Sensor) -> Bool {
+  (if @slow is some(swing) and sensor.expected_periods is some(range) {
+    range.shortest <= swing.period <= range.longest
+  })
+    and (if @fast is some(swing) {
+      sensor.fast_periods is some(range) and range.shortest <= swing.period <= range.longest
+    })
+}
+
+pub fn measure(readings: [F64], sensor: Sensor) -> Lesson fails NotFinite {
+  claim fails == readings.any(reading => not reading.is_finite())
+  claim if succeeds and ringing.is_faint(readings, sensor.noise) { result.outcome is :too_faint }
+  claim if succeeds { result.is_consistent() and result.is_within(sensor) }
+
+  // However the readings are looked at, it's never with less noise than the caller said.
+  claim before ringing.highest_swing(_, assumed) { assumed.noise >= sensor.noise }
+  claim never panics
+  claim terminates
+
+  (some(slow_range), some(fast_range)) = (sensor.expected_periods, sensor.fast_periods) else {
+    outcome = ringing.measure(readings, sensor)
+    return Lesson { outcome, slow: if outcome is :learned(swing) { swing } else { none } }
+  }
+
+  ringing.check_finite(readings)
+  highest = ringing.highest_swing(readings, sensor)
+  if highest.outcome is :too_faint { return Lesson { outcome: :too_faint } }
+
+  slow = lone_swing(readings, sensor, highest, slow_range)
+  fast = lone_swing(readings, sensor, highest, fast_range)
+  if teaching(slow, fast) is some(taught) { return taught }
+
+  :learned(swing) = highest.outcome else return Lesson { outcome: highest.outcome }
+
+  // One that's within a range was turned away because it didn't stand clear of the noise.
+  is_expected = slow_range.has(swing.period) or fast_range.has(swing.period)
+  Lesson { outcome: if is_expected { :too_few_peaks } else { :out_of_range } }
+}
+
+// Looks for a swing as if this were the only range: it's the highest vibration, or else under a
+// faster one. The other swing can lift a faint one's peaks, so it has to be clear by itself.
+fn lone_swing(readings: [F64], sensor: Sensor, highest: Attempt, range: PeriodRange) -> Estimate? {
+  if within(range, highest.clear_swing(sensor.noise)) is some(swing) { return swing }
+
+  (averages, averaged) = try ringing.without_clang(readings, sensor, range.shortest)
+  within(range, ringing.highest_swing(averages, averaged).clear_swing(averaged.noise))
+}
+
+fn within(range: PeriodRange, found: Estimate?) -> Estimate? {
+  if found is some(swing) and range.has(swing.period) { swing } else { none }
+}
+
+// Returns none if neither swing was found. Two that aren't apart may be one vibration, measured on
+// either side of where the ranges meet, so only one of them is taught.
+fn teaching(slow: Estimate?, fast: Estimate?) -> Lesson? {
+  swing = slow else return Lesson { outcome: :learned(try fast), fast }
+  is_apart = fast is some(other) and swing.period >= 1.5 * other.period
+  Lesson { outcome: :learned(swing), slow, fast: if is_apart { fast } else { none } }
+}
