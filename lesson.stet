@@ -1,5 +1,6 @@
 // Works out what one set of readings teaches each of the two swings.
 import ./estimate { Estimate, PeriodRange }
+import ./pair { Pair }
 import ./ringing { Attempt, NotFinite, Outcome, Sensor }
 
 // The outcome is `:learned` if either swing was taught, and holds the slow one if both were. With
@@ -42,6 +43,13 @@ pub fn measure(readings: [F64], sensor: Sensor) -> Lesson fails NotFinite {
   highest = ringing.highest_swing(readings, sensor)
   if highest.outcome is :too_faint { return Lesson { outcome: :too_faint } }
 
+  // Of two swings that are both in the slow range, it's the highest that counts, as with one range.
+  if pair.find(readings, sensor, fast_range) is some(both)
+      and not slow_range.has(both.fast.period) {
+    (slow, fast) = (within(slow_range, both.slow), within(fast_range, both.fast))
+    if teaching(slow, fast) is some(taught) { return taught }
+  }
+
   slow = lone_swing(readings, sensor, highest, slow_range)
   fast = lone_swing(readings, sensor, highest, fast_range)
   if teaching(slow, fast) is some(taught) { return taught }
@@ -70,6 +78,6 @@ fn within(range: PeriodRange, found: Estimate?) -> Estimate? {
 // either side of where the ranges meet, so only one of them is taught.
 fn teaching(slow: Estimate?, fast: Estimate?) -> Lesson? {
   swing = slow else return Lesson { outcome: :learned(try fast), fast }
-  is_apart = fast is some(other) and swing.period >= 1.5 * other.period
+  is_apart = fast is some(other) and Pair { slow: swing, fast: other }.is_apart()
   Lesson { outcome: :learned(swing), slow, fast: if is_apart { fast } else { none } }
 }

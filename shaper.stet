@@ -72,20 +72,26 @@ pub fn combine(slow: Shaper, fast: Shaper) -> Shaper {
 // The ringing that a shaped step leaves in a load that swings like this, as a share of what the
 // same step leaves unshaped.
 pub fn Shaper.residual(self, swing: Estimate) -> F64 {
+  (cosine, sine) = ringing_left(self, swing)
+  cosine.hypot(sine)
+}
+
+// The same ringing as a point, whose angle is how far it's ahead of an unshaped step's.
+pub fn ringing_left(shaper: Shaper, swing: Estimate) -> (F64, F64) {
   var cosine = 0.0, sine = 0.0
-  for impulse in @impulses {
-    age = F64(@length - impulse.delay)
+  for impulse in shaper.impulses {
+    age = F64(shaper.length - impulse.delay)
     height = F64(impulse.weight) / F64(whole) * swing.left_after(age)
 
     // A slow swing's delays can be trillions of a fast one's periods, which would leave the phase
     // few correct digits. One swing's shaper doesn't need this, and it would change its last
     // digits.
-    ticks = if @fast_kind == :unshaped { age } else { age % swing.period }
+    ticks = if shaper.fast_kind == :unshaped { age } else { age % swing.period }
     cosine += height * (swing.frequency() * ticks).cos()
     sine += height * (swing.frequency() * ticks).sin()
   }
 
-  cosine.hypot(sine)
+  (cosine, sine)
 }
 
 // An impulse before its weight is rounded.

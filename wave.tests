@@ -27,5 +27,12 @@ test "a wave's height is taken halfway through the readings" {
   expect (height - (-0.5).exp()).abs() < 1.0e-12
 }
 
+test "a wave's first height and its phase are found, in any unit" {
+  (wave, unit, phase) =
+    (Wave { half_period: 10.0, fade: 0.01 }, each(1.0, 1.0e307), each(-2.0, 1.0))
+  found = wave.height_and_phase(sampled(wave, phase).map(reading => reading * unit))
+  expect (found.0 / unit - 1.0).abs() < 1.0e-12 and (found.1 - phase).abs() < 1.0e-12
+}
+
 expect slope([1.0, 3.0, 5.0, 7.0]) == 2.0
 expect slope([0.0, 5.0, 0.0]) == 0.0

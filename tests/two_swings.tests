@@ -207,3 +207,53 @@ test "not even if a weak swing lifts its peaks enough to count with one range" {
   expect is_about(taught(readings, Sensor { noise: 1.0, expected_periods: slow_range }).slow, 100.0)
   expect taught(readings, Sensor { ..sensor, noise: 1.0 }) == Lesson { outcome: :too_few_peaks }
 }
+
+test "one set of readings teaches both swings, and the next move cancels both" {
+  (fast, height) = each((45.0, 0.3), (37.0, 3.0))
+  readings = plus(ring(100.0, 0.05, 1.0), ring(fast, 0.05, height))
+  var axis = Axis(0, sensor), other = Axis(0, sensor)
+  lesson = axis.observe_swings(readings)
+  expect is_about(lesson.slow, 100.0) and is_about(lesson.fast, fast)
+  expect axis.estimates.size == 1 and axis.estimates.last() == lesson.slow
+  expect axis.fast_estimates.size == 1 and axis.fast_estimates.last() == lesson.fast
+
+  expect (axis.shaper().kind, axis.shaper().fast_kind) == (:zv, :zv)
+  for period in [100.0, fast] {
+    expect axis.shaper().residual(Estimate { period, decay: 0.05 }) < 0.05
+  }
+
+  expect other.observe(readings) == :learned(axis.estimates[0])
+  expect other.shaper() == axis.shaper()
+}
+
+test "both are learned from a slower sensor, or under a clang" {
+  (readings, ticks_per_reading) = each(
+    (plus(ring(100.0, 0.05, 1.0), ring(20.0, 0.05, 0.5)), 2.0),
+    (plus(plus(ring(200.0, 0.05, 1.0), ring(40.0, 0.05, 0.5)), ring(5.0, 0.3, 8.0)), 1.0),
+  )
+
+  lesson = taught(readings, Sensor { ..sensor, ticks_per_reading })
+  expect is_about(lesson.slow, 200.0) and is_about(lesson.fast, 40.0)
+}
+
+test "a swing that's outside its range isn't learned, and doesn't hide the other" {
+  too_slow = taught(plus(ring(450.0, 0.05, 1.0, 2000), ring(40.0, 0.05, 1.0, 2000)))
+  expect too_slow.slow is none and is_about(too_slow.fast, 40.0)
+  too_fast = taught(plus(ring(200.0, 0.05, 1.0), ring(each(25.0, 62.0), 0.05, 1.0)))
+  expect is_about(too_fast.slow, 200.0) and too_fast.fast is none
+}
+
+test "of two swings in one range, the highest is learned" {
+  slow = taught(plus(ring(90.0, 0.05, 1.0), ring(270.0, 0.05, 0.2)))
+  expect is_about(slow.slow, 90.0) and slow.fast is none
+  fast = taught(plus(ring(58.0, 0.05, 1.0), ring(31.0, 0.05, 0.2)))
+  expect fast.slow is none and is_about(fast.fast, 58.0)
+}
+
+test "two swings that are learned during a move wait for the next" {
+  var axis = Axis(0, sensor)
+  expect axis.push(1000) == 1000
+  expect axis.observe(plus(ring(100.0, 0.0, 1.0), ring(40.0, 0.0, 1.0))) is :learned(_)
+  expect axis.shape([500]) == [500]
+  expect (axis.shaper().kind, axis.shaper().fast_kind) == (:zv, :zv)
+}

@@ -1,0 +1,108 @@
+// Tells two swings apart in one set of readings. Each is measured as a lone swing would be, once
+// the other has been taken out.
+//
+// The fast swing is cancelled by a shaper, since a wave that was subtracted would fall out of step
+// with it over the slow swing's periods. The slow swing is subtracted, since a filter that kept
+// only the fast one would make hiss look like it.
+import ./estimate { Estimate, Period, PeriodRange }
+import ./ringing { Sensor }
+import ./shaper { Shaper, whole }
+import ./wave { Wave }
+
+pub data Pair { slow: Estimate, fast: Estimate }
+
+// Any closer, and one could be what's left of the other when that wasn't quite taken out.
+pub fn Pair.is_apart(self) -> Bool { @slow.period >= 1.5 * @fast.period }
+
+// Each guess at the fast swing is this many times as slow as the last. The nearest then leaves
+// under a tenth of a swing that fades about as the guess does.
+const guess_step = 1.06
+const guessed_decay = 0.1
+
+// Returns two clear swings, of which the slow one is beyond the fast range.
+pub fn find(readings: [F64], sensor: Sensor, fast_range: PeriodRange) -> Pair? {
+  (averages, averaged) = try ringing.without_clang(readings, sensor, fast_range.shortest)
+  if not averages.is_empty() { return search(averages, averaged, fast_range) }
+
+  // The sensor is too slow to average. A loud swing's rounding errors still count as noise.
+  search(readings, Sensor { ..sensor, noise: averaged.noise }, fast_range)
+}
+
+fn search(readings: [F64], sensor: Sensor, fast_range: PeriodRange) -> Pair? {
+  for guess in guesses(readings, sensor, fast_range) {
+    rough = separated(readings, sensor, guess) else continue
+
+    // The fast swing has now been measured, so it's cancelled far better than by the guess.
+    close = separated(readings, sensor, rough.fast) else continue
+    if close.slow.period > fast_range.longest { return close }
+  }
+
+  none
+}
+
+fn guesses(readings: [F64], sensor: Sensor, range: PeriodRange) -> List<Estimate> {
+  // No other guess is close enough for a fast swing that's much the higher, but it stands out.
+  var all = List<Estimate>()
+  if ringing.highest_swing(readings, sensor).outcome is :learned(swing) { all.push(swing) }
+
+  // A swing needs four readings a period, and four slow periods hold at least eight fast ones.
+  shortest = max(range.shortest, 4.0 * sensor.ticks_per_reading)
+  longest = min(range.longest, F64(readings.size) * sensor.ticks_per_reading / 8.0)
+  last = ((longest / shortest).ln() / guess_step.ln()).ceil().to_int() else return all
+  for step in 0..=last {
+    period = Period.of(shortest * guess_step.pow(F64(step))) else break
+    all.push(Estimate { period, decay: guessed_decay })
+  }
+
+  all
+}
+
+// Measures the slow swing with the guess cancelled, and then the fast one without the slow one.
+fn separated(readings: [F64], sensor: Sensor, guess: Estimate) -> Pair? {
+  canceller = Shaper(:zv, try in_readings(guess, sensor))
+  shaped = passed_through(canceller, readings)
+  slow = try clear_swing(shaped, sensor)
+  if not Pair { slow, fast: guess }.is_apart() { return none }
+
+  rest = without_slow(readings, try in_readings(slow, sensor), canceller, shaped)
+  found = Pair { slow, fast: try clear_swing(rest, sensor) }
+  if found.is_apart() { found } else { none }
+}
+
+fn clear_swing(readings: [F64], sensor: Sensor) -> Estimate? {
+  ringing.highest_swing(readings, sensor).clear_swing(sensor.noise)
+}
+
+// The same swing, with its period in readings and not in ticks.
+fn in_readings(swing: Estimate, sensor: Sensor) -> Estimate? {
+  Estimate { ..swing, period: try Period.of(swing.period / sensor.ticks_per_reading) }
+}
+
+// Shapes the readings as if they were commands. A swing that's twice as slow as the one that's
+// cancelled keeps seven tenths of its height. No weight is negative, so what's faint stays so.
+fn passed_through(canceller: Shaper, readings: [F64]) -> List<F64> {
+  List.filled_by(max(readings.size - canceller.length, 0), at => {
+    var sum = 0.0
+    for impulse in canceller.impulses {
+      sum += F64(impulse.weight) / F64(whole) * readings[at + canceller.length - impulse.delay]
+    }
+
+    sum
+  })
+}
+
+// The readings from the slow swing's first four periods, less that swing.
+fn without_slow(readings: [F64], slow: Estimate, canceller: Shaper, shaped: [F64]) -> List<F64> {
+  size = (4.0 * slow.period).to_int_clamped(0, readings.size)
+
+  // A loud fast swing would bend a fit to the readings. So this fits the shaped ones, and undoes
+  // what shaping did to the slow swing.
+  fitted = Wave { half_period: slow.period / 2.0, fade: slow.decay / slow.period }
+  (shaped_height, shaped_phase) = fitted.height_and_phase(shaped.first_items(size))
+  (cosine, sine) = shaper.ringing_left(canceller, slow)
+  (height, phase) = (shaped_height / cosine.hypot(sine), shaped_phase - sine.atan2(cosine))
+
+  List.filled_by(size, at => {
+    readings[at] - height * slow.left_after(F64(at)) * (slow.frequency() * F64(at) + phase).cos()
+  })
+}
