@@ -45,9 +45,10 @@ fn guesses(readings: [F64], sensor: Sensor, range: PeriodRange) -> List<Estimate
   var all = List<Estimate>()
   if ringing.highest_swing(readings, sensor).outcome is :learned(swing) { all.push(swing) }
 
-  // A swing needs four readings a period, and four slow periods hold at least eight fast ones.
+  // A swing needs four readings a period. Four slow periods hold at least eight fast ones, of which
+  // averaging leaves seven.
   shortest = max(range.shortest, 4.0 * sensor.ticks_per_reading)
-  longest = min(range.longest, F64(readings.size) * sensor.ticks_per_reading / 8.0)
+  longest = min(range.longest, F64(readings.size) * sensor.ticks_per_reading / 7.0)
   last = ((longest / shortest).ln() / guess_step.ln()).ceil().to_int() else return all
   for step in 0..=last {
     period = Period.of(shortest * guess_step.pow(F64(step))) else break

@@ -257,3 +257,155 @@ test "two swings that are learned during a move wait for the next" {
   expect axis.shape([500]) == [500]
   expect (axis.shaper().kind, axis.shaper().fast_kind) == (:zv, :zv)
 }
+
+// Two swings within README.md's limits, but for their heights. Times are in readings here.
+data Load { fast: u8, ratio: u8, decays: (u8, u8), phases: (u8, u8), periods: u8, spare: (u8, u8) }
+
+fn Load.fast_period(self) -> F64 { between(10.0, 50.0, @fast) }
+fn Load.slow_period(self) -> F64 { @fast_period() * between(2.0, 6.0, @ratio) }
+fn Load.shortest(self) -> F64 { @fast_period() / between(1.03, 2.0, @spare.0) }
+
+fn Load.readings(self, slow_height: F64, fast_height: F64) -> List<F64> {
+  size = (between(4.0, 6.0, @periods) * @slow_period()).ceil().to_int_clamped(0, 2000)
+  slow = ringing(size, @slow_period(), between(0.5, 0.0, @decays.0), F64(@phases.0))
+  fast = ringing(size, @fast_period(), between(0.5, 0.0, @decays.1), F64(@phases.1))
+  plus(times(slow, slow_height), times(fast, fast_height))
+}
+
+// The most noise in which a swing is clear: a fifth of what's left after four periods.
+fn most_noise(height: F64, decay: u8) -> F64 {
+  height * (-4.0 * between(0.5, 0.0, decay)).exp() / 5.0
+}
+
+// The ranges nearly meet, anywhere between the two swings.
+fn Load.sensor(self, noise: F64, ticks_per_reading: F64) -> Sensor {
+  border = between(1.03 * @fast_period(), @slow_period() / 1.03, @spare.1) * ticks_per_reading
+  Sensor {
+    noise,
+    ticks_per_reading,
+    expected_periods: PeriodRange { shortest: border + 0.001, longest: 10.0 * border },
+    fast_periods: PeriodRange { shortest: @shortest() * ticks_per_reading, longest: border },
+  }
+}
+
+// A faster vibration that's within the limits, if the sensor is fast enough for there to be one.
+data Clang { period: u8, decay: u8?, height: u8, phase: u8 }
+
+fn Load.under(self, clang: Clang?, readings: [F64], lower_height: F64) -> List<F64> {
+  some(Clang { period, decay, height, phase }) = clang else return readings
+  if @shortest() < 20.0 { return readings }
+
+  fading = between(0.0, 2.0, decay else 0)
+  faster = ringing(readings.size, between(@shortest() / 5.0, 4.0, period), fading, F64(phase))
+  plus(readings, times(faster, lower_height * 30.0.pow(between(1.0, -0.3, height))))
+}
+
+test "two clear swings within the limits are both learned" (
+  load: Load,
+  balance: u8,
+  clang: Clang?,
+  seed: Int,
+) {
+  height = 10.0.pow(between(-1.0, 1.0, balance))
+  noise = min(most_noise(1.0, load.decays.0), most_noise(height, load.decays.1))
+  clean = load.under(clang, load.readings(1.0, height), min(1.0, height))
+  rate = each(0.5, 3.0)
+  lesson = taught(plus(clean, hiss(clean.size, noise, seed)), load.sensor(noise, rate))
+  expect is_about(lesson.slow, load.slow_period() * rate, within: 0.02)
+  expect is_about(lesson.fast, load.fast_period() * rate, within: 0.02)
+}
+
+// An estimate that a weak vibration has bent by up to 3% stands, as it does with one range.
+test "a swing that's alone, or over ten times as high as the other, is learned" (
+  load: Load,
+  other: u8?,
+  clang: Clang?,
+  seed: Int,
+) {
+  lower = if other is some(drawn) { 0.1.pow(between(1.001, 4.0, drawn)) } else { 0.0 }
+  is_slow = each(true, false)
+  noise = most_noise(1.0, if is_slow { load.decays.0 } else { load.decays.1 })
+  swings = if is_slow { load.readings(1.0, lower) } else { load.readings(lower, 1.0) }
+  clean = load.under(clang, swings, if other is none { 1.0 } else { lower })
+  lesson = taught(plus(clean, hiss(clean.size, noise, seed)), load.sensor(noise, 1.0))
+  if is_slow {
+    expect is_about(lesson.slow, load.slow_period(), within: 0.03)
+    expect lower > noise or lesson.fast is none
+  } else {
+    expect is_about(lesson.fast, load.fast_period(), within: 0.03)
+    expect lower > noise or lesson.slow is none
+  }
+}
+
+test "at all of the limits at once, both estimates are close" {
+  (fast, clang) = each((10.0, 0.0), (31.0, 30.0))
+  (slow_decay, fast_decay, height) = (each(0.0, 0.5), each(0.0, 0.5), each(0.1, 1.0, 10.0))
+  size = (8.0 * fast).to_int_clamped(0, 1000)
+  swings = plus(
+    ringing(size, 2.0 * fast, slow_decay, each(0.0, 1.6, 4.0)),
+    times(ringing(size, fast, fast_decay, each(0.0, 1.6, 4.0)), height),
+  )
+
+  lesson = taught(plus(swings, ring(6.0, 0.0, clang * min(height, 1.0), size)), Sensor {
+    noise: 0.002,
+    expected_periods: PeriodRange { shortest: 1.9 * fast, longest: 400.0 },
+    fast_periods: PeriodRange { shortest: 30.0 / 31.0 * fast, longest: 1.5 * fast },
+  })
+
+  expect is_about(lesson.slow, 2.0 * fast, within: 0.005)
+    and is_about(lesson.fast, fast, within: 0.005)
+  expect lesson.slow is some(swing) and (swing.decay - slow_decay).abs() < 0.02
+  expect lesson.fast is some(swing) and (swing.decay - fast_decay).abs() < 0.02
+}
+
+test "the slow swing can be hundreds of times as slow, and the fast one can drift meanwhile" {
+  decay = each(0.0, 0.5)
+  fast = List.filled_by(40_000, at => {
+    periods = F64(at) / 40.0 * (1.0 + 1.0e-7 * F64(at))
+    (-decay * periods).exp() * (360.0 * periods).to_radians().cos()
+  })
+
+  expected_periods = PeriodRange { shortest: 80.0, longest: 20_000.0 }
+  readings = plus(ring(10_000.0, 0.2, 1.0, 40_000), times(fast, each(0.1, 10.0)))
+  lesson = taught(readings, Sensor { ..sensor, noise: 0.002, expected_periods })
+  expect is_about(lesson.slow, 10_000.0) and is_about(lesson.fast, 40.0)
+}
+
+test "neither swing is hidden by a jolt, or the sensor's unit and bias" {
+  both = plus(ring(100.0, 0.05, 1.0), ring(37.0, 0.05, 3.0))
+  var jolted = copy both
+  jolted[2] = 100.0
+  readings = each(
+    jolted,
+    both.map(reading => reading - 1.0e6),
+    times(both, 1.0e-300),
+    times(both, F64.max_value() / 4.001),
+  )
+
+  lesson = taught(readings, Sensor { ..sensor, noise: 0.0 })
+  expect is_about(lesson.slow, 100.0) and is_about(lesson.fast, 37.0)
+}
+
+test "a swing that's being driven isn't learned from beside a free one" {
+  expect taught(plus(ring(100.0, -0.3, each(0.1, 1.0)), ring(40.0, 0.05, 1.0))).slow is none
+  expect taught(plus(ring(100.0, 0.05, 1.0), ring(40.0, -0.15, each(0.1, 1.0)))).fast is none
+}
+
+test "what's left when a lone swing is taken out isn't learned, even with no noise" (
+  period: u8,
+  decay: u8?,
+  phase: u8,
+) {
+  actual = 2.0.pow(between(2.0, 8.0, period))
+  readings = ringing(1000, actual, between(0.0, 0.5, decay else 0), F64(phase))
+  lesson = taught(readings, Sensor { ..sensor, noise: 0.0 })
+  expect lesson.slow is none or is_about(lesson.slow, actual)
+  expect lesson.fast is none or is_about(lesson.fast, actual)
+}
+
+test "nor is hiss, from a sensor that's said to have none" {
+  for seed in 0..100 {
+    quiet = Sensor { ..sensor, noise: 0.0, ticks_per_reading: F64(1 + seed % 7) }
+    expect taught(hiss(100 + 3 * seed, 1.0, seed), quiet).outcome is not :learned(_)
+  }
+}
