@@ -19,39 +19,56 @@ pub fn Pair.is_apart(self) -> Bool { @slow.period >= 1.5 * @fast.period }
 const guess_step = 1.06
 const guessed_decay = 0.1
 
+// A wide fast range is searched in bands, each this many times as slow as the next.
+const band_step = 4.0
+
 // Returns two clear swings, of which the slow one is beyond the fast range.
 pub fn find(readings: [F64], sensor: Sensor, fast_range: PeriodRange) -> Pair? {
-  (averages, averaged) = try ringing.without_clang(readings, sensor, fast_range.shortest)
-  if not averages.is_empty() { return search(averages, averaged, fast_range) }
+  // Four slow periods hold at least eight fast ones.
+  longest = min(fast_range.longest, F64(readings.size) * sensor.ticks_per_reading / 8.0)
 
-  // The sensor is too slow to average. A loud swing's rounding errors still count as noise.
-  search(readings, Sensor { ..sensor, noise: averaged.noise }, fast_range)
-}
+  // The slowest band comes first, since it has the fewest averages to search.
+  for band in reverse 0..max(steps(fast_range.shortest, longest, band_step), 1) {
+    shortest = Period.of(fast_range.shortest * band_step.pow(F64(band))) else continue
+    (values, source) = try averaged(readings, sensor, shortest)
+    for guess in guesses(values, source, shortest, min(longest, shortest * band_step)) {
+      rough = separated(values, source, guess) else continue
 
-fn search(readings: [F64], sensor: Sensor, fast_range: PeriodRange) -> Pair? {
-  for guess in guesses(readings, sensor, fast_range) {
-    rough = separated(readings, sensor, guess) else continue
+      // The fast swing has now been measured, so it's cancelled far better than by the guess.
+      close = separated(values, source, rough.fast) else continue
 
-    // The fast swing has now been measured, so it's cancelled far better than by the guess.
-    close = separated(readings, sensor, rough.fast) else continue
-    if close.slow.period > fast_range.longest { return close }
+      // One that's too fast for these averages is measured wrongly, so it's left to a later band.
+      is_in_band = band == 0 or close.fast.period >= shortest
+      if is_in_band and close.slow.period > fast_range.longest { return close }
+    }
   }
 
   none
 }
 
-fn guesses(readings: [F64], sensor: Sensor, range: PeriodRange) -> List<Estimate> {
+// How many steps of this factor it takes to get from one period to another.
+fn steps(from: F64, to: F64, factor: F64) -> Int {
+  ((to / from).ln() / factor.ln()).ceil().to_int(low: 0) else 0
+}
+
+fn averaged(readings: [F64], sensor: Sensor, shortest: Period) -> (List<F64>, Sensor)? {
+  (averages, source) = try ringing.without_clang(readings, sensor, shortest)
+  if not averages.is_empty() { return (averages, source) }
+
+  // The sensor is too slow to average. A loud swing's rounding errors still count as noise.
+  (copy readings, Sensor { ..sensor, noise: source.noise })
+}
+
+fn guesses(readings: [F64], sensor: Sensor, shortest: Period, longest: F64) -> List<Estimate> {
   // No other guess is close enough for a fast swing that's much the higher, but it stands out.
   var all = List<Estimate>()
   if ringing.highest_swing(readings, sensor).outcome is :learned(swing) { all.push(swing) }
 
-  // A swing needs four readings a period. Four slow periods hold at least eight fast ones, of which
-  // averaging leaves seven.
-  shortest = max(range.shortest, 4.0 * sensor.ticks_per_reading)
-  longest = min(range.longest, F64(readings.size) * sensor.ticks_per_reading / 7.0)
-  last = ((longest / shortest).ln() / guess_step.ln()).ceil().to_int() else return all
-  for step in 0..=last {
-    period = Period.of(shortest * guess_step.pow(F64(step))) else break
+  // A swing needs four readings a period.
+  from = max(shortest, 4.0 * sensor.ticks_per_reading)
+  if from > longest { return all }
+  for step in 0..=steps(from, longest, guess_step) {
+    period = Period.of(from * guess_step.pow(F64(step))) else break
     all.push(Estimate { period, decay: guessed_decay })
   }
 

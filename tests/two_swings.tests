@@ -409,3 +409,17 @@ test "nor is hiss, from a sensor that's said to have none" {
     expect taught(hiss(100 + 3 * seed, 1.0, seed), quiet).outcome is not :learned(_)
   }
 }
+
+// It's searched in bands that begin at 3, 12, 48 and 192 ticks.
+test "the fast swing is found anywhere in a wide range" {
+  wide = Sensor {
+    noise: 0.002,
+    expected_periods: PeriodRange { shortest: 400.0, longest: 1000.0 },
+    fast_periods: PeriodRange { shortest: 3.0, longest: 300.0 },
+  }
+
+  fast = each(10.0, 12.0, 13.0, 20.0, 47.9, 48.0, 60.0, 191.0, 193.0, 250.0)
+  readings = plus(ring(500.0, 0.3, 1.0, 2000), ring(fast, 0.3, each(0.1, 1.0, 10.0), 2000))
+  lesson = taught(readings, wide)
+  expect is_about(lesson.slow, 500.0) and is_about(lesson.fast, fast)
+}
