@@ -10,9 +10,13 @@ pub type Tolerance = F64 where 1.0e-6 <= it <= 1.0
 // Gives each swing the shaper that it would get alone, and makes one of the two.
 pub fn choose_for_both(slow: [Estimate], fast: [Estimate], tolerance: Tolerance) -> Shaper {
   claim result.kind == choose(slow, tolerance).kind
-  claim result.fast_kind == choose(fast, tolerance).kind
-  claim result.length == choose(slow, tolerance).length + choose(fast, tolerance).length
-  claim if fast.is_empty() { identical(result, choose(slow, tolerance)) }
+  claim (result.fast_kind == :unshaped) == fast.is_empty()
+  claim if fast.is_empty() {
+    identical(result, choose(slow, tolerance))
+  } else {
+    result.fast_kind == choose(fast, tolerance).kind
+      and result.length == choose(slow, tolerance).length + choose(fast, tolerance).length
+  }
 
   for_slow = choose(slow, tolerance)
   if fast.is_empty() { for_slow } else { shaper.combine(for_slow, choose(fast, tolerance)) }
