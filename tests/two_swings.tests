@@ -423,3 +423,22 @@ test "the fast swing is found anywhere in a wide range" {
   lesson = taught(readings, wide)
   expect is_about(lesson.slow, 500.0) and is_about(lesson.fast, fast)
 }
+
+// With nothing averaged out, a weak clang lifts the faint swing's peaks once the loud one is gone.
+test "a faint swing stays out when the sensor is too slow to average" {
+  (faint_period, loud_period) = each((32.0, 8.0), (8.0, 32.0), (9.0, 21.0), (21.0, 9.0))
+  faint = ringing(200, faint_period, 0.0, each(0.0, 0.1, 1.0))
+  loud = ring(loud_period, 0.05, each(10.0, 100.0, 1000.0), 200)
+  noise = faint.map(reading => reading.sign())
+  readings = plus(plus(plus(faint, noise), loud), ring(2.3, 0.0, each(0.0, 0.5), 200))
+  lesson = taught(readings, Sensor { ..sensor, noise: 1.0, ticks_per_reading: 6.0 })
+  expect (lesson.slow is none, lesson.fast is none) == (faint_period > 10.0, faint_period < 10.0)
+}
+
+// Its errors repeat with the swing, so they make a clean, faster wave.
+test "and so does the rounding of a loud one, even with no noise" {
+  period = F64(each(14..40))
+  readings = ring(period, 0.0, 1.0, 400).map(reading => (reading * 1.0e6).round())
+  lesson = taught(readings, Sensor { ..sensor, noise: 0.0, ticks_per_reading: 6.0 })
+  expect is_about(lesson.slow, 6.0 * period) and lesson.fast is none
+}
