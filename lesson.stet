@@ -1,5 +1,5 @@
 // Works out what one set of readings teaches each of the two swings.
-import ./estimate { Estimate, PeriodRange }
+import ./estimate { Estimate, Period, PeriodRange }
 import ./pair { Pair }
 import ./ringing { Attempt, NotFinite, Outcome, Sensor }
 
@@ -30,7 +30,7 @@ pub fn measure(readings: [F64], sensor: Sensor) -> Lesson fails NotFinite {
   claim if succeeds { result.is_consistent() and result.is_within(sensor) }
 
   // However the readings are looked at, it's never with less noise than the caller said.
-  claim before ringing.highest_swing(_, assumed) { assumed.noise >= sensor.noise }
+  claim before ringing.first_swing(_, assumed) { assumed.noise >= sensor.noise }
   claim never panics
   claim terminates
 
@@ -62,12 +62,30 @@ pub fn measure(readings: [F64], sensor: Sensor) -> Lesson fails NotFinite {
 }
 
 // Looks for a swing as if this were the only range: it's the highest vibration, or else under a
-// faster one. The other swing can lift a faint one's peaks, so it has to be clear by itself.
+// faster one.
 fn lone_swing(readings: [F64], sensor: Sensor, highest: Attempt, range: PeriodRange) -> Estimate? {
-  if within(range, highest.clear_swing(sensor.noise)) is some(swing) { return swing }
+  if clear_within(range, highest, readings, sensor) is some(swing) { return swing }
 
-  (averages, averaged) = try ringing.without_clang(readings, sensor, range.shortest)
-  within(range, ringing.highest_swing(averages, averaged).clear_swing(averaged.noise))
+  // With a weak swing left in them, the usual averages can be too few to show that the fit isn't
+  // chance. So each later try has more.
+  for share in [1.0, 0.85, 0.7] {
+    shortest = try Period.of(share * range.shortest)
+    (averages, averaged) = try ringing.without_clang(readings, sensor, shortest)
+    found = ringing.highest_swing(averages, averaged)
+    if found.outcome is not :irregular { return clear_within(range, found, averages, averaged) }
+  }
+
+  none
+}
+
+// The other swing can lift a faint one's peaks, so what was found has to be clear by itself.
+fn clear_within(range: PeriodRange, found: Attempt, readings: [F64], sensor: Sensor) -> Estimate? {
+  if within(range, found.clear_swing(sensor.noise)) is some(swing) { return swing }
+
+  // A fast swing that dies quickly can be passed over as a jolt, for a weak, slow one behind it.
+  :learned(slow) = found.outcome else return none
+  fast = try within(range, ringing.first_swing(readings, sensor).clear_swing(sensor.noise))
+  if Pair { slow, fast }.is_apart() { fast } else { none }
 }
 
 fn within(range: PeriodRange, found: Estimate?) -> Estimate? {

@@ -114,7 +114,6 @@ pub fn without_clang(readings: [F64], sensor: Sensor, shortest: Period) -> (List
 // Measures the vibration that's highest when the readings begin, whatever its period.
 pub fn highest_swing(readings: [F64], sensor: Sensor) -> Attempt {
   claim if is_faint(readings, sensor.noise) { result.outcome is :too_faint }
-  claim before first_swing(_, assumed) { assumed.noise >= sensor.noise }
 
   var best = first_swing(readings, sensor), start = 1
   if best.outcome is :too_faint { return best }
@@ -145,7 +144,7 @@ pub fn Attempt.clear_swing(self, noise: Noise) -> Estimate? {
 }
 
 // Measures the swing that the readings begin with.
-fn first_swing(readings: [F64], sensor: Sensor) -> Attempt {
+pub fn first_swing(readings: [F64], sensor: Sensor) -> Attempt {
   claim if is_faint(readings, sensor.noise) { result.outcome is :too_faint }
 
   (low, high) = extremes(readings) else return Attempt { outcome: :too_faint }

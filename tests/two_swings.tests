@@ -315,7 +315,7 @@ test "two clear swings within the limits are both learned" (
   expect is_about(lesson.fast, load.fast_period() * rate, within: 0.02)
 }
 
-// An estimate that a weak vibration has bent by up to 3% stands, as it does with one range.
+// An estimate that weak vibrations have bent further stands, if it's the one that one range gives.
 test "a swing that's alone, or over ten times as high as the other, is learned" (
   load: Load,
   other: u8?,
@@ -327,14 +327,31 @@ test "a swing that's alone, or over ten times as high as the other, is learned" 
   noise = most_noise(1.0, if is_slow { load.decays.0 } else { load.decays.1 })
   swings = if is_slow { load.readings(1.0, lower) } else { load.readings(lower, 1.0) }
   clean = load.under(clang, swings, if other is none { 1.0 } else { lower })
-  lesson = taught(plus(clean, hiss(clean.size, noise, seed)), load.sensor(noise, 1.0))
-  if is_slow {
-    expect is_about(lesson.slow, load.slow_period(), within: 0.03)
-    expect lower > noise or lesson.fast is none
+  (readings, both) = (plus(clean, hiss(clean.size, noise, seed)), load.sensor(noise, 1.0))
+  lesson = taught(readings, both)
+  (higher, weaker, period, expected_periods) = if is_slow {
+    (lesson.slow, lesson.fast, load.slow_period(), both.expected_periods)
   } else {
-    expect is_about(lesson.fast, load.fast_period(), within: 0.03)
-    expect lower > noise or lesson.slow is none
+    (lesson.fast, lesson.slow, load.fast_period(), both.fast_periods)
   }
+
+  expect is_about(higher, period, within: 0.03)
+    or (higher is not none and higher == taught(readings, Sensor { noise, expected_periods }).slow)
+  expect lower > noise or weaker is none
+}
+
+test "a weak slow swing doesn't hide a fast one that's under a clang, at the end of its range" {
+  swings = plus(ringing(166, 20.667, 0.5, 1.0), ring(41.333, 0.318, 0.0998, 166))
+  readings = plus(plus(swings, ring(4.013, 0.0, 2.99, 166)), hiss(166, 0.027, 0))
+  fast_periods = PeriodRange { shortest: 20.065, longest: 21.3 }
+  expect is_about(taught(readings, Sensor { ..sensor, noise: 0.027, fast_periods }).fast, 20.667)
+}
+
+test "nor one that dies within the slow one's first period, as a jolt would" {
+  fast = times(ringing(1400, 39.2, 0.45, F64(each(0..4)) * 0.8), 14.9)
+  swings = plus(fast, ringing(1400, 348.8, 0.0, F64(each(0..16)) * 0.4))
+  readings = plus(swings, ring(5.6, 0.0, each(0.0, 16.0), 1400))
+  expect is_about(taught(readings, Sensor { ..sensor, noise: 0.48 }).fast, 39.2)
 }
 
 test "at all of the limits at once, both estimates are close" {
