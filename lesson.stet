@@ -85,7 +85,9 @@ fn clear_within(range: PeriodRange, found: Attempt, readings: [F64], sensor: Sen
   // A fast swing that dies quickly can be passed over as a jolt, for a weak, slow one behind it.
   :learned(slow) = found.outcome else return none
   fast = try within(range, ringing.first_swing(readings, sensor).clear_swing(sensor.noise))
-  if Pair { slow, fast }.is_apart() { fast } else { none }
+
+  // If it dies much faster than the limits allow, the first fit is often a blend of the two.
+  if Pair { slow, fast }.is_apart() and fast.decay <= 1.0 { fast } else { none }
 }
 
 fn within(range: PeriodRange, found: Estimate?) -> Estimate? {

@@ -459,3 +459,10 @@ test "and so does the rounding of a loud one, even with no noise" {
   lesson = taught(readings, Sensor { ..sensor, noise: 0.0, ticks_per_reading: 6.0 })
   expect is_about(lesson.slow, 6.0 * period) and lesson.fast is none
 }
+
+test "a swing that dies far too quickly for the limits isn't learned badly beside the other" {
+  slow = ringing(1200, 140.0, each(1.5, 2.5), F64(each(0..8)) * 0.4)
+  fast = times(ringing(1200, 45.0, each(1.5, 2.0, 2.5), F64(each(0..4)) * 0.8), each(2.0, 4.0))
+  lesson = taught(plus(slow, fast))
+  expect lesson.slow is none or lesson.fast is none or is_about(lesson.fast, 45.0, within: 0.05)
+}
