@@ -1,7 +1,11 @@
 # Notes
 
 ## Open questions
-None.
+- **With a fast range, may a clang still lift readings that are only just too faint?** It's settled
+  that one can, but a faint swing must never be learned beside the other, and a weak swing lifts it
+  just as a clang does. Taken as no. So with a fast range, every swing that's fitted has to be over
+  2.5 times `noise`, halfway through its periods and after any averaging. A lone swing of 2 to 2.5
+  times `noise`, which is learned with one range, is then `:too_few_peaks`.
 
 ## Rules that must always hold
 1. A move ends at exactly the position that I asked for.
@@ -19,12 +23,14 @@ None.
 ## Other rules
 - Ringing is too faint to tell from noise if it's no larger than `noise`. With the noise on top,
   that spans at most four times as much, which is where the limit for `:too_faint` comes from.
-- A clang can lift readings that are only just too faint, as noise can. Ringing of 1.9 times `noise`
-  is `:too_faint` alone, but is learned with a steady clang of 0.5 on top. The same goes for ringing
-  as large as `noise`, if the noise keeps time with it. The period is then the ringing's own.
+- With no fast range, a clang can lift readings that are only just too faint, as noise can. Ringing
+  of 1.9 times `noise` is `:too_faint` alone, but is learned with a steady clang of 0.5 on top. The
+  same goes for ringing as large as `noise`, if the noise keeps time with it. The period is then the
+  ringing's own.
 - A range doesn't improve an estimate that's already within it. So a weak clang can bend an estimate
   as it does with no range: by up to 3% of the period at a decay of up to 1, and by 9% at up to 2.
-  Under a louder clang, the estimate is within about 1%.
+  Under a louder clang, the estimate is within about 1%. With a fast range, that goes for a swing
+  that's found alone, which a weak clang and a swing too weak to learn can bend by nearly 5%.
 - When no shaper serves all the estimates, the newest wins at once, with no wait for a second that
   agrees. So a new load costs one swinging move, and so does one wrong estimate.
 - An estimate comes from at most eight and a half periods of the readings, starting a quarter of a
@@ -43,12 +49,13 @@ None.
   four tenths of the shortest period at each end. The swing that's fitted to them also has to be
   over twice `noise`, halfway through its periods. If they teach nothing either, the outcome is the
   first look's, or `:out_of_range` if that found a swing.
-- A fast range needs a slow one, and has to end below it. One set of readings teaches each swing at
-  most one estimate, and counts as learned if it teaches either.
-- Each swing keeps its own latest `memory` estimates, and gets the kind and tuning that they'd get
-  alone. A supplied estimate is the fast swing's if its period is at most the fast range's longest.
-- A move goes through both swings' shapers as one, and each command is rounded once. The whole
-  leaves no more of a swing than its own shaper would, give or take a millionth.
+- With a fast range, two swings are looked for first. The rules above apply to each once the other
+  has been taken out, and the fast one comes from the slow one's first four periods. If that teaches
+  nothing, each range is searched as if it were the only one. Readings that begin at rest, or drift,
+  often teach only one swing.
+- One set of readings teaches both swings only if the slow period is at least 1.5 times the fast
+  one. Otherwise they could be one vibration, and only the slow swing is taught.
+- Of two swings within one range, it's the highest that's learned.
 - Estimates are forgotten only when newer ones push them out. So if a long shaper leaves the load
   quiet, it stays in use. A new `Axis` starts afresh.
 - A shaped command that's exactly halfway between two whole numbers is rounded up.

@@ -35,8 +35,9 @@ Commands are whole-number positions, such as motor steps, sent at a steady rate.
 | `push(command)` | Shapes one tick of a move that's being streamed, and begins the move if need be. |
 | `finish()` | Ends a streamed move, and returns the commands that are still to be sent. `ticks_to_settle()` says how many that would be. |
 | `observe(readings)` | Learns from the vibration after a move, and returns an outcome. It fails with `NotFinite` if a reading is NaN or infinite. |
+| `observe_swings(readings)` | Does the same, and also says what each of [two swings](#two-swings) was taught. |
 | `remember(Estimate { period, decay })` | Adds an estimate that you already have, as from an earlier run. `decay` is the logarithmic decrement: the log of one peak's height over the next one's. |
-| `estimates`, `is_moving`, `position()`, `target()` | What's been learned, and where the move has got to. |
+| `estimates`, `fast_estimates`, `is_moving`, `position()`, `target()` | What's been learned, and where the move has got to. |
 | `shaper()` | The shaper for the next command: its `kind`, `length` and `impulses`, whose weights add up to `total_weight`. Its `residual(estimate)` predicts the share of the ringing that's left. |
 
 A move lasts until you finish it, even if its commands hold still. What's learned meanwhile applies from the next move.
@@ -44,7 +45,7 @@ A move lasts until you finish it, even if its commands hold still. What's learne
 ## Measuring
 Start the readings once the move's last shaped command has been sent, and take at least two and a half periods at ten or more readings each. Nothing else should move the load meanwhile, since a steady vibration from a motor looks just like a swing with no decay. A slower sensor, down to four readings a period, needs more periods to tell the swing from noise. The readings can be of position, angle or acceleration, in any unit and with any constant bias. A jolt in the first quarter of a period is passed over, if the ringing after it is clean. If they don't come one to a tick, set the sensor's `ticks_per_reading`.
 
-Set `noise` to the most that a reading strays when the machine is at rest, including any hum or slow wander. For Gaussian noise, take three or four standard deviations. If it's set too low, hiss is still turned away (with a range of expected periods, all but about once in 100,000 tries), but hum or wander can pass for a swing.
+Set `noise` to the most that a reading strays when the machine is at rest, including any hum or slow wander. For Gaussian noise, take three or four standard deviations. If it's set too low, hiss is still turned away (with a range of expected periods, all but about once in 100,000 tries, or in 10,000 beside one of two swings), but hum or wander can pass for a swing.
 
 | Outcome | Meaning |
 |-|-|
@@ -52,9 +53,9 @@ Set `noise` to the most that a reading strays when the machine is at rest, inclu
 | `:too_faint` | The readings span no more than four times `noise`. This is what a well-shaped move gives. |
 | `:too_few_peaks` | There weren't four evenly spaced crests and troughs that stood clear of the noise. |
 | `:irregular` | The peaks weren't those of one free swing. For example, they grew, or were a ripple on a slower swing. |
-| `:out_of_range` | The period was two ticks or fewer, which commands can't cancel, or over 10^14. Or it was outside `expected_periods`, and no swing was found within them. |
+| `:out_of_range` | The period was two ticks or fewer, which commands can't cancel, or over 10^14. Or it was outside the sensor's ranges, and no swing was found within them. |
 
-Only one swing is learned, so a vibration at another frequency isn't cancelled. With no range of expected periods, it's the one that's highest when the readings begin, even if that's a brief, loud clang. Two vibrations of similar height and period can be learned as one that suits neither. A stray reading in the first few periods can keep anything from being learned from that move, and so can a strong drift. A sensor that clips hard can give a rough estimate.
+Unless you ask for [two](#two-swings), only one swing is learned, so a vibration at another frequency isn't cancelled. With no range of expected periods, it's the one that's highest when the readings begin, even if that's a brief, loud clang. Two vibrations of similar height and period can be learned as one that suits neither. A stray reading in the first few periods can keep anything from being learned from that move, and so can a strong drift. A sensor that clips hard can give a rough estimate.
 
 ## A range of expected periods
 If the frame rings as a move stops, tell the sensor roughly how your load swings.
@@ -77,6 +78,57 @@ If the highest vibration is within the range, it's learned just as it would be w
 - The readings cover four of the swing's periods.
 
 A swing is clear if it's still five times `noise` after those four periods, and its decay is at most 2. Fainter ones are often found too, down to about three times `noise`. Beyond the limits, the readings may teach nothing.
+
+## Two swings
+If the load sways on its rope and also rocks under the hook, give the sensor a second range for the faster swing. `expected_periods` is then the slow range.
+
+```stet
+import math { tau }
+import motion/wobble { Axis, PeriodRange, Sensor }
+
+fn main() {
+  var axis = Axis(0, Sensor {
+    noise: 0.01,
+    expected_periods: PeriodRange { shortest: 80.0, longest: 400.0 },
+    fast_periods: PeriodRange { shortest: 30.0, longest: 60.0 },
+  })
+
+  readings = List.filled_by(1200, tick => {
+    (tau * F64(tick) / 99.0).cos() + 0.3 * (tau * F64(tick) / 45.0).cos()
+  })
+
+  lesson = axis.observe_swings(readings)
+  if lesson.slow is some(swing) { Console.print("sways every {swing.period.round()}") }  // 99
+  if lesson.fast is some(swing) { Console.print("rocks every {swing.period.round()}") }  // 45
+
+  shaper = axis.shaper()
+  Console.print("{shaper.kind.name}, {shaper.fast_kind.name}, {shaper.length}")  // zv, zv, 73
+}
+```
+
+The fast range's `longest` has to be less than the slow range's `shortest`, and there's no fast range without a slow one.
+
+| | Slow swing | Fast swing |
+|-|-|-|
+| Its range | `expected_periods` | `fast_periods` |
+| What `observe_swings` taught it, if anything | `slow` | `fast` |
+| Its latest `memory` estimates | `estimates` | `fast_estimates` |
+| Its kind, in `shaper()` | `kind` | `fast_kind` |
+| What `remember` gives it | any other period | a period up to the fast range's `longest` |
+
+One set of readings teaches each swing at most one estimate, within its own range. What `observe_swings` returns also has the `outcome` that `observe` would. That's `:learned` if either swing was taught, and holds the slow one if both were. A lone swing that's outside both ranges, or between them, is `:out_of_range`.
+
+Two clear swings are both learned, each with a period within 2%, up to these limits:
+- The slow period is at least twice the fast one.
+- Neither decay is over 0.5.
+- Neither starts over ten times as high as the other.
+- The readings cover four slow periods, at ten or more readings to a fast period.
+
+If one is alone, or over ten times as high as the other, and meets the other limits, at least that one is learned. A clang hides neither, within the limits above for one range, measured against the fast range's `shortest` and the lower swing's height. Beyond these limits, the readings may teach only one, or neither. As with one range, leave a few percent to spare at the ends of each.
+
+Whatever is within a range can be taken for its swing. A sensor that clips adds a vibration at a third of the slow period, which can be learned as the fast swing. And hum that's as large as `noise` and close to a barely clear swing's period can bend that by nearly 3%, or hide it.
+
+Each swing gets the kind and tuning that its own estimates would get alone, and one with no estimates is `:unshaped` and adds nothing. A move goes through both as one shaper: each copy that one makes is delayed and scaled by each copy that the other makes, and each command is rounded once. The `length`, `impulses` and `residual` of `shaper()` are the whole's. Its length is the sum of the two, and it leaves no more of a swing than that swing's own shaper would, give or take a millionth.
 
 ## Which shaper is used
 It's the shortest kind that can be tuned to leave, under every estimate kept, at most `tolerance` of the ringing that an unshaped step would. If none can, it's the longest, tuned to as many of the newest estimates as it can serve.
@@ -112,21 +164,24 @@ Proved, for every Int position and every shaper:
 - A move made by `shape` from rest never takes a larger step than its commands do, in either direction, so it never backs up unless they do.
 - No call changes the shaper of a move that's under way.
 - Readings that span no more than four times `noise` are `:too_faint`, and no search for a swing, such as one that starts after a jolt, is given a lower `noise` than the sensor's. An outcome other than `:learned`, or a failure, changes nothing.
-- With a range of expected periods, no readings teach a period outside it.
-- The estimates are the latest `memory` that were learned or remembered, and moving changes none of them. The next move's shaper is the one chosen for them, and is `:unshaped` only if there are none.
-- A `:zv` or a `:zvd` is chosen only if its `residual` is within `tolerance` under every estimate. That's checked on every choice, and the proof is that the check can't be skipped.
-- `push`, `finish`, `shape`, `observe` and `remember` never panic and always end, whatever the readings and estimates, given the memory for the readings and the shaper's length.
+- With a range of expected periods, or two, no readings teach a swing a period outside its own range.
+- Each swing's estimates are the latest `memory` that were learned or remembered for it. Neither moving nor an estimate for the other swing changes them, and `observe_swings` reports exactly what it added.
+- The next move's shaper is the one chosen for the estimates. Each swing's kind is the one that it would get alone, and is `:unshaped` only if it has no estimates. The length is the sum of theirs.
+- A `:zv` or a `:zvd` is chosen for a swing only if its own `residual` is within `tolerance` under every estimate of that swing. That's checked on every choice, and the proof is that the check can't be skipped.
+- `push`, `finish`, `shape`, `observe`, `observe_swings` and `remember` never panic and always end, whatever the readings and estimates, given the memory for the readings and the shaper's length.
 
 Where the proofs stop:
 - They take a shaper's impulses as they come. Its weights are proved to add up to `total_weight`, and its delays to be within its `length`, but not to be the right ones for the swing.
 - They take `residual` at its word.
-- They say when readings teach nothing, and not that clear ringing teaches anything. That faint ringing stays out when a jolt or a clang widens the span is only tested. A clang can still tip in readings that span nearly four times `noise` without it.
-- Making a `Sensor`, a `PeriodRange`, an `Estimate` or an `Axis` from a number that's out of range, such as a period of 2, a NaN or a `shortest` that's over `longest`, is checked at run time, and panics in your code. Test such a number first, as with `Period.of(x)`.
+- They say when readings teach nothing, and not that clear ringing teaches anything. That faint ringing stays out when a jolt, a clang or the other swing widens the span is only tested. With no fast range, a clang can still tip in readings that span nearly four times `noise` without it.
+- Making a `Sensor`, a `PeriodRange`, an `Estimate` or an `Axis` from a number that's out of range, such as a period of 2, a NaN, a `shortest` that's over `longest` or a fast range that isn't below a slow one, is checked at run time, and panics in your code. Test such a number first, as with `Period.of(x)`.
 
 Only tested, on made-up signals and a simulated crane, and not on a real machine:
 - That clear ringing is learned from, even after a jolt, and the estimates are accurate, and that hiss, a swing that's building up, or faint ringing with a jolt, a clang or a drift on top, teaches nothing.
 - That a weaker, much faster vibration on top, or one that starts later, isn't learned in place of the swing.
 - That with a range, a clear swing is found under a faster vibration, and what's learned within the range without one is unchanged.
+- That two clear swings are both learned within the limits, and that a faint one, a driven one or what's left of the other isn't.
+- That two swings' impulses are the products of their own shapers', and together leave no more of either swing, give or take a millionth.
 - That a shaper cancels the swing that it's tuned to, and adds to no other, and that `residual` is what a simulated load is left with.
 - That the shaper gets longer as the estimates disagree, and that a `:zvdd` serves as many of the newest as it can.
 - That no tuning of a shorter kind would serve. That's compared with a grid of tunings, for periods of 20 ticks or more and decays of up to 1.
