@@ -4,8 +4,9 @@
 - **With a fast range, may a clang still lift readings that are only just too faint?** It's settled
   that one can, but a faint swing must never be learned beside the other, and a weak swing lifts it
   just as a clang does. Taken as no. So with a fast range, every swing that's fitted has to be over
-  2.5 times `noise`, halfway through its periods and after any averaging. A lone swing of 2 to 2.5
-  times `noise`, which is learned with one range, is then `:too_few_peaks`.
+  2.5 times `noise`, halfway through its periods and after any averaging, and up to a third more if
+  it fits loosely. A lone swing of 2 to 2.5 times `noise`, which is learned with one range, is then
+  `:too_few_peaks`.
 
 ## Rules that must always hold
 1. A move ends at exactly the position that I asked for.

@@ -140,7 +140,14 @@ pub data Attempt { outcome: Outcome, unexplained: F64 = loosest_fit, height: F64
 // The swing, if it can't be faint ringing that something else has lifted. Noise that keeps time
 // with ringing as large as itself makes a wave of up to 1 + 4/π times `noise`.
 pub fn Attempt.clear_swing(self, noise: Noise) -> Estimate? {
-  if @height > 2.5 * noise and @outcome is :learned(swing) { swing } else { none }
+  // Over a few periods, some of another vibration counts toward the height, and the rest is left
+  // unexplained. Rounding can take that share just below 0.
+  borrowed = @unexplained.abs().sqrt() / 2.0
+  if @height * (1.0 - borrowed) > 2.5 * noise and @outcome is :learned(swing) {
+    swing
+  } else {
+    none
+  }
 }
 
 // Measures the swing that the readings begin with.

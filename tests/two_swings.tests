@@ -208,6 +208,13 @@ test "not even if a weak swing lifts its peaks enough to count with one range" {
   expect taught(readings, Sensor { ..sensor, noise: 1.0 }) == Lesson { outcome: :too_few_peaks }
 }
 
+test "nor if the other is so close that some of it passes for the faint one" {
+  faint = ringing(800, between(31.0, 59.0, 199), 0.0, 185.0)
+  other = times(ringing(800, 82.0, 0.0, 160.0), 0.551)
+  readings = plus(plus(faint, faint.map(reading => reading.sign())), other)
+  expect taught(readings, Sensor { ..sensor, noise: 1.0 }).fast is none
+}
+
 test "one set of readings teaches both swings, and the next move cancels both" {
   (fast, height) = each((45.0, 0.3), (37.0, 3.0))
   readings = plus(ring(100.0, 0.05, 1.0), ring(fast, 0.05, height))
