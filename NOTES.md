@@ -1,17 +1,12 @@
 # Notes
 
 ## Open questions
-- **With a fast range, may a clang still lift readings that are only just too faint?** It's settled
-  that one can, but a faint swing must never be learned beside the other, and a weak swing lifts it
-  just as a clang does. Taken as no. So with a fast range, every swing that's fitted has to be over
-  2.5 times `noise`, halfway through its periods and after any averaging, and up to a third more if
-  it fits loosely. A lone swing of 2 to 2.5 times `noise`, which is learned with one range, is then
-  `:too_few_peaks`.
+None.
 
 ## Rules that must always hold
 1. A move ends at exactly the position that I asked for.
 2. The machine is never sent outside the range of my commands and the position that it started from.
-3. One shaper is used for the whole of a move, whichever swing is learned meanwhile.
+3. One shaper is used for the whole of a move, whichever swing is learned or forgotten meanwhile.
 4. Ringing too faint to tell from noise never alters the estimates, whatever jolt or clang is on
    top of it, and however loud the other swing is.
 5. Once the swing is known, a shaped move leaves next to no ringing, and shaping never adds to it,
@@ -19,7 +14,9 @@
 6. When the estimates disagree, I get a longer shaper that forgives the difference.
 7. When I've given a range of expected periods, no readings ever teach a swing a period outside its
    own range.
-8. Learning or supplying an estimate for one swing never changes the other's estimates.
+8. Learning or supplying an estimate for one swing, or forgetting that swing, never changes the
+   other's estimates.
+9. A forgotten estimate never comes back, and has no part in any shaper that's chosen later.
 
 ## Other rules
 - Ringing is too faint to tell from noise if it's no larger than `noise`. With the noise on top,
@@ -28,6 +25,10 @@
   of 1.9 times `noise` is `:too_faint` alone, but is learned with a steady clang of 0.5 on top. The
   same goes for ringing as large as `noise`, if the noise keeps time with it. The period is then the
   ringing's own.
+- With a fast range, a clang can't lift them, since a weak swing would lift a faint one in the same
+  way. Every swing that's fitted has to be over 2.5 times `noise`, halfway through its periods and
+  after any averaging, and up to a third more if it fits loosely. A lone swing of 2 to 2.5 times
+  `noise`, which is learned with one range, is then `:too_few_peaks`.
 - A range doesn't improve an estimate that's already within it. So a weak clang can bend an estimate
   as it does with no range: by up to 3% of the period at a decay of up to 1, and by 9% at up to 2.
   Under a louder clang, the estimate is within about 1%. With a fast range, that goes for a swing
@@ -57,8 +58,11 @@
 - One set of readings teaches both swings only if the slow period is at least 1.5 times the fast
   one. Otherwise they could be one vibration, and only the slow swing is taught.
 - Of two swings within one range, it's the highest that's learned.
-- Estimates are forgotten only when newer ones push them out. So if a long shaper leaves the load
-  quiet, it stays in use. A new `Axis` starts afresh.
+- Estimates are forgotten only when newer ones push them out, or when the axis is told to forget
+  their swing. So until then, a long shaper that leaves the load quiet stays in use.
+- Forgetting a swing drops all of its estimates at once, and never fails. It's then shaped, learned
+  and supplied as on a new axis. A move that's under way keeps its shaper until it's finished, even
+  if its commands have come to rest.
 - A shaped command that's exactly halfway between two whole numbers is rounded up.
 - `shape` during a streamed move adds its commands to that move, and finishes it.
 - `finish` with no move under way returns no commands.
