@@ -37,6 +37,9 @@ pub type Tolerance = choice.Tolerance
 // How many of the latest estimates are kept.
 pub type Memory = Int where it >= 1
 
+// Which swings to forget. With no fast range, the only swing is the slow one.
+pub type Swings = slow | fast | both
+
 // What a shaper's weights add up to.
 pub const total_weight = shaper.whole
 
@@ -71,7 +74,7 @@ pub type Axis {
   }
 
   // Moving teaches nothing.
-  claim every pub method except [observe, observe_swings, remember] {
+  claim every pub method except [observe, observe_swings, remember, forget] {
     identical(@estimates, old @estimates)
       and identical(@fast_estimates, old @fast_estimates)
       and identical(@next_shaper, old @next_shaper)
@@ -279,6 +282,25 @@ pub fn Axis.remember(edit self, swing: Estimate) {
   edit kept = if is_fast { @fast_estimates } else { @estimates }
   if kept.size >= @memory { _ = kept.remove(0) }
   kept.push(swing)
+  @next_shaper = choice.choose_for_both(@estimates, @fast_estimates, @tolerance)
+}
+
+// Drops all the estimates of one swing or both, as when the load changes. A move that's under way
+// keeps the shaper that it began with.
+pub fn Axis.forget(edit self, swings: Swings) {
+  claim match swings {
+    :slow => @estimates.is_empty() and identical(@fast_estimates, old @fast_estimates)
+    :fast => @fast_estimates.is_empty() and identical(@estimates, old @estimates)
+    :both => @estimates.is_empty() and @fast_estimates.is_empty()
+  }
+
+  claim @is_shaper_chosen()
+  claim identical(@move, old @move) and @is_moving == old @is_moving
+  claim never panics
+  claim terminates
+
+  if swings is :slow | :both { @estimates.clear() }
+  if swings is :fast | :both { @fast_estimates.clear() }
   @next_shaper = choice.choose_for_both(@estimates, @fast_estimates, @tolerance)
 }
 

@@ -1,0 +1,133 @@
+// An axis that's told to forget its last load, as a user sees it.
+import wobble { Axis, Estimate, PeriodRange, Sensor, Swings }
+import ../signals { plus, ringing, times }
+
+const no_ranges = Sensor { noise: 0.01 }
+
+const two_ranges = Sensor {
+  noise: 0.01,
+  expected_periods: PeriodRange { shortest: 80.0, longest: 400.0 },
+  fast_periods: PeriodRange { shortest: 30.0, longest: 60.0 },
+}
+
+fn supply(edit axis: Axis, periods: [F64]) {
+  for period in periods { axis.remember(Estimate { period, decay: 0.0 }) }
+}
+
+fn supplied(periods: [F64], sensor: Sensor = two_ranges) -> Axis {
+  var axis = Axis(0, sensor)
+  supply(edit axis, periods)
+  axis
+}
+
+fn ring(period: F64, decay: F64, height: F64) -> List<F64> {
+  times(ringing(1200, period, decay), height)
+}
+
+fn periods_of(estimates: [Estimate]) -> List<F64> { estimates.map(swing => swing.period) }
+
+// Commands, given as so many of each.
+fn runs(counts: [(Int, Int)]) -> List<Int> {
+  counts.flat_map(((count, command)) => List.filled(count, command))
+}
+
+test "once the last load is forgotten, the new one gets a short shaper" {
+  var axis = supplied([140.0, 300.0], no_ranges)
+  expect axis.shaper().kind == :zvdd and axis.shaper().length == 450
+
+  axis.forget(:both)
+  supply(edit axis, [300.0])
+  expect periods_of(axis.estimates) == [300.0] and axis.shaper().kind == :zv
+  expect axis.shape([1000]) == runs([(150, 500), (1, 1000)])
+}
+
+test "with both swings forgotten, commands pass through from where the axis is" {
+  var axis = supplied([100.0, 40.0])
+  _ = axis.shape([1000])
+  axis.forget(:both)
+  expect axis.estimates.is_empty() and axis.fast_estimates.is_empty()
+  expect axis.shaper().kind == :unshaped and axis.shaper().fast_kind == :unshaped
+  expect axis.shaper().length == 0
+  expect axis.position() == 1000 and axis.target() == 1000
+  expect axis.shape([700, 400]) == [700, 400]
+}
+
+test "forgetting the fast swing leaves the slow one shaped" {
+  var axis = supplied([100.0, 40.0])
+  axis.forget(:fast)
+  expect periods_of(axis.estimates) == [100.0]
+  expect axis.fast_estimates.is_empty() and axis.shaper().fast_kind == :unshaped
+  expect axis.shape([1000]) == runs([(50, 500), (1, 1000)])
+}
+
+test "forgetting the slow swing leaves the fast one shaped, and a new slow one joins it" {
+  var axis = supplied([100.0, 40.0])
+  axis.forget(:slow)
+  expect axis.estimates.is_empty() and periods_of(axis.fast_estimates) == [40.0]
+  expect axis.shape([1000]) == runs([(20, 500), (1, 1000)])
+
+  supply(edit axis, [200.0])
+  expect axis.shape([0]) == runs([(20, 750), (80, 500), (20, 250), (1, 0)])
+}
+
+test "the memory and the tolerance outlast forgetting" {
+  var axis = Axis(0, two_ranges, tolerance: 0.2, memory: 2)
+  supply(edit axis, [300.0])
+  axis.forget(:both)
+  supply(edit axis, [90.0, 100.0, 120.0])
+  expect periods_of(axis.estimates) == [100.0, 120.0] and axis.shaper().kind == :zv
+}
+
+test "learned swings are forgotten too, and the next is learned within the same ranges" {
+  var axis = Axis(0, two_ranges)
+  lesson = axis.observe_swings(plus(ring(100.0, 0.05, 1.0), ring(45.0, 0.05, 0.3)))
+  expect lesson.slow is not none and lesson.fast is not none
+
+  axis.forget(:both)
+  expect axis.observe(ring(70.0, 0.05, 1.0)) == :out_of_range
+  expect axis.estimates.is_empty() and axis.fast_estimates.is_empty()
+
+  expect axis.observe(ring(200.0, 0.05, 1.0)) is :learned(_)
+  expect axis.estimates.size == 1 and (axis.estimates[0].period / 200.0 - 1.0).abs() < 0.01
+  expect axis.shaper().kind == :zv
+  expect axis.fast_estimates.is_empty() and axis.shaper().fast_kind == :unshaped
+}
+
+test "with no fast range the only swing is the slow one, and an empty one is left as it is" {
+  var axis = supplied([40.0], no_ranges)
+  axis.forget(:fast)
+  expect periods_of(axis.estimates) == [40.0] and axis.shaper().length == 20
+
+  for _ in 0..2 {
+    axis.forget(:slow)
+    expect axis.estimates.is_empty() and axis.shaper().length == 0
+  }
+}
+
+test "a swing that's forgotten during a move is shaped until that move is finished" {
+  (swings, next_move) = each(
+    (Swings.slow, runs([(20, 500), (1, 0)])),
+    (Swings.fast, runs([(50, 500), (1, 0)])),
+    (Swings.both, runs([(1, 0)])),
+  )
+
+  var axis = supplied([100.0, 40.0])
+  expect axis.push(1000) == 250
+  axis.forget(swings)
+  expect axis.estimates.is_empty() == (swings != :fast)
+  expect axis.fast_estimates.is_empty() == (swings != :slow)
+  expect axis.is_moving and axis.position() == 250 and axis.target() == 1000
+  expect axis.shaper().length == 70 and axis.ticks_to_settle() == 70
+
+  expect axis.finish() == runs([(19, 250), (30, 500), (20, 750), (1, 1000)])
+  expect axis.shape([0]) == next_move
+}
+
+test "a move that has paused keeps a forgotten swing's shaper too" {
+  var axis = supplied([4.0], no_ranges)
+  for _ in 0..10 { _ = axis.push(100) }
+  expect axis.ticks_to_settle() == 0
+  axis.forget(:both)
+  expect axis.shape([200]) == [150, 150, 200]
+  expect axis.shape([300]) == [300]
+}
