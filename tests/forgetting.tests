@@ -1,6 +1,8 @@
 // An axis that's told to forget its last load, as a user sees it.
+import math { tau }
 import wobble { Axis, Estimate, PeriodRange, Sensor, Swings }
-import ../signals { plus, ringing, times }
+import ../demo/crane { Crane, ramp }
+import ../signals { between, plus, ringing, times }
 
 const no_ranges = Sensor { noise: 0.01 }
 
@@ -130,4 +132,74 @@ test "a move that has paused keeps a forgotten swing's shaper too" {
   axis.forget(:both)
   expect axis.shape([200]) == [150, 150, 200]
   expect axis.shape([300]) == [300]
+}
+
+type Step = push(Int) | finish | supply(u8) | observe(u8) | forget(Swings)
+
+// The model never forgets. For each move it makes a new axis, and gives it only the estimates that
+// haven't been forgotten.
+test "an axis that forgets does what one that never had those estimates would" (
+  steps: List<Step>,
+  has_ranges: Bool,
+  memory: u8,
+) {
+  sensor = if has_ranges { two_ranges } else { no_ranges }
+  kept: Int = 1 + memory % 3
+  var axis = Axis(0, sensor, memory: kept), mover = copy axis
+  var slow = List<Estimate>(), fast = List<Estimate>()
+  for step in steps.first_items(30) {
+    match step {
+      :push(command) => { expect axis.push(command) == mover.push(command) }
+      :finish => { expect axis.finish() == mover.finish() }
+      :supply(drawn) => {
+        swing = Estimate { period: between(35.0, 95.0, drawn), decay: 0.1 }
+        axis.remember(swing)
+        if has_ranges and swing.period <= 60.0 { fast.push(swing) } else { slow.push(swing) }
+      }
+      :observe(drawn) => {
+        readings = ringing(300, between(35.0, 95.0, drawn), 0.05)
+        lesson = mover.observe_swings(readings)
+        expect axis.observe_swings(readings) == lesson
+        if lesson.slow is some(swing) { slow.push(swing) }
+        if lesson.fast is some(swing) { fast.push(swing) }
+      }
+      :forget(swings) => {
+        axis.forget(swings)
+        if swings != :fast { slow = [] }
+        if swings != :slow { fast = [] }
+      }
+    }
+
+    expect axis.estimates == slow.last_items(kept) and axis.fast_estimates == fast.last_items(kept)
+    if not mover.is_moving {
+      mover = Axis(mover.position(), sensor, memory: kept)
+      for swing in slow + fast { mover.remember(swing) }
+    }
+
+    expect axis.shaper().impulses == mover.shaper().impulses
+    expect axis.shaper().length == mover.shaper().length
+    expect (axis.position(), axis.target()) == (mover.position(), mover.target())
+    expect axis.is_moving == mover.is_moving
+  }
+
+  expect axis.shape([1000]) == mover.shape([1000])
+}
+
+test "a hoist that's told of each change of load leaves under 1% of the sway" {
+  var machine = Crane(1.0), axis = Axis(0, Sensor { noise: crane.noise })
+  for (period, target) in [(140.0, 500), (300.0, 0), (140.0, 500), (300.0, 0)] {
+    machine.rope_meters = 9.81 * (period / crane.ticks_per_second / tau).powi(2)
+    machine.steady()
+    var unshaped = copy machine
+    axis.forget(:both)
+
+    // The crane's drag takes 2% of the swing's height in a second.
+    axis.remember(Estimate { period, decay: 0.02 * period / crane.ticks_per_second })
+    expect axis.shaper().kind == :zv
+
+    commands = ramp(axis.position(), target, 25)
+    unshaped.follow(commands)
+    machine.follow(axis.shape(commands))
+    expect machine.sway() < unshaped.sway() / 100.0
+  }
 }
