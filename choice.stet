@@ -29,6 +29,7 @@ pub fn choose_for_both(slow: [Estimate], fast: [Estimate], tolerance: Tolerance)
 // the old load nor the new. So it's the longest kind, for as many of the newest as that can serve.
 pub fn choose(estimates: [Estimate], tolerance: Tolerance) -> Shaper {
   claim (result.kind == :unshaped) == estimates.is_empty()
+  claim if estimates.is_empty() { identical(result, Shaper.unshaped()) }
   claim if result.kind is :zv | :zvd {
     every estimate in estimates { result.residual(estimate) <= tolerance }
   }

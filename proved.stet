@@ -1,11 +1,11 @@
 // This file is only here for its proofs, and the package's users can't import it.
 import ./copies { shaped_on, steps_within }
-import ./wobble { Axis, Estimate }
+import ./wobble { Axis, Estimate, Swings }
 
-pub type Event = command(Int) | readings(List<F64>) | estimate(Estimate)
+pub type Event = command(Int) | readings(List<F64>) | estimate(Estimate) | forget(Swings)
 
 // A streamed move keeps its shaper, stays within any range that holds its start and its commands,
-// and ends on its last command, whatever is learned along the way.
+// and ends on its last command, whatever is learned or forgotten along the way.
 pub fn stream(edit axis: Axis, first: Int, events: [Event], low: Int, high: Int) -> Bool {
   require not axis.is_moving and low <= axis.position() <= high and low <= first <= high
   require events.all(event => event is not :command(command) or low <= command <= high)
@@ -23,6 +23,7 @@ pub fn stream(edit axis: Axis, first: Int, events: [Event], low: Int, high: Int)
       :command(command) => (target, sent) = (command, axis.push(command))
       :readings(readings) => _ = axis.observe(readings) catch _ { continue }
       :estimate(swing) => axis.remember(swing)
+      :forget(swings) => axis.forget(swings)
     }
 
     if axis.shaper() != shaper or not (low <= sent <= high) { return false }
@@ -37,7 +38,7 @@ spec fn commands_in(events: [Event]) -> [Int] {
 }
 
 // All that a streamed move sends is the delayed copies of its commands, by the shaper that it began
-// with, whatever is learned along the way.
+// with, whatever is learned or forgotten along the way.
 pub fn streamed(edit axis: Axis, first: Int, events: [Event]) -> List<Int> {
   require not axis.is_moving
 
@@ -67,6 +68,7 @@ pub fn streamed(edit axis: Axis, first: Int, events: [Event]) -> List<Int> {
       }
       :readings(readings) => _ = axis.observe(readings) catch _ { continue }
       :estimate(swing) => axis.remember(swing)
+      :forget(swings) => axis.forget(swings)
     }
   }
 
@@ -96,4 +98,40 @@ pub fn shaped_gently(edit axis: Axis, commands: [Int], least: Int, most: Int) ->
   }
 
   sent
+}
+
+// A forgotten estimate never comes back. Whatever happens next, all that a forgotten swing holds is
+// among the estimates that have been learned or supplied since, which this returns.
+pub fn given_since(edit axis: Axis, forgotten: Swings, events: [Event]) -> List<Estimate> {
+  claim forgotten == :fast or is_among(axis.estimates, result)
+  claim forgotten == :slow or is_among(axis.fast_estimates, result)
+
+  axis.forget(forgotten)
+  var given = List<Estimate>()
+  for event in events {
+    invariant forgotten == :fast or is_among(axis.estimates, given)
+    invariant forgotten == :slow or is_among(axis.fast_estimates, given)
+
+    match event {
+      :command(command) => _ = axis.shape([command])
+      :readings(readings) => {
+        lesson = axis.observe_swings(readings) catch _ { continue }
+        if lesson.slow is some(swing) { given.push(swing) }
+        if lesson.fast is some(swing) { given.push(swing) }
+      }
+      :estimate(swing) => {
+        axis.remember(swing)
+        given.push(swing)
+      }
+      :forget(swings) => axis.forget(swings)
+    }
+  }
+
+  given
+}
+
+spec fn is_among(kept: [Estimate], given: [Estimate]) -> Bool {
+  every swing in kept {
+    any other in given { identical(swing, other) }
+  }
 }

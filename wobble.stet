@@ -58,6 +58,9 @@ pub type Axis {
   claim @estimates.size <= @memory and @fast_estimates.size <= @memory
   claim if @sensor.fast_periods is none { @fast_estimates.is_empty() }
 
+  // Only the estimates that are kept have any part in the next move's shaper.
+  claim @is_shaper_chosen()
+
   // Once anything has been learned, the next move is shaped.
   claim (@next_shaper.kind == :unshaped) == @estimates.is_empty()
   claim (@next_shaper.fast_kind == :unshaped) == @fast_estimates.is_empty()
@@ -106,7 +109,7 @@ pub fn Axis.new(
     memory,
     estimates: [],
     fast_estimates: [],
-    next_shaper: Shaper.unshaped(),
+    next_shaper: choice.choose_for_both([], [], tolerance),
     move: Move(Shaper.unshaped(), start),
     is_moving: false,
   }
@@ -294,6 +297,17 @@ pub fn Axis.forget(edit self, swings: Swings) {
     :both => @estimates.is_empty() and @fast_estimates.is_empty()
   }
 
+  // With nothing left to shape for, the next move passes through.
+  claim if @estimates.is_empty() and @fast_estimates.is_empty() {
+    identical(@next_shaper, Shaper.unshaped())
+  }
+
+  // Forgetting a swing that has no estimates changes nothing.
+  claim if @estimates.size == old @estimates.size
+      and @fast_estimates.size == old @fast_estimates.size {
+    identical(self, old self)
+  }
+
   claim @is_shaper_chosen()
   claim identical(@move, old @move) and @is_moving == old @is_moving
   claim never panics
@@ -301,6 +315,11 @@ pub fn Axis.forget(edit self, swings: Swings) {
 
   if swings is :slow | :both { @estimates.clear() }
   if swings is :fast | :both { @fast_estimates.clear() }
+  prove if @estimates.size == old @estimates.size { identical(@estimates, old @estimates) }
+  prove if @fast_estimates.size == old @fast_estimates.size {
+    identical(@fast_estimates, old @fast_estimates)
+  }
+
   @next_shaper = choice.choose_for_both(@estimates, @fast_estimates, @tolerance)
 }
 
