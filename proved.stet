@@ -16,6 +16,7 @@ pub fn stream(edit axis: Axis, first: Int, events: [Event], low: Int, high: Int)
   var target = first, sent = axis.push(first)
   if not (low <= sent <= high) { return false }
   for event in events {
+    // No event ends the move or swaps its shaper.
     invariant axis.is_moving and identical(axis.shaper(), shaper)
     invariant low <= axis.low() and axis.high() <= high
 
@@ -109,6 +110,7 @@ pub fn given_since(edit axis: Axis, forgotten: Swings, events: [Event]) -> List<
   axis.forget(forgotten)
   var given = List<Estimate>()
   for event in events {
+    // An estimate only gets in by being given, and it's then noted.
     invariant forgotten == :fast or is_among(axis.estimates, given)
     invariant forgotten == :slow or is_among(axis.fast_estimates, given)
 

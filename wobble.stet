@@ -315,6 +315,8 @@ pub fn Axis.forget(edit self, swings: Swings) {
 
   if swings is :slow | :both { @estimates.clear() }
   if swings is :fast | :both { @fast_estimates.clear() }
+
+  // Clearing an empty list leaves it as it was, so the same shaper is chosen again.
   prove if @estimates.size == old @estimates.size { identical(@estimates, old @estimates) }
   prove if @fast_estimates.size == old @fast_estimates.size {
     identical(@fast_estimates, old @fast_estimates)
