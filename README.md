@@ -37,10 +37,11 @@ Commands are whole-number positions, such as motor steps, sent at a steady rate.
 | `observe(readings)` | Learns from the vibration after a move, and returns an outcome. It fails with `NotFinite` if a reading is NaN or infinite. |
 | `observe_swings(readings)` | Does the same, and also says what each of [two swings](#two-swings) was taught. |
 | `remember(Estimate { period, decay })` | Adds an estimate that you already have, as from an earlier run. `decay` is the logarithmic decrement: the log of one peak's height over the next one's. |
+| `forget(swings)` | Drops all the estimates of the `:slow` swing, the `:fast` one or `:both`, as for [a change of load](#a-change-of-load). |
 | `estimates`, `fast_estimates`, `is_moving`, `position()`, `target()` | What's been learned, and where the move has got to. |
 | `shaper()` | The shaper for the next command: its `kind`, `length` and `impulses`, whose weights add up to `total_weight`. Its `residual(estimate)` predicts the share of the ringing that's left. |
 
-A move lasts until you finish it, even if its commands hold still. What's learned meanwhile applies from the next move.
+A move lasts until you finish it, even if its commands hold still. What's learned or forgotten meanwhile applies from the next move.
 
 ## Measuring
 Start the readings once the move's last shaped command has been sent, and take at least two and a half periods at ten or more readings each. Nothing else should move the load meanwhile, since a steady vibration from a motor looks just like a swing with no decay. A slower sensor, down to four readings a period, needs more periods to tell the swing from noise. The readings can be of position, angle or acceleration, in any unit and with any constant bias. A jolt in the first quarter of a period is passed over, if the ringing after it is clean. If they don't come one to a tick, set the sensor's `ticks_per_reading`.
@@ -130,6 +131,32 @@ Whatever is within a range can be taken for its swing. A sensor that clips adds 
 
 Each swing gets the kind and tuning that its own estimates would get alone, and one with no estimates is `:unshaped` and adds nothing. A move goes through both as one shaper: each copy that one makes is delayed and scaled by each copy that the other makes, and each command is rounded once. The `length`, `impulses` and `residual` of `shaper()` are the whole's. Its length is the sum of the two, and it leaves no more of a swing than that swing's own shaper would, give or take a millionth.
 
+## A change of load
+When you know that the load has changed, forget the last one, and then supply what's known of the new one. Otherwise the old estimates disagree with the new, and the shaper is longer than it needs to be.
+
+```stet
+import motion/wobble { Axis, Estimate, Sensor }
+
+fn main() {
+  var axis = Axis(0, Sensor { noise: 0.01 })
+  axis.remember(Estimate { period: 140.0, decay: 0.0 })
+  _ = axis.shape([1000])
+
+  // The hoist puts that load down, and picks up one that sways every 300 ticks.
+  axis.forget(:both)
+  axis.remember(Estimate { period: 300.0, decay: 0.0 })
+
+  // Without the `forget`, this would be zvdd, 450.
+  Console.print("{axis.shaper().kind.name}, {axis.shaper().length}")  // zv, 150
+}
+```
+
+`forget` takes `:slow`, `:fast` or `:both`, which are the cases of `Swings`. With no fast range, the only swing is the slow one. All of that swing's estimates go, whether they were learned or supplied. It's then unshaped and adds no delay, until it's learned or supplied again as on a new axis. So if you know nothing of the new load, just forget, and `observe` after its first move.
+
+The other swing's estimates, the position, the target and the settings stay as they were. Forgetting never fails, and changes nothing if the swing has no estimates.
+
+If you stream your commands, call `finish` before the new load moves. A move that's under way keeps the shaper that it began with, even if it has paused, though the estimates go at once.
+
 ## Which shaper is used
 It's the shortest kind that can be tuned to leave, under every estimate kept, at most `tolerance` of the ringing that an unshaped step would. If none can, it's the longest, tuned to as many of the newest estimates as it can serve.
 
@@ -158,17 +185,18 @@ A simulated crane moves a load by a meter, again and again, while its rope is le
 
 ## What's proved, and what's tested
 Proved, for every Int position and every shaper:
-- Each command that's sent is the sum of the shaper's delayed and scaled copies of the move's commands, to the nearest whole number, with a half rounded up. That holds for `shape`, and for a streamed move whatever is learned during it, and a move doesn't end until that sum has come to rest.
+- Each command that's sent is the sum of the shaper's delayed and scaled copies of the move's commands, to the nearest whole number, with a half rounded up. That holds for `shape`, and for a streamed move whatever is learned or forgotten during it, and a move doesn't end until that sum has come to rest.
 - A finished move ends at exactly its last command.
 - No shaped command leaves the range of the move's start and its commands.
 - A move made by `shape` from rest never takes a larger step than its commands do, in either direction, so it never backs up unless they do.
 - No call changes the shaper of a move that's under way.
 - Readings that span no more than four times `noise` are `:too_faint`, and no search for a swing, such as one that starts after a jolt, is given a lower `noise` than the sensor's. An outcome other than `:learned`, or a failure, changes nothing.
 - With a range of expected periods, or two, no readings teach a swing a period outside its own range.
-- Each swing's estimates are the latest `memory` that were learned or remembered for it. Neither moving nor an estimate for the other swing changes them, and `observe_swings` reports exactly what it added.
-- The next move's shaper is the one chosen for the estimates. Each swing's kind is the one that it would get alone, and is `:unshaped` only if it has no estimates. The length is the sum of theirs.
+- Each swing's estimates are the latest `memory` that were learned or remembered for it since it was last forgotten. Moving doesn't change them, nor does teaching or forgetting the other swing, and `observe_swings` reports exactly what it added.
+- Forgetting a swing leaves it no estimates, and none of them comes back unless it's learned or supplied again. It leaves the position, the target and the settings alone, and changes nothing if the swing had no estimates. With both swings forgotten, the next move's shaper is the one that passes commands through.
+- The next move's shaper is the one chosen for the estimates that are kept, so a forgotten one has no part in it. Each swing's kind is the one that it would get alone, and is `:unshaped` only if it has no estimates. The length is the sum of theirs.
 - A `:zv` or a `:zvd` is chosen for a swing only if its own `residual` is within `tolerance` under every estimate of that swing. That's checked on every choice, and the proof is that the check can't be skipped.
-- `push`, `finish`, `shape`, `observe`, `observe_swings` and `remember` never panic and always end, whatever the readings and estimates, given the memory for the readings and the shaper's length.
+- `push`, `finish`, `shape`, `observe`, `observe_swings`, `remember` and `forget` never panic and always end, whatever the readings and estimates, given the memory for the readings and the shaper's length.
 
 Where the proofs stop:
 - They take a shaper's impulses as they come. Its weights are proved to add up to `total_weight`, and its delays to be within its `length`, but not to be the right ones for the swing.
@@ -185,4 +213,5 @@ Only tested, on made-up signals and a simulated crane, and not on a real machine
 - That a shaper cancels the swing that it's tuned to, and adds to no other, and that `residual` is what a simulated load is left with.
 - That the shaper gets longer as the estimates disagree, and that a `:zvdd` serves as many of the newest as it can.
 - That no tuning of a shorter kind would serve. That's compared with a grid of tunings, for periods of 20 ticks or more and decays of up to 1.
+- That a crane whose axis forgets each load, and is given the next one's swing, is left with under 1% of the sway.
 - The defaults, and the table of what each kind forgives.
