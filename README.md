@@ -184,25 +184,33 @@ A simulated crane moves a load by a meter, again and again, while its rope is le
 ```
 
 ## What's proved, and what's tested
-Proved, for every Int position and every shaper:
-- Each command that's sent is the sum of the shaper's delayed and scaled copies of the move's commands, to the nearest whole number, with a half rounded up. That holds for `shape`, and for a streamed move whatever is learned or forgotten during it, and a move doesn't end until that sum has come to rest.
+Proved of a move, for every Int position and every shaper:
+- Each command that's sent is the sum of the shaper's delayed and scaled copies of the move's commands, to the nearest whole number, with a half rounded up. A move doesn't end until that sum has come to rest.
 - A finished move ends at exactly its last command.
 - No shaped command leaves the range of the move's start and its commands.
+- A move keeps one shaper throughout, whatever is learned or forgotten during it.
 - A move made by `shape` from rest never takes a larger step than its commands do, in either direction, so it never backs up unless they do.
-- No call changes the shaper of a move that's under way.
-- Readings that span no more than four times `noise` are `:too_faint`, and no search for a swing, such as one that starts after a jolt, is given a lower `noise` than the sensor's. An outcome other than `:learned`, or a failure, changes nothing.
+
+Proved of learning and forgetting:
+- Readings that span no more than four times `noise` are `:too_faint`.
+- An outcome other than `:learned`, or a failure, changes nothing.
 - With a range of expected periods, or two, no readings teach a swing a period outside its own range.
-- Each swing's estimates are the latest `memory` that were learned or remembered for it since it was last forgotten. Moving doesn't change them, nor does teaching or forgetting the other swing, and `observe_swings` reports exactly what it added.
-- Forgetting a swing leaves it no estimates, and none of them comes back unless it's learned or supplied again. It leaves the position, the target and the settings alone, and changes nothing if the swing had no estimates. With both swings forgotten, the next move's shaper is the one that passes commands through.
-- The next move's shaper is the one chosen for the estimates that are kept, so a forgotten one has no part in it. Each swing's kind is the one that it would get alone, and is `:unshaped` only if it has no estimates. The length is the sum of theirs.
-- A `:zv` or a `:zvd` is chosen for a swing only if its own `residual` is within `tolerance` under every estimate of that swing. That's checked on every choice, and the proof is that the check can't be skipped.
-- `push`, `finish`, `shape`, `observe`, `observe_swings`, `remember` and `forget` never panic and always end, whatever the readings and estimates, given the memory for the readings and the shaper's length.
+- Each swing keeps the latest `memory` estimates that were learned or supplied for it since it was last forgotten. Moving doesn't change them, nor does teaching or forgetting the other swing. `observe_swings` reports exactly what it added.
+- Forgetting a swing drops all of its estimates, and none comes back unless it's learned or supplied again. The position, the target and the settings stay as they were. If the swing had no estimates, nothing changes.
+
+Proved of the next move's shaper:
+- It's chosen for the estimates that are kept, so a forgotten one has no part in it.
+- Each swing gets the kind that it would get alone, and the length is the sum of theirs. A swing is `:unshaped` when it has no estimates, and only then.
+- A swing gets a `:zv` or a `:zvd` only if that shaper, taken alone, has a `residual` within `tolerance` under each of the swing's estimates. That's checked on every choice, and the proof is that the check can't be skipped. A `:zvdd` has no such promise.
+
+It's also proved that `push`, `finish`, `shape`, `observe`, `observe_swings`, `remember` and `forget` never panic and always end, whatever the readings and estimates. That assumes enough memory for the readings and the shaper's length.
 
 Where the proofs stop:
-- They take a shaper's impulses as they come. Its weights are proved to add up to `total_weight`, and its delays to be within its `length`, but not to be the right ones for the swing.
-- They take `residual` at its word.
-- They say when readings teach nothing, and not that clear ringing teaches anything. That faint ringing stays out when a jolt, a clang or the other swing widens the span is only tested. With no fast range, a clang can still tip in readings that span nearly four times `noise` without it.
-- Making a `Sensor`, a `PeriodRange`, an `Estimate` or an `Axis` from a number that's out of range, such as a period of 2, a NaN, a `shortest` that's over `longest` or a fast range that isn't below a slow one, is checked at run time, and panics in your code. Test such a number first, as with `Period.of(x)`.
+- Nothing proves that a shaper cancels a swing, or that `residual` is right. A shaper's weights are proved to add up to `total_weight`, and its delays to be within its `length`, but not to be the right ones.
+- Nothing proves that clear ringing is learned, or that what's learned is the right swing.
+- When a jolt, a clang or the other swing widens the span, it's only tested that faint ringing stays out. It's proved just that no search for a swing assumes less `noise` than the sensor has. With no fast range, a clang can get ringing learned that would be only just `:too_faint` without it.
+- With two swings, the rules about estimates are proved in full for `observe_swings`. For `observe`, which calls it, the proofs cover only the swing whose estimate it returns, and the other is only tested.
+- Making a `Sensor`, a `PeriodRange`, an `Estimate` or an `Axis` from a bad number panics in your code. Examples are a period of 2, a NaN, a `shortest` that's over `longest`, and a fast range that isn't below a slow one. Test such a number first, as with `Period.of(x)`.
 
 Only tested, on made-up signals and a simulated crane, and not on a real machine:
 - That clear ringing is learned from, even after a jolt, and the estimates are accurate, and that hiss, a swing that's building up, or faint ringing with a jolt, a clang or a drift on top, teaches nothing.
@@ -211,6 +219,7 @@ Only tested, on made-up signals and a simulated crane, and not on a real machine
 - That two clear swings are both learned within the limits, and that a faint one, a driven one or what's left of the other isn't.
 - That two swings' impulses are the products of their own shapers', and together leave no more of either swing, give or take a millionth.
 - That a shaper cancels the swing that it's tuned to, and adds to no other, and that `residual` is what a simulated load is left with.
+- That an axis with no estimates, whether it's new or has forgotten them, passes commands through unchanged.
 - That the shaper gets longer as the estimates disagree, and that a `:zvdd` serves as many of the newest as it can.
 - That no tuning of a shorter kind would serve. That's compared with a grid of tunings, for periods of 20 ticks or more and decays of up to 1.
 - That a crane whose axis forgets each load, and is given the next one's swing, is left with under 1% of the sway.
