@@ -5,14 +5,14 @@ Here ring(P, d, h, φ) is the readings h · e^(−d·t/P) · cos(2π·t/P + φ),
 
 ### What was tried
 All of it went through the public calls, from a caller that isn't committed.
-- About 370,000 sets of readings built from known swings: one or two, with no range, one or two, at the edges of each limit, under clangs and hiss, rounded, faint, heavily damped, and up to 400 times apart. Bugs 1 to 3 came from these. Apart from the first gap below, no faint swing was seen to be learned, and no lone swing taught two.
+- Nearly 400,000 sets of readings built from known swings: one or two, with no range, one or two, at the edges of each limit, under clangs and hiss, rounded, faint, heavily damped, and up to 400 times apart. Bugs 1 to 3 came from these. Apart from the first gap below, no faint swing was seen to be learned, and no lone swing taught two.
 - 3,000 runs of supplying, forgetting and shaping, with tied and extreme estimates and positions up to the limits of an Int. They matched a separate model of the shaped commands, met the tolerance, and had the shapers of new axes that were given only the kept estimates.
 - Up to a million readings, and a memory of 4,000. Nothing panicked, and only the last gap below was slow.
 
 ### Bugs, worst first
 **1. A weaker, slower vibration is learned in place of the highest one.**
 - Input: ring(100, 0.5, 1) + ring(300, 0.05, 0.4), or ring(100, 1, 1) + ring(380, 0.05, 0.1), where the first is ten times as high.
-- Right answer: a period of about 100, or at worst nothing learned. README.md says that the swing is "the one that's highest when the readings begin, even if that's a brief, loud clang", and NOTES.md that "of two swings within one range, it's the highest that's learned". It's no jolt, since it stays the higher for two periods or more.
+- Right answer: a period of about 100, or at worst nothing learned. README.md says that the swing is "the one that's highest when the readings begin, even if that's a brief, loud clang", and NOTES.md that "of two swings within one range, it's the highest that's learned". It's no jolt, since it stays the higher for about two of its periods.
 - What it did: it learned 299.6 and 381.2, with no range, with 80 to 400, and with two ranges. The next move leaves 25% and 56% of the highest swing. With a range of 80 to 200, which holds only the highest swing, both are `:out_of_range`, though each swing is learned there when it's alone.
 - A range can make it worse. ring(100, 1, 1) + ring(250, 0.05, 0.3) is `:irregular` with none, but teaches 249.8 with 80 to 400, which leaves 51%.
 
