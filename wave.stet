@@ -8,6 +8,22 @@ import ./peaks { Peak }
 // The swing's height is multiplied by e^-fade from one reading to the next.
 pub data Wave { half_period: F64, fade: F64 }
 
+// Where a wave has got to, if it began with a cosine of 1.
+pub data Point { cosine: F64, sine: F64 }
+
+pub fn Wave.point_at(self, time: F64) -> Point {
+  (height, angle) = ((-@fade * time).exp(), pi * time / @half_period)
+  Point { cosine: height * angle.cos(), sine: height * angle.sin() }
+}
+
+// The point at the sum of the two points' times. This is far quicker than `point_at`.
+pub fn Point.turned(self, by: Point) -> Point {
+  Point {
+    cosine: @cosine * by.cosine - @sine * by.sine,
+    sine: @sine * by.cosine + @cosine * by.sine,
+  }
+}
+
 // Each round fits the peaks with the last round's wave. Two or three would do for light damping,
 // but under heavy damping a round only takes off about three quarters of the error.
 const rounds = 8
@@ -73,11 +89,11 @@ type Fit { cosine: F64, sine: F64, unexplained: F64 }
 fn fit(readings: [F64], origin: Size, wave: Wave) -> Fit {
   // These are sums of the cosine c, the sine s, the reading y, and their products.
   var c = 0.0, s = 0.0, y = 0.0, cc = 0.0, ss = 0.0, yy = 0.0, cs = 0.0, cy = 0.0, sy = 0.0
-  for at, reading in readings {
-    time = F64(at - origin)
-    height = (-wave.fade * time).exp()
-    cosine = height * (pi * time / wave.half_period).cos()
-    sine = height * (pi * time / wave.half_period).sin()
+  var point = wave.point_at(-F64(origin))
+  turn = wave.point_at(1.0)
+  for reading in readings {
+    Point { cosine, sine } = point
+    point = point.turned(turn)
     (c, s, y) = (c + cosine, s + sine, y + reading)
     (cc, ss, yy) = (cc + cosine * cosine, ss + sine * sine, yy + reading * reading)
     (cs, cy, sy) = (cs + cosine * sine, cy + cosine * reading, sy + sine * reading)

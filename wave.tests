@@ -34,5 +34,13 @@ test "a wave's first height and its phase are found, in any unit" {
   expect (found.0 / unit - 1.0).abs() < 1.0e-12 and (found.1 - phase).abs() < 1.0e-12
 }
 
+test "a point that's turned a reading at a time stays on its wave" {
+  wave = Wave { half_period: each(2.3, 50_000.0), fade: 1.0e-5 }
+  var point = wave.point_at(-7.5)
+  for _ in 0..100_000 { point = point.turned(wave.point_at(1.0)) }
+  exact = wave.point_at(99_992.5)
+  expect (point.cosine - exact.cosine).hypot(point.sine - exact.sine) < 1.0e-9
+}
+
 expect slope([1.0, 3.0, 5.0, 7.0]) == 2.0
 expect slope([0.0, 5.0, 0.0]) == 0.0
