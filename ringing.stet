@@ -2,7 +2,7 @@
 import ./estimate { Decay, Estimate, Period, PeriodRange }
 import ./peaks { Peak }
 import ./smoothing
-import ./wave { Wave }
+import ./wave { Wave, is_free_swing, loosest_fit }
 
 pub type Noise = F64 where 0.0 <= it <= F64.max_value()
 pub type Interval = F64 where 0.0 < it <= F64.max_value()
@@ -43,9 +43,7 @@ const swing_shares = [1.0 / 2.0, 1.0 / 4.0, 1.0 / 8.0, 1.0 / 16.0, 1.0 / 64.0, 1
 // Noise alone spans up to twice `noise`, and ringing that's no larger than the noise adds as much.
 const faint_span = 4.0
 
-// Shares of the readings' variance that a swing leaves unexplained: the most that it may, and so
-// little that there's no jolt in it that matters.
-const loosest_fit = 0.25
+// A fit that leaves no more of the readings' variance unexplained needs no later start.
 const close_fit = 0.01
 
 pub spec fn is_faint(readings: [F64], noise: F64) -> Bool {
@@ -208,26 +206,6 @@ fn free_swing(readings: [F64], found: [Peak]) -> (Wave, [F64])? {
   fitted = wave.through_peaks(stretch, found.map(peak => Peak { ..peak, at: peak.at - from }))
   if not is_free_swing(fitted, stretch) { return none }
   if rides_on_slower_swing(fitted, span_of(stretch), readings) { none } else { (fitted, stretch) }
-}
-
-// Says whether the readings really are this wave. Any NaN makes it false.
-fn is_free_swing(fitted: Wave, readings: [F64]) -> Bool {
-  // A wave has five numbers to adjust, so it fits a few readings of anything. This is the closest
-  // that it comes to this many readings of white noise, but for one time in a trillion. It's what
-  // keeps hiss out when the sensor is noisier than the caller said.
-  spare_readings = F64(readings.size - 5)
-  by_chance = 1.0e-12.pow(2.0 / spare_readings)
-  unexplained = fitted.unexplained(readings)
-
-  // A swing that grows is being driven, and has the period of whatever drives it. Noise can make a
-  // steady one seem to grow a little.
-  growth = (-fitted.fade * F64(readings.size)).exp()
-
-  spare_readings > 0.0
-    and unexplained <= by_chance
-    and unexplained <= loosest_fit
-    and growth <= 1.5
-    and fitted.half_period > 1.0
 }
 
 // Says whether the wave was missing for a whole period between the first peak that's clear of the

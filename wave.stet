@@ -46,6 +46,30 @@ pub fn through_peaks(readings: [F64], found: [Peak]) -> Wave {
   wave
 }
 
+// The most of the readings' variance that a swing may leave unexplained.
+pub const loosest_fit = 0.25
+
+// Says whether the readings really are this wave. Any NaN makes it false.
+pub fn is_free_swing(fitted: Wave, readings: [F64]) -> Bool {
+  // A wave has five numbers to adjust, so it fits a few readings of anything. This is the closest
+  // that it comes to this many readings of white noise, but for one time in a trillion. It's what
+  // keeps hiss out when the sensor is noisier than the caller said.
+  spare_readings = F64(readings.size - 5)
+  by_chance = 1.0e-12.pow(2.0 / spare_readings)
+  unexplained = fitted.unexplained(readings)
+
+  spare_readings > 0.0
+    and unexplained <= by_chance
+    and unexplained <= loosest_fit
+    and fitted.is_free(F64(readings.size))
+}
+
+// A swing that grows over this many readings is being driven, and has the period of whatever drives
+// it. Noise can make a steady one seem to grow a little.
+pub fn Wave.is_free(self, length: F64) -> Bool {
+  (-@fade * length).exp() <= 1.5 and @half_period > 1.0
+}
+
 // The share of the readings' variance that's left when this wave is taken out, at whichever height,
 // phase and level suit them best.
 pub fn Wave.unexplained(self, readings: [F64]) -> F64 { fit(readings, 0, self).unexplained }
