@@ -1,0 +1,30 @@
+import ./signals { plus, ringing }
+import ./wave
+
+const swing = wave.Wave { half_period: 20.0, fade: 0.005 }
+const middle = Window { from: 10.5, to: 130.0, ramp: 20.0 }
+
+fn swinging(phase: F64) -> List<F64> {
+  ringing(200, 40.0, 0.2, phase).map(reading => reading + 0.3)
+}
+
+test "a fit follows its wave, even outside the window, whatever is there" {
+  clean = swinging(each(0.0, 1.0, 4.0))
+  var readings = copy clean
+  (readings[10], readings[130]) = (100.0, -100.0)
+
+  fit = middle.fit(readings, swing)
+  expect fit.misfit < 1.0e-12 and (fit.height_at(0.0) - 1.0).abs() < 1.0e-9
+  for at in [0, 57, 199] { expect (fit.at(F64(at)) + 0.3 - clean[at]).abs() < 1.0e-9 }
+}
+
+test "a clang that's as high as the wave is left over, and hardly bends the fit" {
+  clang = ringing(200, each(8.0, 7.3, 5.1), 0.0, each(0.0, 1.0, 2.0))
+  fit = middle.fit(plus(swinging(1.0), clang), swing)
+  expect (fit.height_at(0.0) - 1.0).abs() < 0.01 and (fit.misfit - 0.5).abs() < 0.01
+}
+
+test "a window with no readings in it fits nothing" {
+  window = each(Window { ..middle, from: 300.0, to: 400.0 }, Window { ..middle, to: 5.0 })
+  expect window.fit(swinging(0.0), swing).misfit.is_nan()
+}
