@@ -1,7 +1,8 @@
 // Readings that could teach the wrong swing, as a user sees them.
 import math { pi, tau }
+import random
 import wobble { Axis, Estimate, Lesson, PeriodRange, Sensor }
-import ../signals { plus, ringing, times }
+import ../signals { hiss, plus, ringing, times }
 
 const size = 1200
 const no_range = Sensor { noise: 0.01 }
@@ -78,4 +79,59 @@ test "faint ringing stays out when noise keeps time with it and a weak swing is 
   faint = ring(51.0, 0.0, 1.0, 5.7)
   readings = sum([faint, faint.map(reading => reading.sign()), ring(81.0, 0.0, 0.87, 5.0)])
   expect taught(readings[..800], Sensor { ..two_ranges, noise: 1.0 }).outcome is not :learned(_)
+}
+
+// Only a few draws in a thousand are hard ones, so each kind of readings gets hundreds.
+type Draw { rng: random.Rng }
+
+fn Draw.new(seed: Int) -> Draw { Draw { rng: random.new(seed) } }
+fn Draw.between(edit self, low: F64, high: F64) -> F64 { low + (high - low) * @rng.float() }
+
+// Each doubling is as likely as any other.
+fn Draw.scale(edit self, low: F64, high: F64) -> F64 { low * (high / low).pow(@rng.float()) }
+
+fn Draw.ring(edit self, period: F64, decay: F64, height: F64) -> List<F64> {
+  ring(period, decay, height, @between(0.0, tau))
+}
+
+// Half of all sensors have as much hiss as they own up to.
+fn Draw.hiss(edit self, noise: F64) -> List<F64> {
+  hiss(size, noise * F64(@rng.below(2)), @rng.below(1_000_000))
+}
+
+// A jolt of either sign that's over within `longest` readings.
+fn Draw.jolt(edit self, longest: F64, lowest: F64, highest: F64) -> List<F64> {
+  width = @between(longest / 4.0, longest).to_int_clamped(1, size)
+  height = @scale(lowest, highest) * if @rng.below(2) == 0 { 1.0 } else { -1.0 }
+  match @rng.below(4) {
+    0 => bump(width, height)
+    1 => cycle(width, height)
+    else => step(width, height)
+  }
+}
+
+// Half of them keep going.
+fn Draw.clang(edit self, longest: F64, lowest: F64, highest: F64) -> List<F64> {
+  decay = @between(0.0, 0.3) * F64(@rng.below(2))
+  @ring(@between(4.0, longest), decay, @scale(lowest, highest))
+}
+
+test "no jolt and clang together get faint ringing learned" {
+  set_time_limit(120s)
+  seed = each(0..1200)
+  var draw = Draw(seed)
+  (sensor, period, clang) = match seed % 3 {
+    0 => (one_range, draw.between(82.0, 300.0), 16.0)
+    1 => (two_ranges, draw.between(82.0, 300.0), 6.0)
+    else => (two_ranges, draw.between(31.0, 59.0), 6.0)
+  }
+
+  readings = sum([
+    draw.ring(period, draw.between(0.0, 0.1), draw.between(0.007, 0.01)),
+    draw.jolt(period * draw.between(0.25, 0.6), 0.1, 30.0),
+    draw.clang(clang, 0.01, 0.1),
+    draw.hiss(0.01),
+  ])
+
+  expect taught(readings, sensor).outcome is not :learned(_)
 }
