@@ -44,6 +44,9 @@ None.
   fewer the readings, the more it has to explain.
 - To get past a jolt, up to a period of the first readings is left out, if the swing then leaves
   under a third as much of the variance unexplained, and under a twelfth of it.
+- A swing has to show by itself in the later half of its periods, within half its height of where
+  it should be. It has to be higher than `noise` there. If there's more than noise on top of it, it
+  has to be 1.5 times as high, or 2.5 times if its decay is over 0.3. Otherwise it's irregular.
 - A swing is irregular if, anywhere in the readings, the level that it swings about goes out and
   back by over half of the swing's span. A drift one way, or a stray reading, doesn't count.
 - With a range, readings that would teach nothing within it get a second look, with what's much

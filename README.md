@@ -213,7 +213,7 @@ Where the proofs stop:
 - Making a `Sensor`, a `PeriodRange`, an `Estimate` or an `Axis` from a bad number panics in your code. Examples are a period of 2, a NaN, a `shortest` that's over `longest`, and a fast range that isn't below a slow one. Test such a number first, as with `Period.of(x)`.
 
 Only tested, on made-up signals and a simulated crane, and not on a real machine:
-- That clear ringing is learned from, even after a jolt, and the estimates are accurate, and that hiss, a swing that's building up, or faint ringing with a jolt, a clang or a drift on top, teaches nothing.
+- That clear ringing is learned from, even after a jolt, and the estimates are accurate, and that hiss, a swing that's building up, or faint ringing with a drift, a jolt, a clang or both of those on top, teaches nothing.
 - That a weaker, much faster vibration on top, or one that starts later, isn't learned in place of the swing.
 - That with a range, a clear swing is found under a faster vibration, and what's learned within the range without one is unchanged.
 - That two clear swings are both learned within the limits, and that a faint one, a driven one or what's left of the other isn't.

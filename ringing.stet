@@ -1,8 +1,10 @@
 // Turns the vibration that was measured after a move into an estimate, or says why it can't.
 import ./estimate { Decay, Estimate, Period, PeriodRange }
+import ./jolt
 import ./peaks { Peak }
 import ./smoothing
 import ./wave { Wave, is_free_swing, loosest_fit }
+import ./window { Fit }
 
 pub type Noise = F64 where 0.0 <= it <= F64.max_value()
 pub type Interval = F64 where 0.0 < it <= F64.max_value()
@@ -171,12 +173,11 @@ pub fn first_swing(readings: [F64], sensor: Sensor) -> Attempt {
     found = peaks.find(scaled, min_swing)
     if found.size < fewest_peaks { continue }
     outcome = :irregular
-    (fitted, stretch) = free_swing(scaled, found) else continue
+    (swing, unexplained, height) = free_swing(scaled, found, sensor.noise / scale) else continue
     lead_in = scaled[min(first_clear.at, found[0].at)..found[0].at]
-    if starts_late(fitted, min_swing, lead_in) { continue }
+    if starts_late(swing.wave, min_swing, lead_in) { continue }
 
-    (unexplained, height) = fitted.unexplained_and_height(stretch)
-    return Attempt { outcome: in_ticks(fitted, sensor), unexplained, height: height * scale }
+    return Attempt { outcome: in_ticks(swing.wave, sensor), unexplained, height: height * scale }
   }
 
   Attempt { outcome }
@@ -191,9 +192,10 @@ fn extremes(readings: [F64]) -> (F64, F64)? {
   (try readings.min_by(reading => reading), try readings.max_by(reading => reading))
 }
 
-// The wave that has these peaks, if the readings bear it out, and the stretch of them that it goes
-// by. That runs to a quarter of a period beyond the peaks.
-fn free_swing(readings: [F64], found: [Peak]) -> (Wave, [F64])? {
+// The swing that has these peaks, if the readings bear it out. With it come the share that's left
+// unexplained of a stretch that runs to a quarter of a period beyond the peaks, and the swing's
+// height halfway through that.
+fn free_swing(readings: [F64], found: [Peak], noise: F64) -> (Fit, F64, F64)? {
   proved require found.size >= fewest_peaks
   proved require every peak in found { found[0].at <= peak.at <= found[found.size - 1].at }
   proved require found[found.size - 1].at < readings.size
@@ -205,7 +207,12 @@ fn free_swing(readings: [F64], found: [Peak]) -> (Wave, [F64])? {
 
   fitted = wave.through_peaks(stretch, found.map(peak => Peak { ..peak, at: peak.at - from }))
   if not is_free_swing(fitted, stretch) { return none }
-  if rides_on_slower_swing(fitted, span_of(stretch), readings) { none } else { (fitted, stretch) }
+  swing = try jolt.borne_out(fitted, readings, first.at, from + stretch.size, noise)
+  if rides_on_slower_swing(swing.wave, span_of(stretch), readings) { return none }
+
+  // A jolt can add to the height of the wave that suits the whole stretch.
+  (unexplained, height) = fitted.unexplained_and_height(stretch)
+  (swing, unexplained, min(height, swing.height_at(F64(from) + F64(stretch.size - 1) / 2.0)))
 }
 
 // Says whether the wave was missing for a whole period between the first peak that's clear of the

@@ -8,6 +8,8 @@ import ./peaks { Peak }
 // The swing's height is multiplied by e^-fade from one reading to the next.
 pub data Wave { half_period: F64, fade: F64 }
 
+pub fn Wave.decay(self) -> F64 { 2.0 * @half_period * @fade }
+
 // Where a wave has got to, if it began with a cosine of 1.
 pub data Point { cosine: F64, sine: F64 }
 
