@@ -135,3 +135,36 @@ test "no jolt and clang together get faint ringing learned" {
 
   expect taught(readings, sensor).outcome is not :learned(_)
 }
+
+// Says that nothing was learned, or else this swing: one of about its period, whose shaper leaves
+// at most a tenth of its ringing.
+fn is_swing_or_nothing(learned: Estimate?, period: F64, decay: F64) -> Bool {
+  swing = learned else return true
+  var axis = Axis(0, no_range)
+  axis.remember(swing)
+  is_about(swing, period, within: if decay > 1.0 { 0.09 } else { 0.03 })
+    and axis.shaper().residual(Estimate { period, decay }) <= 0.1
+}
+
+test "a jolt and a clang together don't bend the swing" {
+  (period, decay, phase, clang, jolted) = each(
+    (120.0, 0.1, 5.2, 1.0, step(24, 5.0)),
+    (160.0, 0.05, 3.9, 1.0, step(40, 30.0)),
+    (120.0, 0.3, 4.5, 0.5, step(30, 2.0)),
+  )
+
+  readings = sum([ring(period, decay, 1.0, phase), ring(10.0, 0.05, clang), jolted])
+  lesson = taught(readings, each(no_range, one_range, two_ranges))
+  expect is_swing_or_nothing(lesson.slow, period, decay) and lesson.fast is none
+}
+
+test "a clear swing is still learned under either alone, or if it dies quickly" {
+  (readings, period) = each(
+    (plus(ring(150.0, 0.05, 0.1, 2.6), step(19, 3.0)), 150.0),
+    (plus(ring(160.0, 0.05, 1.0, 3.9), step(40, 30.0)), 160.0),
+    (plus(ring(160.0, 0.05, 1.0, 3.9), ring(10.0, 0.05, 1.0)), 160.0),
+    (ring(200.0, 2.0, 1.0, 1.5 * pi), 200.0),
+  )
+
+  expect is_about(taught(readings, each(no_range, one_range, two_ranges)).slow, period)
+}
