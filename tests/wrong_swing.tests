@@ -168,3 +168,30 @@ test "a clear swing is still learned under either alone, or if it dies quickly" 
 
   expect is_about(taught(readings, each(no_range, one_range, two_ranges)).slow, period)
 }
+
+// With no range, a louder clang would be learned, since it's the highest.
+test "under any jolt and clang within the limits, it's the swing that's learned, or nothing" {
+  set_time_limit(120s)
+  var learned = 0
+  for seed in 0..900 {
+    var draw = Draw(seed)
+    (sensor, clang, loudest) =
+      [(no_range, 16.0, 0.5), (one_range, 16.0, 3.0), (two_ranges, 6.0, 3.0)][seed % 3]
+
+    (period, decay) = (draw.between(82.0, 290.0), draw.scale(0.02, 2.0))
+    noise = min(0.01, (-4.0 * decay).exp() / 5.0)
+    readings = sum([
+      draw.ring(period, decay, 1.0),
+      draw.jolt(period / 4.0, 0.5, 30.0),
+      draw.clang(clang, 0.2, loudest),
+      draw.hiss(noise),
+    ])
+
+    lesson = taught(readings, Sensor { ..sensor, noise })
+    expect is_swing_or_nothing(lesson.slow, period, decay) and lesson.fast is none
+    if lesson.slow is not none { learned += 1 }
+  }
+
+  // Refusing all of them would be safe, but no use.
+  expect learned > 700
+}
