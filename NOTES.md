@@ -44,6 +44,9 @@ None.
   fewer the readings, the more it has to explain.
 - To get past a jolt, up to a period of the first readings is left out, if the swing then leaves
   under a third as much of the variance unexplained, and under a twelfth of it.
+- Each swing is also fitted from its first peak on, and never from the first quarter of a period.
+  That fit is the estimate if it's over 1.5% or a decay of 0.25 from the one that the peaks give,
+  and leaves under a sixth as much unexplained once a clang is averaged out.
 - A swing has to show by itself in the later half of its periods, within half its height of where
   it should be. It has to be higher than `noise` there. If there's more than noise on top of it, it
   has to be 1.5 times as high, or 2.5 times if its decay is over 0.3. Otherwise it's irregular.

@@ -44,7 +44,7 @@ Commands are whole-number positions, such as motor steps, sent at a steady rate.
 A move lasts until you finish it, even if its commands hold still. What's learned or forgotten meanwhile applies from the next move.
 
 ## Measuring
-Start the readings once the move's last shaped command has been sent, and take at least two and a half periods at ten or more readings each. Nothing else should move the load meanwhile, since a steady vibration from a motor looks just like a swing with no decay. A slower sensor, down to four readings a period, needs more periods to tell the swing from noise. The readings can be of position, angle or acceleration, in any unit and with any constant bias. A jolt in the first quarter of a period is passed over, if the ringing after it is clean. If they don't come one to a tick, set the sensor's `ticks_per_reading`.
+Start the readings once the move's last shaped command has been sent, and take at least two and a half periods at ten or more readings each. Nothing else should move the load meanwhile, since a steady vibration from a motor looks just like a swing with no decay. A slower sensor, down to four readings a period, needs more periods to tell the swing from noise. The readings can be of position, angle or acceleration, in any unit and with any constant bias. A jolt in the first quarter of a period is passed over, if the ringing after it is clean and the readings cover four periods. With a clang on top as well, or fewer periods, the readings teach the swing or nothing. Here and below, *the swing* is one within 3% of the true period, or 9% at a decay over 1, whose shaper leaves at most 10% of the true ringing. If they don't come one to a tick, set the sensor's `ticks_per_reading`.
 
 Set `noise` to the most that a reading strays when the machine is at rest, including any hum or slow wander. For Gaussian noise, take three or four standard deviations. If it's set too low, hiss is still turned away (with a range of expected periods, all but about once in 100,000 tries, or in 10,000 beside one of two swings), but hum or wander can pass for a swing.
 
@@ -214,6 +214,7 @@ Where the proofs stop:
 
 Only tested, on made-up signals and a simulated crane, and not on a real machine:
 - That clear ringing is learned from, even after a jolt, and the estimates are accurate, and that hiss, a swing that's building up, or faint ringing with a drift, a jolt, a clang or both of those on top, teaches nothing.
+- That a jolt and a clang together teach the swing or nothing.
 - That a weaker, much faster vibration on top, or one that starts later, isn't learned in place of the swing.
 - That with a range, a clear swing is found under a faster vibration, and what's learned within the range without one is unchanged.
 - That two clear swings are both learned within the limits, and that a faint one, a driven one or what's left of the other isn't.

@@ -3,17 +3,48 @@
 //
 // A jolt can have most of the readings' variance, so a wave that dies quickly explains them well,
 // whatever comes after it. A clang then hides that the later readings would fit better alone.
+import ./smoothing
 import ./wave { Wave }
 import ./window { Fit, Window }
 
-// Fits the wave to those readings, or returns none if they show no such swing. Its first peak is at
-// `from`, and the readings that it was drawn from end at `to`.
+// Returns the wave, or a better one if a jolt has bent it, or none if there's no such swing. Its
+// first peak is at `from`, and the readings that it was drawn from end at `to`.
 pub fn borne_out(drawn: Wave, readings: [F64], from: Size, to: Size, noise: F64) -> Fit? {
   // A jolt's own peaks may be most of the four, so this goes on for two and a half periods.
   end = min(max(F64(to), 5.0 * drawn.half_period), F64(readings.size))
   window = Window { from: F64(from) - 1.0, to: end, ramp: drawn.half_period }
-  swing = window.past_jolt(drawn).fit(readings, drawn)
+  best = try window.best_fit(readings, drawn.half_period)
+  kept = best.window.fit(readings, drawn)
+
+  var swing = kept
+  if is_bent(kept, best, readings, noise) {
+    if not best.wave.is_free(best.window.to - best.window.from) { return none }
+    swing = best
+  }
+
   if lasts(swing, readings, noise) { swing } else { none }
+}
+
+// A wave's peaks are the steadier guide when hiss or a slower vibration is all that's wrong, so it
+// takes clear evidence to overrule them.
+fn is_bent(drawn: Fit, best: Fit, readings: [F64], noise: F64) -> Bool {
+  if drawn.wave.is_like(best.wave, within: 0.015) { return false }
+
+  // Hiss lets a free period and fade gain this much one time in 400.
+  hiss = min(best.misfit, noise * noise / 3.0)
+  if not ((drawn.misfit - best.misfit) * best.count > 12.0 * hiss) { return false }
+
+  // A clang is left over by both waves, so they're compared without it.
+  part = best.window.within(readings)
+  step = best.wave.half_period / 4.0
+  averages = smoothing.averages(part, step * smoothing.averages_per_period)
+  if averages.is_empty() { return drawn.misfit > 6.0 * best.misfit }
+  misfit_of(averages, step, drawn.wave) > 6.0 * misfit_of(averages, step, best.wave)
+}
+
+fn misfit_of(averages: [F64], step: F64, wave: Wave) -> F64 {
+  all = Window { from: -1.0, to: F64(averages.size), ramp: 1.0 }
+  all.fit(averages, Wave { half_period: wave.half_period / step, fade: wave.fade * step }).misfit
 }
 
 // Says whether the later half of the readings shows the swing by itself: about where it should be,

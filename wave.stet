@@ -10,6 +10,12 @@ pub data Wave { half_period: F64, fade: F64 }
 
 pub fn Wave.decay(self) -> F64 { 2.0 * @half_period * @fade }
 
+// Says whether a shaper for one would do for the other. A wave that grows counts as a steady one.
+pub fn Wave.is_like(self, other: Wave, within: F64) -> Bool {
+  (@half_period / other.half_period - 1.0).abs() <= within
+    and (max(@decay(), 0.0) - max(other.decay(), 0.0)).abs() <= 0.25
+}
+
 // Where a wave has got to, if it began with a cosine of 1.
 pub data Point { cosine: F64, sine: F64 }
 

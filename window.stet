@@ -4,7 +4,7 @@
 // Readings that are no wave at all can make any of these numbers infinite or NaN, which the caller
 // has to test for.
 import math { pi }
-import ./wave { Wave }
+import ./wave { Point, Wave }
 
 // The readings count for less and less over `ramp` toward each end. With sharp ends, a clang would
 // bend the fit by whatever part of a period it had left over.
@@ -36,26 +36,58 @@ pub fn Window.fit(self, readings: [F64], wave: Wave) -> Fit {
   Fit { wave, window: self, cosine: parts[1], sine: parts[2], misfit, count }
 }
 
+// A round's step is how far it moves the wave's phase, and the log of its height, over half a
+// period. A long step can overshoot, and after a short one the next is far shorter.
+const most_rounds = 20
+const longest_step = 0.3
+const last_step = 0.002
+
+// Fits the wave that suits the readings best, of those near this half period, by Gauss-Newton
+// rounds. It leaves out the first quarter of that wave's period, where there may be a jolt. Returns
+// none if the rounds don't settle on a wave.
+pub fn Window.best_fit(self, readings: [F64], half_period: F64) -> Fit? {
+  // A guess that fades too slowly is soon put right, but one that fades too fast can run away.
+  var wave = Wave { half_period, fade: 0.0 }
+  for _ in 0..most_rounds {
+    (parts, _, _) = @past_jolt(wave).least_squares(readings, wave, 6)
+    square = parts[1] * parts[1] + parts[2] * parts[2]
+    growth = (parts[4] * parts[1] + parts[5] * parts[2]) / square
+    lead = (parts[4] * parts[2] - parts[5] * parts[1]) / square
+    step = growth.hypot(lead)
+    share = min(1.0, longest_step / step)
+    wave = Wave {
+      half_period: wave.half_period / (1.0 + share * lead / pi),
+      fade: wave.fade - share * growth / wave.half_period,
+    }
+
+    if step < last_step { return @past_jolt(wave).fit(readings, wave) }
+  }
+
+  none
+}
+
 // What's left of the window after the first quarter of a period of the readings.
 pub fn Window.past_jolt(self, wave: Wave) -> Window {
   Window { ..self, from: max(@from, wave.half_period / 2.0) }
 }
 
-type Terms = Int where 1 <= it <= 3
+type Terms = Int where 1 <= it <= 6
 
 // How much of each of the first `n` terms best adds up to the readings, then the misfit and the
-// count. The terms are a level, and the wave's cosine and sine.
-fn Window.least_squares(self, readings: [F64], wave: Wave, n: Terms) -> ([F64; 3], F64, F64) {
+// count. The terms are a level, the wave's cosine and sine, a drift, and that cosine and sine times
+// the time. Those last two are what the wave gains by fading less, and by running ahead.
+fn Window.least_squares(self, readings: [F64], wave: Wave, n: Terms) -> ([F64; 6], F64, F64) {
   // These are weighted sums: of the terms' products with each other and with the reading, and of
   // the reading's square.
-  var products = [[0.0; 3]; 3], parts = [0.0; 3], left = 0.0, count = 0.0
+  var products = [[0.0; 6]; 6], parts = [0.0; 6], left = 0.0, count = 0.0
   var time = max(@from.ceil(), 0.0) - @from
   var point = wave.point_at(time)
   turn = wave.point_at(1.0)
   for reading in @within(readings) {
     inside = min(min(time, @to - @from - time) / @ramp, 1.0)
     weight = inside * inside * (3.0 - 2.0 * inside)
-    terms = [1.0, point.cosine, point.sine]
+    (Point { cosine, sine }, age) = (point, time / wave.half_period)
+    terms = [1.0, cosine, sine, age, age * cosine, age * sine]
     for row in 0..n {
       for column in 0..n { products[row][column] += weight * terms[row] * terms[column] }
       parts[row] += weight * terms[row] * reading

@@ -28,3 +28,18 @@ test "a window with no readings in it fits nothing" {
   window = each(Window { ..middle, from: 300.0, to: 400.0 }, Window { ..middle, to: 5.0 })
   expect window.fit(swinging(0.0), swing).misfit.is_nan()
 }
+
+test "the best fit is found from a rough period, whatever is in the first quarter of one" {
+  decay = each(0.0, 0.5, 2.0)
+  var readings = ringing(200, 40.0, decay, each(0.0, 1.0, 4.0))
+  for at in 0..10 { readings[at] += 30.0 }
+
+  window = Window { from: 0.0, to: 100.0, ramp: 20.0 }
+  expect window.best_fit(readings, each(19.0, 20.0, 23.0)) is some(fit)
+    and (fit.wave.half_period - 20.0).abs() < 0.001
+    and (fit.wave.decay() - decay).abs() < 0.001
+}
+
+test "still readings have no best fit" {
+  expect middle.best_fit(List.filled(200, 0.0), 20.0) is none
+}
