@@ -195,3 +195,15 @@ test "under any jolt and clang within the limits, it's the swing that's learned,
   // Refusing all of them would be safe, but no use.
   expect learned > 700
 }
+
+test "a weaker, much faster hum isn't learned in place of a swing that dies quickly" {
+  (decay, hum) = each((1.0, 0.5), (2.0, 0.4))
+  readings = plus(ring(200.0, decay, 1.0, 1.5 * pi), ring(10.0, 0.0, hum))
+  expect is_swing_or_nothing(taught(readings, no_range).slow, 200.0, decay)
+}
+
+test "a range still finds the swing under that hum, and with none, the hum is learned alone" {
+  hum = ring(10.0, 0.0, 0.5)
+  expect is_about(taught(plus(ring(200.0, 1.0, 1.0, 1.5 * pi), hum), one_range).slow, 200.0)
+  expect is_about(taught(hum, no_range).slow, 10.0)
+}
