@@ -207,3 +207,18 @@ test "a range still finds the swing under that hum, and with none, the hum is le
   expect is_about(taught(plus(ring(200.0, 1.0, 1.0, 1.5 * pi), hum), one_range).slow, 200.0)
   expect is_about(taught(hum, no_range).slow, 10.0)
 }
+
+test "no hum that's five times as fast and half as high is learned in place of the swing" {
+  set_time_limit(120s)
+  seed = each(0..600)
+  var draw = Draw(seed)
+  period = draw.between(100.0, 400.0)
+
+  // Half of the draws are at each of the limits.
+  decay = min(draw.between(0.0, 4.0), 2.0)
+  faster = max(draw.scale(1.0, 25.0), 5.0)
+  height = min(draw.between(0.1, 0.9), 0.5)
+  hum = draw.ring(period / faster, max(draw.between(-0.3, 0.3), 0.0), height)
+  readings = sum([draw.ring(period, decay, 1.0), hum, draw.hiss(0.01)])
+  expect is_swing_or_nothing(taught(readings, no_range).slow, period, decay)
+}
