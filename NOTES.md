@@ -51,7 +51,9 @@ None.
   it should be. It has to be higher than `noise` there. If there's more than noise on top of it, it
   has to be 1.5 times as high, or 2.5 times if its decay is over 0.3. Otherwise it's irregular.
 - A swing is irregular if, anywhere in the readings, the level that it swings about goes out and
-  back by over half of the swing's span. A drift one way, or a stray reading, doesn't count.
+  back by over half of the swing's span. It's also irregular if that level strays from its usual
+  place by over 0.7 of the swing's height, and anywhere turns back by over a quarter of that height.
+  A drift one way, or a stray reading, doesn't count.
 - With a range, readings that would teach nothing within it get a second look, with what's much
   faster than the range averaged out. The rules above then apply to the averages, which leave out
   four tenths of the shortest period at each end. The swing that's fitted to them also has to be

@@ -56,7 +56,7 @@ Set `noise` to the most that a reading strays when the machine is at rest, inclu
 | `:irregular` | The peaks weren't those of one free swing. For example, they grew, or were a ripple on a slower swing. |
 | `:out_of_range` | The period was two ticks or fewer, which commands can't cancel, or over 10^14. Or it was outside the sensor's ranges, and no swing was found within them. |
 
-Unless you ask for [two](#two-swings), only one swing is learned, so a vibration at another frequency isn't cancelled. With no range of expected periods, it's the one that's highest when the readings begin, even if that's a brief, loud clang. Two vibrations of similar height and period can be learned as one that suits neither. A stray reading in the first few periods can keep anything from being learned from that move, and so can a strong drift. A sensor that clips hard can give a rough estimate.
+Unless you ask for [two](#two-swings), only one swing is learned, so a vibration at another frequency isn't cancelled. With no range of expected periods, it's the one that's highest when the readings begin, even if that's a brief, loud clang. A hum that's at least five times as fast as a swing whose decay is at most 2, and starts at most half as high, is never learned in its place: the readings teach the swing or nothing. Two vibrations of similar height and period can be learned as one that suits neither. A stray reading in the first few periods can keep anything from being learned from that move, and so can a strong drift. A sensor that clips hard can give a rough estimate.
 
 ## A range of expected periods
 If the frame rings as a move stops, tell the sensor roughly how your load swings.

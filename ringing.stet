@@ -208,7 +208,7 @@ fn free_swing(readings: [F64], found: [Peak], noise: F64) -> (Fit, F64, F64)? {
   fitted = wave.through_peaks(stretch, found.map(peak => Peak { ..peak, at: peak.at - from }))
   if not is_free_swing(fitted, stretch) { return none }
   swing = try jolt.borne_out(fitted, readings, first.at, from + stretch.size, noise)
-  if rides_on_slower_swing(swing.wave, span_of(stretch), readings) { return none }
+  if rides_on_slower_swing(swing, span_of(stretch), readings) { return none }
 
   // A jolt can add to the height of the wave that suits the whole stretch.
   (unexplained, height) = fitted.unexplained_and_height(stretch)
@@ -226,9 +226,16 @@ fn starts_late(fitted: Wave, min_swing: F64, lead_in: [F64]) -> Bool {
 // Says whether the level that the wave swings about goes out and back, by over half of the wave's
 // own span. Near the top of a slow swing, a ripple on it fits a wave well, so it takes all the
 // readings to show this. A drift only goes one way, and doesn't count.
-fn rides_on_slower_swing(fitted: Wave, span: F64, readings: [F64]) -> Bool {
-  levels = whole_periods(fitted, readings).map(period => level(period))
-  not peaks.find(levels, span / 2.0).is_empty()
+fn rides_on_slower_swing(swing: Fit, span: F64, readings: [F64]) -> Bool {
+  levels = whole_periods(swing.wave, readings).map(period => level(period))
+  if not peaks.find(levels, span / 2.0).is_empty() { return true }
+
+  // A slower swing that dies quickly comes only a little of the way back. If it starts twice as
+  // high as the wave, it still takes the level about as far from its rest as the wave is high.
+  height = swing.height_at(swing.window.from + swing.wave.half_period / 2.0)
+  if peaks.find(levels, height / 4.0).is_empty() { return false }
+  rest = level(levels)
+  levels.any(one => (one - rest).abs() > 0.7 * height)
 }
 
 fn whole_periods(fitted: Wave, readings: [F64]) -> List<[F64]> {
