@@ -222,3 +222,14 @@ test "no hum that's five times as fast and half as high is learned in place of t
   readings = sum([draw.ring(period, decay, 1.0), hum, draw.hiss(0.01)])
   expect is_swing_or_nothing(taught(readings, no_range).slow, period, decay)
 }
+
+test "a slower vibration that starts later isn't learned in place of the swing" {
+  (decay, later) = each(
+    (0.3, starting_at(400, ring(200.0, 0.0, 1.5, 1.5 * pi))),
+    (0.05, starting_at(400, ring(200.0, 0.05, 3.0, 1.5 * pi))),
+    (0.1, starting_at(500, ring(250.0, 0.05, 8.0, 1.5 * pi))),
+  )
+
+  lesson = taught(plus(ring(100.0, decay, 1.0), later), each(no_range, one_range, two_ranges))
+  expect is_swing_or_nothing(lesson.slow, 100.0, decay) and lesson.fast is none
+}
