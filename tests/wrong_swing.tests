@@ -233,3 +233,18 @@ test "a slower vibration that starts later isn't learned in place of the swing" 
   lesson = taught(plus(ring(100.0, decay, 1.0), later), each(no_range, one_range, two_ranges))
   expect is_swing_or_nothing(lesson.slow, 100.0, decay) and lesson.fast is none
 }
+
+// The first swing may be in either range, or in none, and the later one may be close enough in
+// period to blend with it.
+test "after two and a half periods of a swing, nothing that starts is learned, in any range" {
+  set_time_limit(120s)
+  seed = each(0..450)
+  var draw = Draw(seed)
+  (period, decay) = (draw.scale(25.0, 200.0), draw.between(0.0, 0.7))
+  start = (period * draw.scale(2.5, 6.0)).ceil().to_int_clamped(0, size)
+  later = draw.ring(period * draw.scale(0.25, 5.0), draw.between(0.0, 0.3), draw.scale(0.3, 30.0))
+  readings = sum([draw.ring(period, decay, 1.0), starting_at(start, later), draw.hiss(0.01)])
+
+  lesson = taught(readings, [no_range, one_range, two_ranges][seed % 3])
+  for learned in [lesson.slow, lesson.fast] { expect is_swing_or_nothing(learned, period, decay) }
+}
