@@ -38,6 +38,11 @@ None.
 - An estimate comes from at most eight and a half periods of the readings, starting a quarter of a
   period before the first of its peaks. The readings may begin at rest, or still settling. But a
   swing isn't learned if it stands out only after a period or more of smaller, clear ringing.
+- A swing is checked against the first two periods of any other ringing, in the readings as they
+  came. If that ringing is there without it, the swing isn't learned. If that ringing is within
+  1.5 times its period, fits to within `noise`, and is over 2% or a decay of 0.25 from it, the
+  estimate comes from those two periods alone, or there's none. That goes for a load whose period
+  changes that much as it settles, too.
 - A swing that grows by up to half over those periods counts as one with no decay, since noise can
   do that. One that grows more is irregular.
 - A swing that explains less than three quarters of those readings' variance is irregular. The
@@ -60,9 +65,9 @@ None.
   over twice `noise`, halfway through its periods. If they teach nothing either, the outcome is the
   first look's, or `:out_of_range` if that found a swing.
 - With a fast range, two swings are looked for first. The rules above apply to each once the other
-  has been taken out, and the fast one comes from the slow one's first four periods. If that teaches
-  nothing, each range is searched as if it were the only one. Readings that begin at rest, or drift,
-  often teach only one swing.
+  has been taken out, and the fast one comes from the slow one's first four periods. It has to
+  begin within the first one and a half. If that teaches nothing, each range is searched as if it
+  were the only one. Readings that begin at rest, or drift, often teach only one swing.
 - One set of readings teaches both swings only if the slow period is at least 1.5 times the fast
   one. Otherwise they could be one vibration, and only the slow swing is taught.
 - Of two swings within one range, it's the highest that's learned.

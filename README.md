@@ -53,10 +53,15 @@ Set `noise` to the most that a reading strays when the machine is at rest, inclu
 | `:learned(estimate)` | The estimate was kept. No other outcome changes anything. |
 | `:too_faint` | The readings span no more than four times `noise`. This is what a well-shaped move gives. |
 | `:too_few_peaks` | There weren't four evenly spaced crests and troughs that stood clear of the noise. |
-| `:irregular` | The peaks weren't those of one free swing. For example, they grew, or were a ripple on a slower swing. |
+| `:irregular` | The peaks weren't those of one free swing. For example, they grew, were a ripple on a slower swing, or started after other ringing. |
 | `:out_of_range` | The period was two ticks or fewer, which commands can't cancel, or over 10^14. Or it was outside the sensor's ranges, and no swing was found within them. |
 
 Unless you ask for [two](#two-swings), only one swing is learned, so a vibration at another frequency isn't cancelled. With no range of expected periods, it's the one that's highest when the readings begin, even if that's a brief, loud clang. A hum that's at least five times as fast as a swing whose decay is at most 2, and starts at most half as high, is never learned in its place: the readings teach the swing or nothing. Two vibrations of similar height and period can be learned as one that suits neither. A stray reading in the first few periods can keep anything from being learned from that move, and so can a strong drift. A sensor that clips hard can give a rough estimate.
+
+If the readings begin with two and a half periods of a [clear](#a-range-of-expected-periods) swing, a vibration that starts after that isn't learned in its place, with any ranges. They teach the first swing or nothing, up to these limits:
+- Nothing but noise is on the first swing. Under a jolt or a clang as well, the later one gets in about once in 100 tries. With a fast range, ringing that's over four times as fast as its `shortest` counts as a clang.
+- The later one starts at least half of its own period in. Sooner than that, it can't always be told from a swing that a jolt held back.
+- Both start at least 30 times as high as `noise`, and the later one at least a tenth as high as the first. Fainter ones are nearly always told apart too.
 
 ## A range of expected periods
 If the frame rings as a move stops, tell the sensor roughly how your load swings.

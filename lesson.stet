@@ -72,7 +72,12 @@ fn lone_swing(readings: [F64], sensor: Sensor, highest: Attempt, range: PeriodRa
     shortest = try Period.of(share * range.shortest)
     (averages, averaged) = try ringing.without_clang(readings, sensor, shortest)
     found = ringing.highest_swing(averages, averaged)
-    if found.outcome is not :irregular { return clear_within(range, found, averages, averaged) }
+    if found.outcome is :irregular { continue }
+
+    // For a moment under a clang, the other swing can undo this one as if it hadn't started.
+    clang = (try sensor.fast_periods).shortest / 4.0
+    if not found.opens(readings, sensor, clang) { return none }
+    return clear_within(range, found, averages, averaged)
   }
 
   none
@@ -84,7 +89,9 @@ fn clear_within(range: PeriodRange, found: Attempt, readings: [F64], sensor: Sen
 
   // A fast swing that dies quickly can be passed over as a jolt, for a weak, slow one behind it.
   :learned(slow) = found.outcome else return none
-  fast = try within(range, ringing.first_swing(readings, sensor).clear_swing(sensor.noise))
+  first = ringing.first_swing(readings, sensor)
+  fast = try within(range, first.clear_swing(sensor.noise))
+  if not first.opens(readings, sensor) { return none }
 
   // If it dies much faster than the limits allow, the first fit is often a blend of the two.
   if Pair { slow, fast }.is_apart() and fast.decay <= 1.0 { fast } else { none }

@@ -5,7 +5,7 @@
 // with it over the slow swing's periods. The slow swing is subtracted, since a filter that kept
 // only the fast one would make hiss look like it.
 import ./estimate { Estimate, Period, PeriodRange }
-import ./ringing { Sensor }
+import ./ringing { Attempt, Sensor }
 import ./shaper { Shaper, whole }
 import ./wave { Wave }
 
@@ -32,14 +32,17 @@ pub fn find(readings: [F64], sensor: Sensor, fast_range: PeriodRange) -> Pair? {
     shortest = Period.of(fast_range.shortest * band_step.pow(F64(band))) else continue
     (values, source) = try averaged(readings, sensor, shortest)
     for guess in guesses(values, source, shortest, min(longest, shortest * band_step)) {
-      rough = separated(values, source, guess) else continue
+      (rough, _) = separated(values, source, guess) else continue
 
       // The fast swing has now been measured, so it's cancelled far better than by the guess.
-      close = separated(values, source, rough.fast) else continue
+      (close, slow) = separated(values, source, rough.fast) else continue
 
       // One that's too fast for these averages is measured wrongly, so it's left to a later band.
       is_in_band = band == 0 or close.fast.period >= shortest
-      if is_in_band and close.slow.period > fast_range.longest { return close }
+      if not (is_in_band and close.slow.period > fast_range.longest) { continue }
+
+      // The slow one can't be told from a later vibration while the fast one is cancelled.
+      return if slow.opens(readings, sensor, close.fast.period / 1.5) { close } else { none }
     }
   }
 
@@ -62,7 +65,7 @@ fn averaged(readings: [F64], sensor: Sensor, shortest: Period) -> (List<F64>, Se
 fn guesses(readings: [F64], sensor: Sensor, shortest: Period, longest: F64) -> List<Estimate> {
   // No other guess is close enough for a fast swing that's much the higher, but it stands out.
   var all = List<Estimate>()
-  if ringing.highest_swing(readings, sensor).outcome is :learned(swing) { all.push(swing) }
+  if ringing.clearest_swing(readings, sensor).outcome is :learned(swing) { all.push(swing) }
 
   // A swing needs four readings a period.
   from = max(shortest, 4.0 * sensor.ticks_per_reading)
@@ -76,19 +79,23 @@ fn guesses(readings: [F64], sensor: Sensor, shortest: Period, longest: F64) -> L
 }
 
 // Measures the slow swing with the guess cancelled, and then the fast one without the slow one.
-fn separated(readings: [F64], sensor: Sensor, guess: Estimate) -> Pair? {
+// Also returns the attempt that found the slow one.
+fn separated(readings: [F64], sensor: Sensor, guess: Estimate) -> (Pair, Attempt)? {
   canceller = Shaper(:zv, try in_readings(guess, sensor))
   shaped = passed_through(canceller, readings)
-  slow = try clear_swing(shaped, sensor)
+  attempt = ringing.clearest_swing(shaped, sensor)
+  slow = try attempt.clear_swing(sensor.noise)
   if not Pair { slow, fast: guess }.is_apart() { return none }
 
   rest = without_slow(readings, try in_readings(slow, sensor), canceller, shaped)
-  found = Pair { slow, fast: try clear_swing(rest, sensor) }
-  if found.is_apart() { found } else { none }
+  second = ringing.highest_swing(rest, sensor)
+  found = Pair { slow, fast: try from_the_start(second, sensor, slow.period) }
+  if found.is_apart() { (found, attempt) } else { none }
 }
 
-fn clear_swing(readings: [F64], sensor: Sensor) -> Estimate? {
-  ringing.highest_swing(readings, sensor).clear_swing(sensor.noise)
+// With the slow swing taken out, a vibration that starts later looks like one that follows a rest.
+fn from_the_start(found: Attempt, sensor: Sensor, slow: Period) -> Estimate? {
+  if found.from <= 1.5 * slow { found.clear_swing(sensor.noise) } else { none }
 }
 
 // The same swing, with its period in readings and not in ticks.

@@ -1,6 +1,7 @@
 // Turns the vibration that was measured after a move into an estimate, or says why it can't.
 import ./estimate { Decay, Estimate, Period, PeriodRange }
 import ./jolt
+import ./opening
 import ./peaks { Peak }
 import ./smoothing
 import ./wave { Wave, is_free_swing, loosest_fit }
@@ -92,7 +93,11 @@ fn swing_under_clang(readings: [F64], sensor: Sensor, shortest: Period) -> Estim
   // More is left of a slower clang, and it lifts the peaks, so the swing has to be clear by itself.
   found = highest_swing(averages, averaged)
   is_clear = 2.0 * found.height > faint_span * averaged.noise
-  if is_clear and found.outcome is :learned(swing) { swing } else { none }
+  if is_clear and found.outcome is :learned(swing) and found.opens(readings, sensor) {
+    swing
+  } else {
+    none
+  }
 }
 
 // Averages out what's much faster than `shortest`, and describes the averages as a sensor would.
@@ -115,6 +120,36 @@ pub fn without_clang(readings: [F64], sensor: Sensor, shortest: Period) -> (List
 pub fn highest_swing(readings: [F64], sensor: Sensor) -> Attempt {
   claim if is_faint(readings, sensor.noise) { result.outcome is :too_faint }
 
+  found = clearest_swing(readings, sensor)
+  match found.verdict(readings, sensor, 0.0) {
+    :as_found => found
+    :starts_later => Attempt { outcome: :irregular }
+    :blended(size) => {
+      first = clearest_swing(readings.first_items(size), sensor)
+      if first.outcome is :learned(_) { first } else { Attempt { outcome: :irregular } }
+    }
+  }
+}
+
+// Says whether these readings begin with the swing, which may have been found in their averages.
+// Ringing that's faster than `shortest` ticks doesn't count against it.
+pub fn Attempt.opens(self, readings: [F64], sensor: Sensor, shortest: F64 = 0.0) -> Bool {
+  @verdict(readings, sensor, shortest) is :as_found
+}
+
+fn Attempt.verdict(self, readings: [F64], sensor: Sensor, shortest: F64) -> opening.Verdict {
+  :learned(swing) = @outcome else return :as_found
+  (scaled, scale) = within_one(readings)
+  rate = sensor.ticks_per_reading
+  found = Wave { half_period: swing.period / rate / 2.0, fade: swing.decay / swing.period * rate }
+  to = min(@to / rate, F64(readings.size))
+  opening.verdict(scaled, sensor.noise / scale, found, @from / rate, to, shortest / rate)
+}
+
+// Measures the highest vibration, which may be one that starts later.
+pub fn clearest_swing(readings: [F64], sensor: Sensor) -> Attempt {
+  claim if is_faint(readings, sensor.noise) { result.outcome is :too_faint }
+
   var best = first_swing(readings, sensor), start = 1
   if best.outcome is :too_faint { return best }
 
@@ -127,15 +162,29 @@ pub fn highest_swing(readings: [F64], sensor: Sensor) -> Attempt {
     later = first_swing(readings[start..], sensor)
     is_early =
       later.outcome is :learned(swing) and F64(start) * sensor.ticks_per_reading <= swing.period
-    if is_early and later.unexplained < best.unexplained / 3.0 { best = later }
+    if is_early and later.unexplained < best.unexplained / 3.0 {
+      best = later.delayed(F64(start) * sensor.ticks_per_reading)
+    }
+
     start *= 4
   }
 
   best
 }
 
-// With no swing, it counts as the loosest fit. `height` is the swing's, in the readings' unit.
-pub data Attempt { outcome: Outcome, unexplained: F64 = loosest_fit, height: F64 = 0.0 }
+// With no swing, it counts as the loosest fit. `height` is the swing's, in the readings' unit. It
+// was measured between `from` and `to`, which are in ticks.
+pub data Attempt {
+  outcome: Outcome,
+  unexplained: F64 = loosest_fit,
+  height: F64 = 0.0,
+  from: F64 = 0.0,
+  to: F64 = 0.0,
+}
+
+fn Attempt.delayed(self, ticks: F64) -> Attempt {
+  Attempt { ..self, from: @from + ticks, to: @to + ticks }
+}
 
 // The swing, if it can't be faint ringing that something else has lifted. Noise that keeps time
 // with ringing as large as itself makes a wave of up to 1 + 4/π times `noise`.
@@ -158,12 +207,7 @@ pub fn first_swing(readings: [F64], sensor: Sensor) -> Attempt {
   faint = faint_span * sensor.noise
   if high - low <= faint { return Attempt { outcome: :too_faint } }
 
-  // The readings are brought within -1 to 1, so that no unit can overflow the sums of their
-  // squares.
-  middle = low / 2.0 + high / 2.0
-  scale = max(high - middle, middle - low)
-  scaled = readings.map(reading => (reading - middle) / scale)
-
+  (scaled, scale) = within_one(readings)
   first_clear = peaks.find(scaled, faint / scale).first()
     else return Attempt { outcome: :too_few_peaks }
 
@@ -177,10 +221,25 @@ pub fn first_swing(readings: [F64], sensor: Sensor) -> Attempt {
     lead_in = scaled[min(first_clear.at, found[0].at)..found[0].at]
     if starts_late(swing.wave, min_swing, lead_in) { continue }
 
-    return Attempt { outcome: in_ticks(swing.wave, sensor), unexplained, height: height * scale }
+    return Attempt {
+      outcome: in_ticks(swing.wave, sensor),
+      unexplained,
+      height: height * scale,
+      from: swing.window.from * sensor.ticks_per_reading,
+      to: swing.window.to * sensor.ticks_per_reading,
+    }
   }
 
   Attempt { outcome }
+}
+
+// Brings the readings within -1 to 1, so that no unit can overflow the sums of their squares, and
+// says what they were divided by.
+fn within_one(readings: [F64]) -> (List<F64>, F64) {
+  (low, high) = extremes(readings) else return ([], 1.0)
+  middle = low / 2.0 + high / 2.0
+  scale = max(high - middle, middle - low)
+  (readings.map(reading => (reading - middle) / scale), scale)
 }
 
 fn extremes(readings: [F64]) -> (F64, F64)? {

@@ -36,6 +36,11 @@ pub fn Window.fit(self, readings: [F64], wave: Wave) -> Fit {
   Fit { wave, window: self, cosine: parts[1], sine: parts[2], misfit, count }
 }
 
+// The mean square of the readings about their level.
+pub fn Window.variance(self, readings: [F64]) -> F64 {
+  @least_squares(readings, Wave { half_period: 1.0, fade: 0.0 }, 1).1
+}
+
 // A round's step is how far it moves the wave's phase, and the log of its height, over half a
 // period. A long step can overshoot, and after a short one the next is far shorter.
 const most_rounds = 20

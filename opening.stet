@@ -1,0 +1,124 @@
+// Checks a swing against the ringing that the readings begin with. Time is counted in readings
+// here, and not in ticks.
+//
+// A vibration that starts later can be the clearest thing in the readings, and the only one that's
+// left once the first has been averaged out or cancelled. So this looks at the readings as they
+// are.
+import ./peaks
+import ./wave { Wave }
+import ./window { Fit, Window }
+
+pub type Verdict =
+  | as_found
+  | starts_later   // The readings begin with other ringing, and without this swing.
+  | blended(Size)  // They begin with a similar swing, which has this many of them to itself.
+
+// The ringing's peaks are looked for above the noise, and then above more and more of a ripple.
+const least_swings = [0.0, 1.0 / 128.0, 1.0 / 32.0, 1.0 / 8.0, 1.0 / 4.0, 1.0 / 2.0, 1.0]
+
+// The readings are within -1 to 1, and the swing was found between `from` and `to`. Ringing that's
+// faster than `shortest` is ignored.
+pub fn verdict(
+  readings: [F64],
+  noise: F64,
+  found: Wave,
+  from: F64,
+  to: F64,
+  shortest: F64,
+) -> Verdict {
+  // Other vibrations may be far louder here than where it was found, so the ramps are long.
+  swing = Window { from, to, ramp: (to - from) / 2.0 }.past_jolt(found).fit(readings, found)
+
+  // The misfit that noise alone can leave, or else rounding.
+  quiet = max(noise * noise / 2.0, 1.0e-8)
+  end = (from + 6.0 * found.half_period).to_int_clamped(0, readings.size)
+  for window in first_periods(readings[..end], noise) {
+    if 2.0 * window.ramp < shortest { continue }
+    first = window.best_fit(readings, window.ramp) else continue
+
+    // Whatever starts later may have begun within the last quarter of a period.
+    up_to_last_peak = Window { ..first.window, to: window.to - window.ramp / 2.0 }
+    if not wave.is_free_swing(first.wave, up_to_last_peak.within(readings)) { continue }
+
+    if not is_near(first.wave, found, 1.5) {
+      if is_missing(swing, first, readings, quiet) { return :starts_later }
+    } else if first.misfit <= quiet {
+      if not is_blend(swing, first, readings, quiet) { return :as_found }
+      return :blended(window.to.to_int_clamped(0, readings.size))
+    }
+  }
+
+  :as_found
+}
+
+// The windows that hold the first four peaks of anything, with a quarter of a period to spare at
+// each end. Their ramps are the gaps between those peaks.
+fn first_periods(readings: [F64], noise: F64) -> List<Window> {
+  var windows = List<Window>(), start = 0
+
+  // A jolt makes false peaks, so this starts later and later, by up to two periods.
+  while start < readings.size / 3 {
+    decreases readings.size - start
+
+    for least in least_swings {
+      [first, _, _, last, ..] = peaks.find(readings[start..], max(least, 4.0 * noise)) else continue
+      gap = F64(last.at - first.at) / 3.0
+      to = min(F64(start + last.at) + gap / 2.0 + 1.0, F64(readings.size))
+      if F64(start) > 4.0 * gap or windows.any(window => window.to == to) { continue }
+      windows.push(Window { from: F64(start + first.at) - gap / 2.0, to, ramp: gap })
+    }
+
+    start = max(4 * start, 1)
+  }
+
+  windows
+}
+
+// Says whether the first ringing fits far worse once the swing has been taken out, which shows that
+// the swing wasn't there to take. A much slower swing hardly moves near its crest, so this also
+// follows the ringing for longer.
+fn is_missing(swing: Fit, first: Fit, readings: [F64], quiet: F64) -> Bool {
+  // The swing's height and phase are a little off, and more so beside loud ringing that's not much
+  // faster than it is.
+  nearness = min(2.0 * first.wave.half_period / swing.wave.half_period, 1.0)
+  unsure = (swing.height_at(0.0) / 100.0).powi(2) + swing.misfit / 500.0 * nearness.powi(4)
+
+  period = 2.0 * swing.wave.half_period
+  var window = first.window
+  for periods in [0.0, 0.25, 0.5, 1.0] {
+    if 0.0 < periods * period <= first.window.to { continue }
+    window.to = max(window.to, periods * period)
+    alone = least_misfit(window, readings, first.wave, swing.wave)
+    beside = least_misfit(window, without(swing, readings, window.to), first.wave, swing.wave)
+
+    // A jolt can undo much of the swing for part of a period, but hardly all of it.
+    is_sure = alone <= quiet or (window.to >= period and alone <= beside / 16.0)
+    if is_sure and beside > 4.0 * alone + unsure { return true }
+  }
+
+  false
+}
+
+// Says whether the swing is off the first one, both in its numbers and in how it fits the readings.
+// The margin is wide, since two periods of a wave can take up much of a weak vibration beside it.
+fn is_blend(swing: Fit, first: Fit, readings: [F64], quiet: F64) -> Bool {
+  misfit = first.window.variance(without(swing, readings, first.window.to))
+  misfit > max(8.0 * first.misfit, quiet / 2.0) and not swing.wave.is_like(first.wave, within: 0.02)
+}
+
+// Whatever else is in the readings has bent the wave, so it may adjust, though not so far
+// that it becomes the swing.
+fn least_misfit(window: Window, readings: [F64], wave: Wave, swing: Wave) -> F64 {
+  misfit = window.fit(readings, wave).misfit
+  best = window.best_fit(readings, wave.half_period) else return misfit
+  if is_near(best.wave, swing, 1.25) { misfit } else { min(misfit, best.misfit) }
+}
+
+fn without(swing: Fit, readings: [F64], to: F64) -> List<F64> {
+  size = to.ceil().to_int_clamped(0, readings.size)
+  List.filled_by(size, at => readings[at] - swing.at(F64(at)))
+}
+
+fn is_near(a: Wave, b: Wave, factor: F64) -> Bool {
+  1.0 / factor < a.half_period / b.half_period < factor
+}
