@@ -248,3 +248,24 @@ test "after two and a half periods of a swing, nothing that starts is learned, i
   lesson = taught(readings, [no_range, one_range, two_ranges][seed % 3])
   for learned in [lesson.slow, lesson.fast] { expect is_swing_or_nothing(learned, period, decay) }
 }
+
+test "a jolt is passed over for both of two swings, and the next move cancels both" {
+  (slow, fast, readings) = each(
+    (
+      Estimate { period: 120.0, decay: 0.3 },
+      Estimate { period: 50.0, decay: 0.3 },
+      sum([ring(120.0, 0.3, 1.0, 4.0), ring(50.0, 0.3, 0.5, 5.3), step(12, 30.0)]),
+    ),
+    (
+      Estimate { period: 100.0, decay: 0.05 },
+      Estimate { period: 45.0, decay: 0.3 },
+      sum([ring(100.0, 0.05, 1.0, 2.9), ring(45.0, 0.3, 0.2, 1.6), step(11, 10.0)]),
+    ),
+  )
+
+  var axis = Axis(0, two_ranges)
+  lesson = axis.observe_swings(readings)
+  expect is_about(lesson.slow, slow.period, within: 0.02)
+  expect is_about(lesson.fast, fast.period, within: 0.02)
+  expect axis.shaper().residual(slow) <= 0.1 and axis.shaper().residual(fast) <= 0.1
+}
