@@ -269,3 +269,43 @@ test "a jolt is passed over for both of two swings, and the next move cancels bo
   expect is_about(lesson.fast, fast.period, within: 0.02)
   expect axis.shaper().residual(slow) <= 0.1 and axis.shaper().residual(fast) <= 0.1
 }
+
+// Two clear swings within README.md's limits, and their readings.
+fn Draw.two_swings(edit self) -> (Estimate, Estimate, List<F64>) {
+  fast = Estimate { period: @between(31.0, 58.0), decay: @between(0.0, 0.5) }
+  slow = Estimate {
+    period: @between(max(82.0, 2.0 * fast.period), 300.0),
+    decay: @between(0.0, 0.5),
+  }
+
+  heights = (@scale(0.4, 4.0), @scale(0.4, 4.0))
+  (
+    slow,
+    fast,
+    sum([
+      @ring(slow.period, slow.decay, heights.0),
+      @ring(fast.period, fast.decay, heights.1),
+      @hiss(0.01),
+    ]),
+  )
+}
+
+test "two swings are both learned after any jolt in the first quarter of the fast period" {
+  set_time_limit(120s)
+  seed = each(0..300)
+  var draw = Draw(seed)
+  (slow, fast, readings) = draw.two_swings()
+  lesson = taught(plus(readings, draw.jolt(fast.period / 4.0, 0.1, 400.0)), two_ranges)
+  expect is_about(lesson.slow, slow.period, within: 0.02)
+  expect is_about(lesson.fast, fast.period, within: 0.02)
+}
+
+test "a jolt in the first quarter of the slow period can lose the fast swing, but not bend it" {
+  set_time_limit(120s)
+  seed = each(0..300)
+  var draw = Draw(seed)
+  (slow, fast, readings) = draw.two_swings()
+  lesson = taught(plus(readings, draw.jolt(slow.period / 4.0, 0.1, 100.0)), two_ranges)
+  expect is_about(lesson.slow, slow.period, within: 0.02)
+  expect is_swing_or_nothing(lesson.fast, fast.period, fast.decay)
+}
