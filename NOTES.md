@@ -68,6 +68,8 @@ None.
   has been taken out, and the fast one comes from the slow one's first four periods. It has to
   begin within the first one and a half. If that teaches nothing, each range is searched as if it
   were the only one. Readings that begin at rest, or drift, often teach only one swing.
+- The fast swing is also measured from a quarter of the slow period on. That's the estimate if the
+  two differ by over 1% or a decay of 0.25 and it fits better, or if there's no other.
 - One set of readings teaches both swings only if the slow period is at least 1.5 times the fast
   one. Otherwise they could be one vibration, and only the slow swing is taught.
 - Of two swings within one range, it's the highest that's learned.

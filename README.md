@@ -130,6 +130,8 @@ Two clear swings are both learned, each with a period within 2%, up to these lim
 - Neither starts over ten times as high as the other.
 - The readings cover four slow periods, at ten or more readings to a fast period.
 
+That holds after a jolt in the first quarter of the fast period, up to 1,000 times as high as the lower swing. A longer jolt, within the first quarter of the slow period, may lose the fast swing. About once in 2,000 tries it loses the slow one, as when it happens to undo that swing's start, and about once in 50,000 it bends the fast one.
+
 If one is alone, or over ten times as high as the other, and meets the other limits, at least that one is learned. A clang hides neither, within the limits above for one range, measured against the fast range's `shortest` and the lower swing's height. Beyond these limits, the readings may teach only one, or neither. As with one range, leave a few percent to spare at the ends of each.
 
 Whatever is within a range can be taken for its swing. A sensor that clips adds a vibration at a third of the slow period, which can be learned as the fast swing. And hum that's as large as `noise` and close to a barely clear swing's period can bend that by nearly 3%, or hide it.
@@ -222,7 +224,7 @@ Only tested, on made-up signals and a simulated crane, and not on a real machine
 - That a jolt and a clang together teach the swing or nothing.
 - That a weaker, much faster vibration on top, or one that starts later, isn't learned in place of the swing.
 - That with a range, a clear swing is found under a faster vibration, and what's learned within the range without one is unchanged.
-- That two clear swings are both learned within the limits, and that a faint one, a driven one or what's left of the other isn't.
+- That two clear swings are both learned within the limits, even after a jolt, and that a faint one, a driven one or what's left of the other isn't.
 - That two swings' impulses are the products of their own shapers', and together leave no more of either swing, give or take a millionth.
 - That a shaper cancels the swing that it's tuned to, and adds to no other, and that `residual` is what a simulated load is left with.
 - That an axis with no estimates, whether it's new or has forgotten them, passes commands through unchanged.

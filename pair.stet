@@ -7,7 +7,7 @@
 import ./estimate { Estimate, Period, PeriodRange }
 import ./ringing { Attempt, Sensor }
 import ./shaper { Shaper, whole }
-import ./wave { Wave }
+import ./window { Window }
 
 pub data Pair { slow: Estimate, fast: Estimate }
 
@@ -63,9 +63,12 @@ fn averaged(readings: [F64], sensor: Sensor, shortest: Period) -> (List<F64>, Se
 }
 
 fn guesses(readings: [F64], sensor: Sensor, shortest: Period, longest: F64) -> List<Estimate> {
-  // No other guess is close enough for a fast swing that's much the higher, but it stands out.
+  // No other guess is close enough for a fast swing that's much the higher, but it stands out. If a
+  // long jolt hides it, that's over within a sixteenth of the four slow periods.
   var all = List<Estimate>()
-  if ringing.clearest_swing(readings, sensor).outcome is :learned(swing) { all.push(swing) }
+  for part in [readings, readings[readings.size / 16..]] {
+    if ringing.clearest_swing(part, sensor).outcome is :learned(swing) { all.push(swing) }
+  }
 
   // A swing needs four readings a period.
   from = max(shortest, 4.0 * sensor.ticks_per_reading)
@@ -87,10 +90,22 @@ fn separated(readings: [F64], sensor: Sensor, guess: Estimate) -> (Pair, Attempt
   slow = try attempt.clear_swing(sensor.noise)
   if not Pair { slow, fast: guess }.is_apart() { return none }
 
-  rest = without_slow(readings, try in_readings(slow, sensor), canceller, shaped)
-  second = ringing.highest_swing(rest, sensor)
-  found = Pair { slow, fast: try from_the_start(second, sensor, slow.period) }
+  rest = try without_slow(readings, try in_readings(slow, sensor), canceller, shaped)
+  found = Pair { slow, fast: try fast_swing(rest, sensor, slow.period) }
   if found.is_apart() { (found, attempt) } else { none }
+}
+
+// A jolt can last for a quarter of the slow period, which may be several fast ones. So the swing is
+// also measured from there on, and that's the one that counts if it differs and fits better.
+fn fast_swing(rest: [F64], sensor: Sensor, slow: Period) -> Estimate? {
+  skipped = (slow / sensor.ticks_per_reading / 4.0).ceil().to_int_clamped(0, rest.size)
+  (all, later) = (ringing.highest_swing(rest, sensor), ringing.first_swing(rest[skipped..], sensor))
+  after = from_the_start(later, sensor, slow) else return from_the_start(all, sensor, slow)
+  before = from_the_start(all, sensor, slow) else return after
+
+  differs =
+    (before.period / after.period - 1.0).abs() > 0.01 or (before.decay - after.decay).abs() > 0.25
+  if differs and later.unexplained < all.unexplained { after } else { before }
 }
 
 // With the slow swing taken out, a vibration that starts later looks like one that follows a rest.
@@ -117,17 +132,18 @@ fn passed_through(canceller: Shaper, readings: [F64]) -> List<F64> {
 }
 
 // The readings from the slow swing's first four periods, less that swing.
-fn without_slow(readings: [F64], slow: Estimate, canceller: Shaper, shaped: [F64]) -> List<F64> {
-  size = (4.0 * slow.period).to_int_clamped(0, readings.size)
+fn without_slow(readings: [F64], rough: Estimate, canceller: Shaper, shaped: [F64]) -> List<F64>? {
+  size = (4.0 * rough.period).to_int_clamped(0, readings.size)
 
-  // A loud fast swing would bend a fit to the readings. So this fits the shaped ones, and undoes
-  // what shaping did to the slow swing.
-  fitted = Wave { half_period: slow.period / 2.0, fade: slow.decay / slow.period }
-  (shaped_height, shaped_phase) = fitted.height_and_phase(shaped.first_items(size))
+  // A loud fast swing would bend a fit to the readings. So this fits the shaped ones, past any
+  // jolt, and undoes what shaping did to the slow swing.
+  (scaled, scale) = ringing.within_one(shaped.first_items(size))
+  window = Window { from: 0.0, to: F64(scaled.size), ramp: rough.period / 2.0 }
+  fit = try window.best_fit(scaled, rough.period / 2.0)
+  :learned(slow) = ringing.in_ticks(fit.wave, Sensor { noise: 0.0 }) else return none
   (cosine, sine) = shaper.ringing_left(canceller, slow)
-  (height, phase) = (shaped_height / cosine.hypot(sine), shaped_phase - sine.atan2(cosine))
+  lead = sine.atan2(cosine) / slow.frequency()
+  gain = cosine.hypot(sine) / slow.left_after(lead)
 
-  List.filled_by(size, at => {
-    readings[at] - height * slow.left_after(F64(at)) * (slow.frequency() * F64(at) + phase).cos()
-  })
+  List.filled_by(size, at => readings[at] - fit.at(F64(at) - lead) / gain * scale)
 }

@@ -235,7 +235,7 @@ pub fn first_swing(readings: [F64], sensor: Sensor) -> Attempt {
 
 // Brings the readings within -1 to 1, so that no unit can overflow the sums of their squares, and
 // says what they were divided by.
-fn within_one(readings: [F64]) -> (List<F64>, F64) {
+pub fn within_one(readings: [F64]) -> (List<F64>, F64) {
   (low, high) = extremes(readings) else return ([], 1.0)
   middle = low / 2.0 + high / 2.0
   scale = max(high - middle, middle - low)
@@ -314,7 +314,7 @@ fn level(readings: [F64]) -> F64 {
   middle.sum() / F64(middle.size)
 }
 
-fn in_ticks(fitted: Wave, sensor: Sensor) -> Outcome {
+pub fn in_ticks(fitted: Wave, sensor: Sensor) -> Outcome {
   readings_per_period = 2.0 * fitted.half_period
   period = Period.of(readings_per_period * sensor.ticks_per_reading) else return :out_of_range
 

@@ -88,14 +88,6 @@ pub fn Wave.unexplained_and_height(self, readings: [F64]) -> (F64, F64) {
   (unexplained, cosine.hypot(sine) * (-@fade * F64(readings.size - 1) / 2.0).exp())
 }
 
-// The first height and the phase of the wave that suits the readings best.
-pub fn Wave.height_and_phase(self, readings: [F64]) -> (F64, F64) {
-  // The fit is to readings within -1 to 1, so that no unit can overflow its sums.
-  scale = readings.map(reading => reading.abs()).max_by(size => size) else return (0.0, 0.0)
-  Fit { cosine, sine, .. } = fit(readings.map(reading => reading / scale), 0, self)
-  (cosine.hypot(sine) * scale, (-sine).atan2(cosine))
-}
-
 type Top { time: F64, height: F64 }
 
 // The highest reading is a poor guide to a peak: it's on a whole sample, and noise moves it far

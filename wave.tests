@@ -27,13 +27,6 @@ test "a wave's height is taken halfway through the readings" {
   expect (height - (-0.5).exp()).abs() < 1.0e-12
 }
 
-test "a wave's first height and its phase are found, in any unit" {
-  (wave, unit, phase) =
-    (Wave { half_period: 10.0, fade: 0.01 }, each(1.0, 1.0e307), each(-2.0, 1.0))
-  found = wave.height_and_phase(sampled(wave, phase).map(reading => reading * unit))
-  expect (found.0 / unit - 1.0).abs() < 1.0e-12 and (found.1 - phase).abs() < 1.0e-12
-}
-
 test "a point that's turned a reading at a time stays on its wave" {
   wave = Wave { half_period: each(2.3, 50_000.0), fade: 1.0e-5 }
   var point = wave.point_at(-7.5)
