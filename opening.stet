@@ -89,11 +89,12 @@ fn is_missing(swing: Fit, first: Fit, readings: [F64], quiet: F64) -> Bool {
     if 0.0 < periods * period <= first.window.to { continue }
     window.to = max(window.to, periods * period)
     alone = least_misfit(window, readings, first.wave, swing.wave)
-    beside = least_misfit(window, without(swing, readings, window.to), first.wave, swing.wave)
 
     // A jolt can undo much of the swing for part of a period, but hardly all of it.
-    is_sure = alone <= quiet or (window.to >= period and alone <= beside / 16.0)
-    if is_sure and beside > 4.0 * alone + unsure { return true }
+    if not (alone <= quiet or window.to >= period) { continue }
+    beside = least_misfit(window, without(swing, readings, window.to), first.wave, swing.wave)
+    factor = if alone <= quiet { 4.0 } else { 16.0 }
+    if beside > factor * alone + unsure { return true }
   }
 
   false
