@@ -309,3 +309,10 @@ test "a jolt in the first quarter of the slow period can lose the fast swing, bu
   expect is_about(lesson.slow, slow.period, within: 0.02)
   expect is_swing_or_nothing(lesson.fast, fast.period, fast.decay)
 }
+
+// Over those two and a half periods, a slower wave that dies quickly fits both of them together.
+test "a loud vibration that starts just after two and a half periods isn't learned" {
+  later = starting_at(145, ring(180.868, 0.5, 13.357, 1.876))
+  readings = plus(ring(57.883, 0.384, 1.0, 1.575), later)
+  expect is_swing_or_nothing(taught(readings, each(no_range, one_range)).slow, 57.883, 0.384)
+}
