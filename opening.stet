@@ -107,12 +107,13 @@ fn is_blend(swing: Fit, first: Fit, readings: [F64], quiet: F64) -> Bool {
   misfit > max(8.0 * first.misfit, quiet / 2.0) and not swing.wave.is_like(first.wave, within: 0.02)
 }
 
-// Whatever else is in the readings has bent the wave, so it may adjust, though not so far
-// that it becomes the swing.
+// Whatever else is in the readings has bent the wave, so it may adjust, though not so far that it
+// stands in for the swing.
 fn least_misfit(window: Window, readings: [F64], wave: Wave, swing: Wave) -> F64 {
   misfit = window.fit(readings, wave).misfit
   best = window.best_fit(readings, wave.half_period) else return misfit
-  if is_near(best.wave, swing, 1.25) { misfit } else { min(misfit, best.misfit) }
+  is_same_ringing = is_near(best.wave, wave, 1.35) and not is_near(best.wave, swing, 1.25)
+  if is_same_ringing { min(misfit, best.misfit) } else { misfit }
 }
 
 fn without(swing: Fit, readings: [F64], to: F64) -> List<F64> {
