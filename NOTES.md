@@ -8,7 +8,8 @@ None.
 2. The machine is never sent outside the range of my commands and the position that it started from.
 3. One shaper is used for the whole of a move, whichever swing is learned or forgotten meanwhile.
 4. Ringing too faint to tell from noise never alters the estimates, whatever jolt or clang is on
-   top of it, and however loud the other swing is.
+   top of it, or both together, and however loud the other swing is. The second of the other rules
+   is the one exception.
 5. Once the swing is known, a shaped move leaves next to no ringing, and shaping never adds to it,
    apart from what rounding to whole positions does.
 6. When the estimates disagree, I get a longer shaper that forgives the difference.
@@ -30,7 +31,8 @@ None.
   after any averaging, and up to a third more if it fits loosely. A lone swing of 2 to 2.5 times
   `noise`, which is learned with one range, is then `:too_few_peaks`.
 - A range doesn't improve an estimate that's already within it. So a weak clang can bend an estimate
-  as it does with no range: by up to 3% of the period at a decay of up to 1, and by 9% at up to 2.
+  as it does with no range: by up to 3% of the period at a decay of up to 1, and by 9% at up to 2,
+  and its shaper leaves at most 10% of the ringing.
   Under a louder clang, the estimate is within about 1%. With a fast range, that goes for a swing
   that's found alone, which a weak clang and a swing too weak to learn can bend by nearly 5%.
 - When no shaper serves all the estimates, the newest wins at once, with no wait for a second that
@@ -72,7 +74,8 @@ None.
   two differ by over 1% or a decay of 0.25 and it fits better, or if there's no other.
 - One set of readings teaches both swings only if the slow period is at least 1.5 times the fast
   one. Otherwise they could be one vibration, and only the slow swing is taught.
-- Of two swings within one range, it's the highest that's learned.
+- Of two swings within one range, it's the highest that's learned, unless a weaker, slower one
+  outlasts it. That may be learned in its place.
 - Estimates are forgotten only when newer ones push them out, or when the axis is told to forget
   their swing. So until then, a long shaper that leaves the load quiet stays in use.
 - Forgetting a swing drops all of its estimates at once, and never fails. It's then shaped, learned

@@ -44,7 +44,7 @@ Commands are whole-number positions, such as motor steps, sent at a steady rate.
 A move lasts until you finish it, even if its commands hold still. What's learned or forgotten meanwhile applies from the next move.
 
 ## Measuring
-Start the readings once the move's last shaped command has been sent, and take at least two and a half periods at ten or more readings each. Nothing else should move the load meanwhile, since a steady vibration from a motor looks just like a swing with no decay. A slower sensor, down to four readings a period, needs more periods to tell the swing from noise. The readings can be of position, angle or acceleration, in any unit and with any constant bias. A jolt in the first quarter of a period is passed over, if the ringing after it is clean and the readings cover four periods. With a clang on top as well, or fewer periods, the readings teach the swing or nothing. Here and below, *the swing* is one within 3% of the true period, or 9% at a decay over 1, whose shaper leaves at most 10% of the true ringing. If they don't come one to a tick, set the sensor's `ticks_per_reading`.
+Start the readings once the move's last shaped command has been sent, and take at least two and a half periods at ten or more readings each. Nothing else should move the load meanwhile, since a steady vibration from a motor looks just like a swing with no decay. A slower sensor, down to four readings a period, needs more periods to tell the swing from noise. At almost exactly four, some moves teach nothing however long the readings are. The readings can be of position, angle or acceleration, in any unit and with any constant bias. A jolt in the first quarter of a period is passed over, if the ringing after it is clean and the readings cover four periods. With fewer periods, or with a clang as well that's within [the limits](#a-range-of-expected-periods), the readings teach the swing or nothing. Here and below, *the swing* is one within 3% of the true period, or 9% at a decay over 1, whose shaper leaves at most 10% of the true ringing. If they don't come one to a tick, set the sensor's `ticks_per_reading`.
 
 Set `noise` to the most that a reading strays when the machine is at rest, including any hum or slow wander. For Gaussian noise, take three or four standard deviations. If it's set too low, hiss is still turned away (with a range of expected periods, all but about once in 100,000 tries, or in 10,000 beside one of two swings), but hum or wander can pass for a swing.
 
@@ -56,7 +56,13 @@ Set `noise` to the most that a reading strays when the machine is at rest, inclu
 | `:irregular` | The peaks weren't those of one free swing. For example, they grew, were a ripple on a slower swing, or started after other ringing. |
 | `:out_of_range` | The period was two ticks or fewer, which commands can't cancel, or over 10^14. Or it was outside the sensor's ranges, and no swing was found within them. |
 
-Unless you ask for [two](#two-swings), only one swing is learned, so a vibration at another frequency isn't cancelled. With no range of expected periods, it's the one that's highest when the readings begin, even if that's a brief, loud clang. A hum that's at least five times as fast as a swing whose decay is at most 2, and starts at most half as high, is never learned in its place: the readings teach the swing or nothing. Two vibrations of similar height and period can be learned as one that suits neither. A stray reading in the first few periods can keep anything from being learned from that move, and so can a strong drift. A sensor that clips hard can give a rough estimate.
+Unless you ask for [two](#two-swings), only one swing is learned, so a vibration at another frequency isn't cancelled. With no range of expected periods, it's the one that's highest when the readings begin, even if that's a brief, loud clang. That has limits:
+- A weaker, slower vibration that outlasts the highest one may be learned in its place, with no range or within one, since cancelling it settles the load sooner. If the range holds only the highest, the readings may teach nothing. [A range for each](#two-swings) gets both.
+- A hum that's at least five times as fast as a swing whose decay is at most 2, and starts at most half as high, isn't learned in its place. The readings teach the swing or nothing. A higher hum may teach either, or nothing.
+- Two vibrations of similar height and period can be learned as one that suits neither.
+- A jolt that itself swings out and back in time with a clang can pass for loud ringing of that period. And a jolt that outlasts a quarter of a clang's period can bend what's learned of the clang. A range keeps both out.
+- A weak second vibration, a sensor that's still settling, a stray reading, or a rest before the ringing begins can each bend an estimate, so that its shaper leaves about 10% of the sway, and rarely more. A sensor that clips hard can give a rough estimate too.
+- A stray reading in the first few periods can keep anything from being learned from that move, and so can a strong drift.
 
 If the readings begin with two and a half periods of a [clear](#a-range-of-expected-periods) swing, a vibration that starts after that isn't learned in its place, with any ranges. They teach the first swing or nothing, up to these limits:
 - Nothing but noise is on the first swing. Under a jolt or a clang as well, the later one gets in about once in 100 tries. With a fast range, ringing that's over four times as fast as its `shortest` counts as a clang.
@@ -130,7 +136,7 @@ Two clear swings are both learned, each with a period within 2%, up to these lim
 - Neither starts over ten times as high as the other.
 - The readings cover four slow periods, at ten or more readings to a fast period.
 
-That holds after a jolt in the first quarter of the fast period, up to 1,000 times as high as the lower swing. A longer jolt, within the first quarter of the slow period, may lose the fast swing. About once in 2,000 tries it loses the slow one, as when it happens to undo that swing's start, and about once in 50,000 it bends the fast one.
+That holds after a jolt in the first quarter of the fast period, up to 1,000 times as high as the lower swing, though swings that are only just clear are then lost about once in 50,000 tries. A longer jolt, within the first quarter of the slow period, may lose the fast swing. About once in 1,500 tries it loses the slow one, as when it happens to undo that swing's start, and about once in 50,000 it bends the fast one.
 
 If one is alone, or over ten times as high as the other, and meets the other limits, at least that one is learned. A clang hides neither, within the limits above for one range, measured against the fast range's `shortest` and the lower swing's height. Beyond these limits, the readings may teach only one, or neither. As with one range, leave a few percent to spare at the ends of each.
 
@@ -215,7 +221,7 @@ It's also proved that `push`, `finish`, `shape`, `observe`, `observe_swings`, `r
 Where the proofs stop:
 - Nothing proves that a shaper cancels a swing, or that `residual` is right. A shaper's weights are proved to add up to `total_weight`, and its delays to be within its `length`, but not to be the right ones.
 - Nothing proves that clear ringing is learned, or that what's learned is the right swing.
-- When a jolt, a clang or the other swing widens the span, it's only tested that faint ringing stays out. It's proved just that no search for a swing assumes less `noise` than the sensor has. With no fast range, a clang can get ringing learned that would be only just `:too_faint` without it.
+- When a jolt, a clang or the other swing widens the span, it's only tested that faint ringing stays out. It's proved just that no search for a swing assumes less `noise` than the sensor has. With no fast range, a clang can get ringing learned that would be only just `:too_faint` without it. If a jolt lasts for a period and swings as that ringing does, it can bend the estimate too.
 - With two swings, the rules about estimates are proved in full for `observe_swings`. For `observe`, which calls it, the proofs cover only the swing whose estimate it returns, and the other is only tested.
 - Making a `Sensor`, a `PeriodRange`, an `Estimate` or an `Axis` from a bad number panics in your code. Examples are a period of 2, a NaN, a `shortest` that's over `longest`, and a fast range that isn't below a slow one. Test such a number first, as with `Period.of(x)`.
 

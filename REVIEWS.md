@@ -84,3 +84,6 @@ README.md and NOTES.md allow these readings, and don't say how far they can bend
 - **Readings that begin at rest.** 100 readings of 0 and then ring(100, 0.5, 1, 0.6), as an accelerometer might give, teach 94.3 with a decay of 0.11, which leaves 11%.
 - **A sensor that's still settling.** ring(100, 0.5, 1, 3.8) + 8 · e^(−t/30) teaches 96.3, which leaves 6.5%.
 - **A stray reading.** README.md says only that one can lose the lesson. Adding 2 to reading 360 of ring(100, 1, 1, 5.4) teaches a decay of 1.5, which leaves 9%.
+
+### Since then
+The first review's bugs 2 and 3, and this one's bugs 1 to 4, have been mended. For the first review's bug 1, this one's bug 5 and the gaps, the owner asked for no change, and README.md gives the limits.

@@ -316,3 +316,24 @@ test "a loud vibration that starts just after two and a half periods isn't learn
   readings = plus(ring(57.883, 0.384, 1.0, 1.575), later)
   expect is_swing_or_nothing(taught(readings, each(no_range, one_range)).slow, 57.883, 0.384)
 }
+
+test "a range for each gets both a swing and a weaker, slower one that outlasts it" {
+  (decay, period, height) = each((0.5, 300.0, 0.4), (1.0, 380.0, 0.1))
+  lesson = taught(plus(ring(100.0, decay, 1.0), ring(period, 0.05, height)), Sensor {
+    noise: 0.01,
+    expected_periods: PeriodRange { shortest: 200.0, longest: 400.0 },
+    fast_periods: PeriodRange { shortest: 80.0, longest: 150.0 },
+  })
+
+  expect is_about(lesson.slow, period) and is_about(lesson.fast, 100.0)
+}
+
+test "a slow swing is found under a fast one that's twice as fast and up to ten times as high" {
+  (period, readings) = each(
+    (110.0, plus(ring(110.0, 0.5, 1.0, 4.1), ring(55.0, 0.3, 6.0, 4.3))),
+    (115.0, plus(ring(115.0, 0.4, 1.0, 4.8), ring(55.0, 0.3, 10.0, 4.8))),
+  )
+
+  lesson = taught(readings, two_ranges)
+  expect is_about(lesson.slow, period) and is_about(lesson.fast, 55.0)
+}
