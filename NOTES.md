@@ -8,8 +8,8 @@ None.
 2. The machine is never sent outside the range of my commands and the position that it started from.
 3. One shaper is used for the whole of a move, whichever swing is learned or forgotten meanwhile.
 4. Ringing too faint to tell from noise never alters the estimates, whatever jolt or clang is on
-   top of it, or both together, and however loud the other swing is. The second of the other rules
-   is the one exception.
+   top of it, or both together, and however loud the other swing is. The one exception, for ringing
+   that's only just too faint, is given below.
 5. Once the swing is known, a shaped move leaves next to no ringing, and shaping never adds to it,
    apart from what rounding to whole positions does.
 6. When the estimates disagree, I get a longer shaper that forgives the difference.
@@ -32,19 +32,14 @@ None.
   `noise`, which is learned with one range, is then `:too_few_peaks`.
 - A range doesn't improve an estimate that's already within it. So a weak clang can bend an estimate
   as it does with no range: by up to 3% of the period at a decay of up to 1, and by 9% at up to 2,
-  and its shaper leaves at most 10% of the ringing.
-  Under a louder clang, the estimate is within about 1%. With a fast range, that goes for a swing
-  that's found alone, which a weak clang and a swing too weak to learn can bend by nearly 5%.
+  and its shaper leaves at most 10% of the ringing. Under a louder clang, the estimate is within
+  about 1%. With a fast range, that goes for a swing that's found alone, which a weak clang and a
+  swing too weak to learn can bend by nearly 5%.
 - When no shaper serves all the estimates, the newest wins at once, with no wait for a second that
   agrees. So a new load costs one swinging move, and so does one wrong estimate.
 - An estimate comes from at most eight and a half periods of the readings, starting a quarter of a
   period before the first of its peaks. The readings may begin at rest, or still settling. But a
   swing isn't learned if it stands out only after a period or more of smaller, clear ringing.
-- A swing is checked against the first two periods of any other ringing, in the readings as they
-  came. If that ringing is there without it, the swing isn't learned. If that ringing is within
-  1.5 times its period, fits to within `noise`, and is over 2% or a decay of 0.25 from it, the
-  estimate comes from those two periods alone, or there's none. That goes for a load whose period
-  changes that much as it settles, too.
 - A swing that grows by up to half over those periods counts as one with no decay, since noise can
   do that. One that grows more is irregular.
 - A swing that explains less than three quarters of those readings' variance is irregular. The
@@ -61,6 +56,11 @@ None.
   back by over half of the swing's span. It's also irregular if that level strays from its usual
   place by over 0.7 of the swing's height, and anywhere turns back by over a quarter of that height.
   A drift one way, or a stray reading, doesn't count.
+- A swing is checked against the first two periods of any other ringing, in the readings as they
+  came. If that ringing is there without it, the swing isn't learned. If that ringing is within
+  1.5 times its period, fits to within `noise`, and is over 2% or a decay of 0.25 from it, the
+  estimate comes from those two periods alone, or there's none. That goes for a load whose period
+  changes that much as it settles, too.
 - With a range, readings that would teach nothing within it get a second look, with what's much
   faster than the range averaged out. The rules above then apply to the averages, which leave out
   four tenths of the shortest period at each end. The swing that's fitted to them also has to be

@@ -44,7 +44,7 @@ Commands are whole-number positions, such as motor steps, sent at a steady rate.
 A move lasts until you finish it, even if its commands hold still. What's learned or forgotten meanwhile applies from the next move.
 
 ## Measuring
-Start the readings once the move's last shaped command has been sent, and take at least two and a half periods at ten or more readings each. Nothing else should move the load meanwhile, since a steady vibration from a motor looks just like a swing with no decay. A slower sensor, down to four readings a period, needs more periods to tell the swing from noise. At almost exactly four, some moves teach nothing however long the readings are. The readings can be of position, angle or acceleration, in any unit and with any constant bias. A jolt in the first quarter of a period is passed over, if the ringing after it is clean and the readings cover four periods. With fewer periods, or with a clang as well that's within [the limits](#a-range-of-expected-periods), the readings teach the swing or nothing. Here and below, *the swing* is one within 3% of the true period, or 9% at a decay over 1, whose shaper leaves at most 10% of the true ringing. If they don't come one to a tick, set the sensor's `ticks_per_reading`.
+Start the readings once the move's last shaped command has been sent, and take at least two and a half periods at ten or more readings each. Nothing else should move the load meanwhile, since a steady vibration from a motor looks just like a swing with no decay. A slower sensor, down to four readings a period, needs more periods to tell the swing from noise. At almost exactly four, some moves teach nothing however long the readings are. The readings can be of position, angle or acceleration, in any unit and with any constant bias. A jolt in the first quarter of a period is passed over, if the ringing after it is clean and the readings cover four periods. With fewer periods, or with a clang as well that's within [the limits](#a-range-of-expected-periods), the readings teach the swing or nothing. With no range, that takes a clang that's at most half as high as the swing. Here and below, *the swing* is one within 3% of the true period, or 9% at a decay over 1, whose shaper leaves at most 10% of the true ringing. If they don't come one to a tick, set the sensor's `ticks_per_reading`.
 
 Set `noise` to the most that a reading strays when the machine is at rest, including any hum or slow wander. For Gaussian noise, take three or four standard deviations. If it's set too low, hiss is still turned away (with a range of expected periods, all but about once in 100,000 tries, or in 10,000 beside one of two swings), but hum or wander can pass for a swing.
 
