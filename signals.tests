@@ -9,6 +9,17 @@ pub fn ringing(size: Size, period: F64, decay: F64, phase: F64 = 0.0) -> List<F6
   })
 }
 
+// A swing that starts `height` high. Its period is in readings.
+pub fn ring(
+  period: F64,
+  decay: F64,
+  height: F64,
+  phase: F64 = 0.0,
+  size: Size = 1200,
+) -> List<F64> {
+  times(ringing(size, period, decay, phase), height)
+}
+
 // Evenly spread between -noise and noise.
 pub fn hiss(size: Size, noise: F64, seed: Int) -> List<F64> {
   var rng = random.new(seed), out = List<F64>()
@@ -22,3 +33,13 @@ pub fn times(readings: [F64], factor: F64) -> List<F64> { readings.map(value => 
 
 // A number from `low` to `high`, for a drawn byte.
 pub fn between(low: F64, high: F64, drawn: u8) -> F64 { low + (high - low) * F64(drawn) / 255.0 }
+
+// A drawn vibration that's within README.md's limits for a clang.
+pub data Clang { period: u8, decay: u8?, height: u8, phase: u8 }
+
+// It's for a range that begins at `shortest` readings, and a swing of this height.
+pub fn Clang.readings(self, size: Size, shortest: F64, swing_height: F64 = 1.0) -> List<F64> {
+  period = between(shortest / 5.0, 4.0, @period)
+  height = swing_height * 30.0.pow(between(1.0, -0.3, @height))
+  ring(period, between(0.0, 2.0, @decay else 0), height, phase: F64(@phase), size: size)
+}

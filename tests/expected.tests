@@ -1,30 +1,12 @@
 // A sensor with a range of expected periods, as a user sees it.
 import sim
 import tasks
-import wobble { Axis, Estimate, Outcome, PeriodRange, Sensor }
-import ../signals { between, hiss, plus, ringing, times }
+import wobble { Axis, Estimate, PeriodRange, Sensor }
+import ../signals { Clang, between, hiss, plus, ring, ringing, times }
+import ./helpers { expecting, is_about, observed, taught }
 
-const usual = PeriodRange { shortest: 100.0, longest: 400.0 }
-const sensor = Sensor { noise: 0.01, expected_periods: usual }
+const sensor = expecting(100.0, 400.0)
 const sway = Estimate { period: 200.0, decay: 0.05 }
-
-fn ring(period: F64, decay: F64, height: F64, size: Size = 1200) -> List<F64> {
-  times(ringing(size, period, decay), height)
-}
-
-fn observed(readings: [F64], with_sensor: Sensor) -> Outcome {
-  var axis = Axis(0, with_sensor)
-  axis.observe(readings)
-}
-
-fn expecting(shortest: F64, longest: F64, noise: F64 = 0.01) -> Sensor {
-  Sensor { noise, expected_periods: PeriodRange { shortest, longest } }
-}
-
-// Says whether the period that was learned is within 1% of this one.
-fn is_about(outcome: Outcome, period: F64) -> Bool {
-  outcome is :learned(swing) and (swing.period / period - 1.0).abs() < 0.01
-}
 
 fn is_allowed(shortest: F64, longest: F64) -> Bool {
   _ = tasks.isolated(() => PeriodRange { shortest, longest }) catch _ { return false }
@@ -50,7 +32,7 @@ test "once the sway is cancelled, the clang that's left isn't learned" {
 
 test "a swing that's too slow isn't learned, but it can be remembered" {
   var axis = Axis(0, sensor)
-  expect axis.observe(ring(500.0, 0.05, 1.0, 3000)) == :out_of_range
+  expect axis.observe(ring(500.0, 0.05, 1.0, size: 3000)) == :out_of_range
   expect axis.estimates.is_empty()
 
   axis.remember(Estimate { period: 500.0, decay: 0.05 })
@@ -60,7 +42,7 @@ test "a swing that's too slow isn't learned, but it can be remembered" {
 
 test "the range is in ticks, whatever the sensor's rate" {
   var axis = Axis(0, Sensor { ..sensor, ticks_per_reading: 2.0 })
-  expect is_about(axis.observe(ring(60.0, 0.05, 1.0)), 120.0)
+  expect axis.observe(ring(60.0, 0.05, 1.0)) is :learned(swing) and is_about(swing, 120.0)
   expect axis.observe(ring(240.0, 0.05, 1.0)) == :out_of_range
 }
 
@@ -103,22 +85,14 @@ test "a range keeps what's learned without it if that's within it, and nothing e
 test "the sway is learned from under a clang, whether that dies away or keeps going" {
   var axis = Axis(0, sensor)
   clang = each(ring(10.0, 0.3, 8.0), ring(16.0, 0.0, 30.0))
-  expect is_about(axis.observe(plus(ring(200.0, 0.05, 1.0), clang)), 200.0)
+  expect axis.observe(plus(ring(200.0, 0.05, 1.0), clang)) is :learned(swing)
+    and is_about(swing, 200.0)
   expect axis.shaper().kind == :zv and axis.shaper().residual(sway) < 0.05
 }
 
 test "with no range, the clang is learned, since it's the highest" {
   readings = plus(ring(200.0, 0.05, 1.0), ring(10.0, 0.3, 8.0))
-  expect is_about(observed(readings, Sensor { noise: 0.01 }), 10.0)
-}
-
-// A faster vibration that's within README.md's limits. Times are in readings here.
-data Clang { period: u8, decay: u8?, height: u8, phase: u8 }
-
-fn Clang.readings(self, size: Size, shortest: F64) -> List<F64> {
-  decay = between(0.0, 2.0, @decay else 0)
-  clang = ringing(size, between(shortest / 5.0, 4.0, @period), decay, F64(@phase))
-  times(clang, 30.0.pow(between(1.0, -0.3, @height)))
+  expect is_about(taught(readings, Sensor { noise: 0.01 }).slow, 10.0)
 }
 
 // The sensor has as much hiss as README.md allows: a fifth of what's left after four periods.
@@ -163,7 +137,7 @@ test "at all of the limits at once, the estimate is close" {
   actual = shortest * each(1.002, 3.99)
   size = (4.0 * actual).ceil().to_int_clamped(0, 2000)
   swing = ringing(size, actual, 0.05, each(0.0, 1.6, 3.0))
-  readings = plus(swing, ring(faster, each(0.0, 0.3), 30.0, size))
+  readings = plus(swing, ring(faster, each(0.0, 0.3), 30.0, size: size))
   expect observed(readings, expecting(shortest, 4.0 * shortest)) is :learned(found)
     and (found.period / actual - 1.0).abs() < 0.001
     and (found.decay - 0.05).abs() < 0.005
@@ -173,8 +147,8 @@ test "a swing with a decay of 2 is found under the loudest clang" {
   actual = each(103.0, 200.0, 390.0)
   size = (4.0 * actual).to_int_clamped(0, 2000)
   swing = ringing(size, actual, 2.0, F64(each(0..7)) * 0.45)
-  readings = plus(swing, ring(each(20.0, 18.0), each(0.0, 0.3), 30.0, size))
-  expect is_about(observed(readings, expecting(100.0, 400.0, noise: 6.0e-5)), actual)
+  readings = plus(swing, ring(each(20.0, 18.0), each(0.0, 0.3), 30.0, size: size))
+  expect is_about(taught(readings, expecting(100.0, 400.0, noise: 6.0e-5)).slow, actual)
 }
 
 test "the sway isn't hidden by two clangs, a jolt as well, or the sensor's unit and bias" {
@@ -189,16 +163,17 @@ test "the sway isn't hidden by two clangs, a jolt as well, or the sensor's unit 
     times(clanging, F64.max_value() / 9.001),
   )
 
-  expect is_about(observed(readings, expecting(100.0, 400.0, noise: 0.0)), 200.0)
+  expect is_about(taught(readings, expecting(100.0, 400.0, noise: 0.0)).slow, 200.0)
 }
 
 test "a swing that's under a clang has to be within the range too" {
-  readings = plus(ring(each(90.0, 99.0, 404.0), 0.05, 1.0, 2400), ring(10.0, 0.0, 8.0, 2400))
+  readings =
+    plus(ring(each(90.0, 99.0, 404.0), 0.05, 1.0, size: 2400), ring(10.0, 0.0, 8.0, size: 2400))
   expect observed(readings, sensor) == :out_of_range
 }
 
 test "with a range, a jolt still doesn't let faint ringing in" {
-  var readings = ring(20.0, 0.0, 1.0, 200)
+  var readings = ring(20.0, 0.0, 1.0, size: 200)
   readings[0] = 50.0
   var axis = Axis(0, each(Sensor { noise: 1.0 }, expecting(10.0, 40.0, noise: 1.0)))
   expect axis.observe(readings) == :too_few_peaks
@@ -234,32 +209,33 @@ test "faint ringing is never learned from under a clang and a jolt" (
 test "readings that are only just too faint can count once a clang widens them, as with no range" {
   wave = ringing(600, 40.0, 0.0)
   (faint, clang) = each(
-    (plus(wave, wave.map(reading => reading.sign())), ring(8.0, 1.1, 14.2, 600)),
-    (times(wave, 1.9), ring(7.0, 0.0, 0.5, 600)),
+    (plus(wave, wave.map(reading => reading.sign())), ring(8.0, 1.1, 14.2, size: 600)),
+    (times(wave, 1.9), ring(7.0, 0.0, 0.5, size: 600)),
   )
 
   noisy = each(Sensor { noise: 1.0 }, expecting(30.0, 160.0, noise: 1.0))
   expect observed(faint, noisy) == :too_faint
-  expect is_about(observed(plus(faint, clang), noisy), 40.0)
+  expect is_about(taught(plus(faint, clang), noisy).slow, 40.0)
 }
 
 // Averaging leaves some of a clang that's this slow, and that lifts the ringing's peaks.
 test "nor from under a clang that's beyond the limits" (period: u8, faster: u8, height: u8) {
-  faint = ring(between(42.0, 150.0, period), 0.0, 1.9, 600)
+  faint = ring(between(42.0, 150.0, period), 0.0, 1.9, size: 600)
   expect observed(faint, Sensor { noise: 1.0 }) == :too_faint
 
-  clang = ring(40.0 / between(2.0, 5.0, faster), 0.0, between(3.0, 30.0, height), 600)
+  clang = ring(40.0 / between(2.0, 5.0, faster), 0.0, between(3.0, 30.0, height), size: 600)
   expect observed(plus(faint, clang), expecting(40.0, 160.0, noise: 1.0)) is not :learned(_)
 }
 
 test "such as one that's only three times as fast as the shortest period" {
-  readings = plus(ring(64.4, 0.0, 1.9, 600), ring(13.55, 0.0, 6.07, 600))
+  readings = plus(ring(64.4, 0.0, 1.9, size: 600), ring(13.55, 0.0, 6.07, size: 600))
   expect observed(readings, expecting(40.0, 160.0, noise: 1.0)) == :out_of_range
 }
 
 test "but ringing that's three times the noise is clear, even at the shortest period" {
-  readings = plus(ringing(404, 101.0, 0.0, F64(each(0..21)) * 0.3), ring(20.0, 0.0, 30.0, 404))
-  expect is_about(observed(readings, expecting(100.0, 400.0, noise: 1.0 / 3.0)), 101.0)
+  readings =
+    plus(ringing(404, 101.0, 0.0, F64(each(0..21)) * 0.3), ring(20.0, 0.0, 30.0, size: 404))
+  expect is_about(taught(readings, expecting(100.0, 400.0, noise: 1.0 / 3.0)).slow, 101.0)
 }
 
 test "a clang alone teaches nothing, even from a sensor that's said to have no noise" (
@@ -273,7 +249,7 @@ test "a clang alone teaches nothing, even from a sensor that's said to have no n
 test "and nor does hiss, with or without a clang" {
   for seed in 0..500 {
     size = 60 + seed % 140
-    readings = plus(hiss(size, 1.0, seed), ring(4.0, 0.1, F64(seed % 2 * 30), size))
+    readings = plus(hiss(size, 1.0, seed), ring(4.0, 0.1, F64(seed % 2 * 30), size: size))
     expect observed(readings, expecting(20.0, 200.0, noise: 0.0)) is not :learned(_)
   }
 }

@@ -1,40 +1,12 @@
 // An axis that's told to forget its last load, as a user sees it.
 import math { tau }
-import wobble { Axis, Estimate, PeriodRange, Sensor, Swings }
+import wobble { Axis, Estimate, Sensor, Swings }
 import ../demo/crane { Crane, ramp }
-import ../signals { between, plus, ringing, times }
-
-const no_ranges = Sensor { noise: 0.01 }
-
-const two_ranges = Sensor {
-  noise: 0.01,
-  expected_periods: PeriodRange { shortest: 80.0, longest: 400.0 },
-  fast_periods: PeriodRange { shortest: 30.0, longest: 60.0 },
-}
-
-fn supply(edit axis: Axis, periods: [F64]) {
-  for period in periods { axis.remember(Estimate { period, decay: 0.0 }) }
-}
-
-fn supplied(periods: [F64], sensor: Sensor = two_ranges) -> Axis {
-  var axis = Axis(0, sensor)
-  supply(edit axis, periods)
-  axis
-}
-
-fn ring(period: F64, decay: F64, height: F64) -> List<F64> {
-  times(ringing(1200, period, decay), height)
-}
-
-fn periods_of(estimates: [Estimate]) -> List<F64> { estimates.map(swing => swing.period) }
-
-// Commands, given as so many of each.
-fn runs(counts: [(Int, Int)]) -> List<Int> {
-  counts.flat_map(((count, command)) => List.filled(count, command))
-}
+import ../signals { between, plus, ring, ringing }
+import ./helpers { no_range, periods_of, runs, supplied, supply, two_ranges }
 
 test "once the last load is forgotten, the new one gets a short shaper" {
-  var axis = supplied([140.0, 300.0], no_ranges)
+  var axis = supplied([140.0, 300.0], no_range)
   expect axis.shaper().kind == :zvdd and axis.shaper().length == 450
 
   axis.forget(:both)
@@ -44,7 +16,7 @@ test "once the last load is forgotten, the new one gets a short shaper" {
 }
 
 test "with both swings forgotten, commands pass through from where the axis is" {
-  var axis = supplied([100.0, 40.0])
+  var axis = supplied([100.0, 40.0], two_ranges)
   _ = axis.shape([1000])
   axis.forget(:both)
   expect axis.estimates.is_empty() and axis.fast_estimates.is_empty()
@@ -55,7 +27,7 @@ test "with both swings forgotten, commands pass through from where the axis is" 
 }
 
 test "forgetting the fast swing leaves the slow one shaped" {
-  var axis = supplied([100.0, 40.0])
+  var axis = supplied([100.0, 40.0], two_ranges)
   axis.forget(:fast)
   expect periods_of(axis.estimates) == [100.0]
   expect axis.fast_estimates.is_empty() and axis.shaper().fast_kind == :unshaped
@@ -63,7 +35,7 @@ test "forgetting the fast swing leaves the slow one shaped" {
 }
 
 test "forgetting the slow swing leaves the fast one shaped, and a new slow one joins it" {
-  var axis = supplied([100.0, 40.0])
+  var axis = supplied([100.0, 40.0], two_ranges)
   axis.forget(:slow)
   expect axis.estimates.is_empty() and periods_of(axis.fast_estimates) == [40.0]
   expect axis.shape([1000]) == runs([(20, 500), (1, 1000)])
@@ -96,7 +68,7 @@ test "learned swings are forgotten too, and the next is learned within the same 
 }
 
 test "with no fast range the only swing is the slow one, and an empty one is left as it is" {
-  var axis = supplied([40.0], no_ranges)
+  var axis = supplied([40.0], no_range)
   axis.forget(:fast)
   expect periods_of(axis.estimates) == [40.0] and axis.shaper().length == 20
 
@@ -113,7 +85,7 @@ test "a swing that's forgotten during a move is shaped until that move is finish
     (Swings.both, runs([(1, 0)])),
   )
 
-  var axis = supplied([100.0, 40.0])
+  var axis = supplied([100.0, 40.0], two_ranges)
   expect axis.push(1000) == 250
   axis.forget(swings)
   expect axis.estimates.is_empty() == (swings != :fast)
@@ -126,7 +98,7 @@ test "a swing that's forgotten during a move is shaped until that move is finish
 }
 
 test "a move that has paused keeps a forgotten swing's shaper too" {
-  var axis = supplied([4.0], no_ranges)
+  var axis = supplied([4.0], no_range)
   for _ in 0..10 { _ = axis.push(100) }
   expect axis.ticks_to_settle() == 0
   axis.forget(:both)
@@ -143,7 +115,7 @@ test "an axis that forgets does what one that never had those estimates would" (
   has_ranges: Bool,
   memory: u8,
 ) {
-  sensor = if has_ranges { two_ranges } else { no_ranges }
+  sensor = if has_ranges { two_ranges } else { no_range }
   kept: Int = 1 + memory % 3
   var axis = Axis(0, sensor, memory: kept), mover = copy axis
   var slow = List<Estimate>(), fast = List<Estimate>()

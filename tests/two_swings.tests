@@ -2,37 +2,8 @@
 import sim
 import tasks
 import wobble { Axis, Estimate, Lesson, PeriodRange, Sensor }
-import ../signals { between, hiss, plus, ringing, times }
-
-const slow_range = PeriodRange { shortest: 80.0, longest: 400.0 }
-const fast_range = PeriodRange { shortest: 30.0, longest: 60.0 }
-const sensor = Sensor { noise: 0.01, expected_periods: slow_range, fast_periods: fast_range }
-
-fn supplied(periods: [F64], decay: F64 = 0.05, memory: Int = 5) -> Axis {
-  var axis = Axis(0, sensor, memory: memory)
-  for period in periods { axis.remember(Estimate { period, decay }) }
-  axis
-}
-
-fn ring(period: F64, decay: F64, height: F64, size: Size = 1200) -> List<F64> {
-  times(ringing(size, period, decay), height)
-}
-
-fn taught(readings: [F64], with_sensor: Sensor = sensor) -> Lesson {
-  var axis = Axis(0, with_sensor)
-  axis.observe_swings(readings)
-}
-
-fn is_about(learned: Estimate?, period: F64, within: F64 = 0.01) -> Bool {
-  learned is some(swing) and (swing.period / period - 1.0).abs() < within
-}
-
-fn periods_of(estimates: [Estimate]) -> List<F64> { estimates.map(swing => swing.period) }
-
-// Commands, given as so many of each.
-fn runs(counts: [(Int, Int)]) -> List<Int> {
-  counts.flat_map(((count, command)) => List.filled(count, command))
-}
+import ../signals { Clang, between, hiss, plus, ring, ringing, times }
+import ./helpers { is_about, periods_of, runs, slow_range, supplied, taught, two_ranges }
 
 fn is_allowed(expected_periods: PeriodRange?, shortest: F64, longest: F64) -> Bool {
   fast_periods = PeriodRange { shortest, longest }
@@ -53,13 +24,13 @@ test "a fast range has to end below a slow one, or it panics in the code that se
 }
 
 test "a supplied estimate is the fast swing's up to its range's longest, and is never refused" {
-  axis = supplied([10.0, 60.0, 70.0, 500.0])
+  axis = supplied([10.0, 60.0, 70.0, 500.0], two_ranges, decay: 0.05)
   expect periods_of(axis.fast_estimates) == [10.0, 60.0]
   expect periods_of(axis.estimates) == [70.0, 500.0]
 }
 
 test "a move goes through both shapers as one, and each command is rounded once" {
-  var axis = supplied([100.0, 40.0], decay: 0.0)
+  var axis = supplied([100.0, 40.0], two_ranges)
   expect axis.shaper().length == 70
   expect axis.shaper().impulses.map(impulse => impulse.delay) == [0, 20, 50, 70]
   expect axis.shaper().impulses.all(impulse => impulse.weight == wobble.total_weight / 4)
@@ -71,7 +42,7 @@ test "a move goes through both shapers as one, and each command is rounded once"
 }
 
 test "each swing has its own memory, and its own kind" {
-  axis = supplied([100.0, 36.0, 40.0, 48.0], memory: 2)
+  axis = supplied([100.0, 36.0, 40.0, 48.0], two_ranges, decay: 0.05, memory: 2)
   shaper = axis.shaper()
   expect periods_of(axis.estimates) == [100.0] and shaper.kind == :zv
   expect periods_of(axis.fast_estimates) == [40.0, 48.0] and shaper.fast_kind == :zvd
@@ -80,7 +51,7 @@ test "each swing has its own memory, and its own kind" {
 }
 
 test "a swing that's supplied during a move waits for the next" {
-  var axis = supplied([100.0], decay: 0.0)
+  var axis = supplied([100.0], two_ranges)
   expect axis.push(1000) == 500
   axis.remember(Estimate { period: 40.0, decay: 0.0 })
   expect axis.shaper().fast_kind == :unshaped
@@ -94,7 +65,7 @@ test "each swing is kept and shaped as on an axis of its own" (
   strictness: u8,
 ) {
   tolerance = 0.1.pow(between(0.0, 5.9, strictness))
-  var axis = Axis(0, sensor, tolerance, 1 + memory % 4)
+  var axis = Axis(0, two_ranges, tolerance, 1 + memory % 4)
   var slow = Axis(0, Sensor { noise: 0.01 }, tolerance, 1 + memory % 4), fast = copy slow
   for (period, decay) in swings.first_items(12) {
     swing = Estimate { period: between(35.0, 95.0, period), decay: between(0.0, 0.5, decay) }
@@ -114,7 +85,7 @@ test "each swing is kept and shaped as on an axis of its own" (
 }
 
 test "a lone fast swing is learned, and shaped as on an axis with no ranges" {
-  var axis = Axis(0, sensor), plain = Axis(0, Sensor { noise: 0.01 })
+  var axis = Axis(0, two_ranges), plain = Axis(0, Sensor { noise: 0.01 })
   :learned(swing) = axis.observe(ring(40.0, 0.05, 1.0)) else panic("it's clean ringing")
   expect is_about(swing, 40.0) and axis.fast_estimates == [swing]
   expect axis.estimates.is_empty() and axis.shaper().kind == :unshaped
@@ -125,7 +96,7 @@ test "a lone fast swing is learned, and shaped as on an axis with no ranges" {
 }
 
 test "a lone swing outside both ranges, or between them, is out of range" {
-  var axis = Axis(0, sensor)
+  var axis = Axis(0, two_ranges)
   period = each(70.0, 20.0, 29.9, 60.1, 79.9, 401.0)
   expect axis.observe_swings(ring(period, 0.05, 1.0)) == Lesson { outcome: :out_of_range }
   expect axis.estimates.is_empty() and axis.fast_estimates.is_empty()
@@ -136,13 +107,13 @@ test "readings that teach neither swing say why, as they do with one range" {
     (plus(ring(100.0, 0.0, 0.01), ring(40.0, 0.0, 0.01)), wobble.Outcome.too_faint),
     (List<F64>(), wobble.Outcome.too_faint),
     (ring(900.0, 0.0, 1.0), wobble.Outcome.too_few_peaks),
-    (ring(40.0, -0.3, 1.0, 400), wobble.Outcome.irregular),
+    (ring(40.0, -0.3, 1.0, size: 400), wobble.Outcome.irregular),
     (ring(100.0, -0.3, 1.0), wobble.Outcome.irregular),
   )
 
-  expect taught(readings) == Lesson { outcome }
-  expect taught(readings, Sensor { ..sensor, fast_periods: none }) == Lesson { outcome }
-  expect taught(readings + [F64.nan()]) fails wobble.NotFinite { index: readings.size }
+  expect taught(readings, two_ranges) == Lesson { outcome }
+  expect taught(readings, Sensor { ..two_ranges, fast_periods: none }) == Lesson { outcome }
+  expect taught(readings + [F64.nan()], two_ranges) fails wobble.NotFinite { index: readings.size }
 }
 
 test "with no fast range, what's learned is the slow swing's" {
@@ -151,7 +122,7 @@ test "with no fast range, what's learned is the slow swing's" {
 }
 
 test "a loud swing is learned, and a faint one beside it isn't" {
-  var axis = supplied([100.0, 37.0])
+  var axis = supplied([100.0, 37.0], two_ranges, decay: 0.05)
   first = axis.observe_swings(plus(ring(120.0, 0.05, 50.0), ring(50.0, 0.05, 0.008)))
   expect is_about(first.slow, 120.0) and first.fast is none
   expect axis.estimates.size == 2 and axis.estimates.last() == first.slow
@@ -166,17 +137,17 @@ test "a loud swing is learned, and a faint one beside it isn't" {
 
 test "a lone swing is found under a clang, and isn't taken for the other as well" {
   clang = each(ring(6.0, 0.0, 30.0), ring(4.0, 0.3, 8.0))
-  slow = taught(plus(ring(200.0, 0.05, 1.0), clang))
+  slow = taught(plus(ring(200.0, 0.05, 1.0), clang), two_ranges)
   expect is_about(slow.slow, 200.0) and slow.fast is none
-  fast = taught(plus(ring(40.0, 0.05, 1.0), clang))
+  fast = taught(plus(ring(40.0, 0.05, 1.0), clang), two_ranges)
   expect fast.slow is none and is_about(fast.fast, 40.0)
 }
 
 test "one vibration where the ranges meet never teaches both" {
   fast_periods = PeriodRange { shortest: 30.0, longest: 79.999_999 }
   for seed in 0..20 {
-    readings = plus(ring(80.0, 0.05, 1.0, 400), hiss(400, 0.1, seed))
-    lesson = taught(readings, Sensor { ..sensor, noise: 0.1, fast_periods })
+    readings = plus(ring(80.0, 0.05, 1.0, size: 400), hiss(400, 0.1, seed))
+    lesson = taught(readings, Sensor { ..two_ranges, noise: 0.1, fast_periods })
     expect (lesson.slow is none) != (lesson.fast is none)
   }
 }
@@ -197,7 +168,7 @@ test "a swing that's no larger than the noise is never learned, however loud the
   fading = between(0.0, 3.0, decay else 0)
   other = ringing(800, if is_slow_faint { fast } else { slow }, fading, F64(phases.1))
   readings = plus(plus(faint, noise), times(other, 10.0.pow(between(-1.0, 8.0, loudness))))
-  lesson = taught(readings, Sensor { ..sensor, noise: 1.0 })
+  lesson = taught(readings, Sensor { ..two_ranges, noise: 1.0 })
   expect (if is_slow_faint { lesson.slow } else { lesson.fast }) is none
 }
 
@@ -205,20 +176,20 @@ test "not even if a weak swing lifts its peaks enough to count with one range" {
   faint = ring(100.0, 0.0, 1.0)
   readings = plus(plus(faint, faint.map(reading => reading.sign())), ring(33.0, 0.0, 0.5))
   expect is_about(taught(readings, Sensor { noise: 1.0, expected_periods: slow_range }).slow, 100.0)
-  expect taught(readings, Sensor { ..sensor, noise: 1.0 }) == Lesson { outcome: :too_few_peaks }
+  expect taught(readings, Sensor { ..two_ranges, noise: 1.0 }) == Lesson { outcome: :too_few_peaks }
 }
 
 test "nor if the other is so close that some of it passes for the faint one" {
   faint = ringing(800, between(31.0, 59.0, 199), 0.0, 185.0)
   other = times(ringing(800, 82.0, 0.0, 160.0), 0.551)
   readings = plus(plus(faint, faint.map(reading => reading.sign())), other)
-  expect taught(readings, Sensor { ..sensor, noise: 1.0 }).fast is none
+  expect taught(readings, Sensor { ..two_ranges, noise: 1.0 }).fast is none
 }
 
 test "one set of readings teaches both swings, and the next move cancels both" {
   (fast, height) = each((45.0, 0.3), (37.0, 3.0))
   readings = plus(ring(100.0, 0.05, 1.0), ring(fast, 0.05, height))
-  var axis = Axis(0, sensor), other = Axis(0, sensor)
+  var axis = Axis(0, two_ranges), other = Axis(0, two_ranges)
   lesson = axis.observe_swings(readings)
   expect is_about(lesson.slow, 100.0) and is_about(lesson.fast, fast)
   expect axis.estimates.size == 1 and axis.estimates.last() == lesson.slow
@@ -239,26 +210,27 @@ test "both are learned from a slower sensor, or under a clang" {
     (plus(plus(ring(200.0, 0.05, 1.0), ring(40.0, 0.05, 0.5)), ring(5.0, 0.3, 8.0)), 1.0),
   )
 
-  lesson = taught(readings, Sensor { ..sensor, ticks_per_reading })
+  lesson = taught(readings, Sensor { ..two_ranges, ticks_per_reading })
   expect is_about(lesson.slow, 200.0) and is_about(lesson.fast, 40.0)
 }
 
 test "a swing that's outside its range isn't learned, and doesn't hide the other" {
-  too_slow = taught(plus(ring(450.0, 0.05, 1.0, 2000), ring(40.0, 0.05, 1.0, 2000)))
+  too_slow =
+    taught(plus(ring(450.0, 0.05, 1.0, size: 2000), ring(40.0, 0.05, 1.0, size: 2000)), two_ranges)
   expect too_slow.slow is none and is_about(too_slow.fast, 40.0)
-  too_fast = taught(plus(ring(200.0, 0.05, 1.0), ring(each(25.0, 62.0), 0.05, 1.0)))
+  too_fast = taught(plus(ring(200.0, 0.05, 1.0), ring(each(25.0, 62.0), 0.05, 1.0)), two_ranges)
   expect is_about(too_fast.slow, 200.0) and too_fast.fast is none
 }
 
 test "of two swings in one range, the highest is learned" {
-  slow = taught(plus(ring(90.0, 0.05, 1.0), ring(270.0, 0.05, 0.2)))
+  slow = taught(plus(ring(90.0, 0.05, 1.0), ring(270.0, 0.05, 0.2)), two_ranges)
   expect is_about(slow.slow, 90.0) and slow.fast is none
-  fast = taught(plus(ring(58.0, 0.05, 1.0), ring(31.0, 0.05, 0.2)))
+  fast = taught(plus(ring(58.0, 0.05, 1.0), ring(31.0, 0.05, 0.2)), two_ranges)
   expect fast.slow is none and is_about(fast.fast, 58.0)
 }
 
 test "two swings that are learned during a move wait for the next" {
-  var axis = Axis(0, sensor)
+  var axis = Axis(0, two_ranges)
   expect axis.push(1000) == 1000
   expect axis.observe(plus(ring(100.0, 0.0, 1.0), ring(40.0, 0.0, 1.0))) is :learned(_)
   expect axis.shape([500]) == [500]
@@ -295,16 +267,11 @@ fn Load.sensor(self, noise: F64, ticks_per_reading: F64) -> Sensor {
   }
 }
 
-// A faster vibration that's within the limits, if the sensor is fast enough for there to be one.
-data Clang { period: u8, decay: u8?, height: u8, phase: u8 }
-
+// Adds the clang, if the sensor is fast enough for there to be one within the limits.
 fn Load.under(self, clang: Clang?, readings: [F64], lower_height: F64) -> List<F64> {
-  some(Clang { period, decay, height, phase }) = clang else return readings
+  faster = clang else return readings
   if @shortest() < 20.0 { return readings }
-
-  fading = between(0.0, 2.0, decay else 0)
-  faster = ringing(readings.size, between(@shortest() / 5.0, 4.0, period), fading, F64(phase))
-  plus(readings, times(faster, lower_height * 30.0.pow(between(1.0, -0.3, height))))
+  plus(readings, faster.readings(readings.size, @shortest(), lower_height))
 }
 
 test "two clear swings within the limits are both learned" (
@@ -348,17 +315,20 @@ test "a swing that's alone, or over ten times as high as the other, is learned" 
 }
 
 test "a weak slow swing doesn't hide a fast one that's under a clang, at the end of its range" {
-  swings = plus(ringing(166, 20.667, 0.5, 1.0), ring(41.333, 0.318, 0.0998, 166))
-  readings = plus(plus(swings, ring(4.013, 0.0, 2.99, 166)), hiss(166, 0.027, 0))
+  swings = plus(ringing(166, 20.667, 0.5, 1.0), ring(41.333, 0.318, 0.0998, size: 166))
+  readings = plus(plus(swings, ring(4.013, 0.0, 2.99, size: 166)), hiss(166, 0.027, 0))
   fast_periods = PeriodRange { shortest: 20.065, longest: 21.3 }
-  expect is_about(taught(readings, Sensor { ..sensor, noise: 0.027, fast_periods }).fast, 20.667)
+  expect is_about(
+    taught(readings, Sensor { ..two_ranges, noise: 0.027, fast_periods }).fast,
+    20.667,
+  )
 }
 
 test "nor one that dies within the slow one's first period, as a jolt would" {
   fast = times(ringing(1400, 39.2, 0.45, F64(each(0..4)) * 0.8), 14.9)
   swings = plus(fast, ringing(1400, 348.8, 0.0, F64(each(0..16)) * 0.4))
-  readings = plus(swings, ring(5.6, 0.0, each(0.0, 16.0), 1400))
-  expect is_about(taught(readings, Sensor { ..sensor, noise: 0.48 }).fast, 39.2)
+  readings = plus(swings, ring(5.6, 0.0, each(0.0, 16.0), size: 1400))
+  expect is_about(taught(readings, Sensor { ..two_ranges, noise: 0.48 }).fast, 39.2)
 }
 
 test "at all of the limits at once, both estimates are close" {
@@ -370,7 +340,7 @@ test "at all of the limits at once, both estimates are close" {
     times(ringing(size, fast, fast_decay, each(0.0, 1.6, 4.0)), height),
   )
 
-  lesson = taught(plus(swings, ring(6.0, 0.0, clang * min(height, 1.0), size)), Sensor {
+  lesson = taught(plus(swings, ring(6.0, 0.0, clang * min(height, 1.0), size: size)), Sensor {
     noise: 0.002,
     expected_periods: PeriodRange { shortest: 1.9 * fast, longest: 400.0 },
     fast_periods: PeriodRange { shortest: 30.0 / 31.0 * fast, longest: 1.5 * fast },
@@ -390,8 +360,8 @@ test "the slow swing can be hundreds of times as slow, and the fast one can drif
   })
 
   expected_periods = PeriodRange { shortest: 80.0, longest: 20_000.0 }
-  readings = plus(ring(10_000.0, 0.2, 1.0, 40_000), times(fast, each(0.1, 10.0)))
-  lesson = taught(readings, Sensor { ..sensor, noise: 0.002, expected_periods })
+  readings = plus(ring(10_000.0, 0.2, 1.0, size: 40_000), times(fast, each(0.1, 10.0)))
+  lesson = taught(readings, Sensor { ..two_ranges, noise: 0.002, expected_periods })
   expect is_about(lesson.slow, 10_000.0) and is_about(lesson.fast, 40.0)
 }
 
@@ -406,13 +376,15 @@ test "neither swing is hidden by a jolt, or the sensor's unit and bias" {
     times(both, F64.max_value() / 4.001),
   )
 
-  lesson = taught(readings, Sensor { ..sensor, noise: 0.0 })
+  lesson = taught(readings, Sensor { ..two_ranges, noise: 0.0 })
   expect is_about(lesson.slow, 100.0) and is_about(lesson.fast, 37.0)
 }
 
 test "a swing that's being driven isn't learned from beside a free one" {
-  expect taught(plus(ring(100.0, -0.3, each(0.1, 1.0)), ring(40.0, 0.05, 1.0))).slow is none
-  expect taught(plus(ring(100.0, 0.05, 1.0), ring(40.0, -0.15, each(0.1, 1.0)))).fast is none
+  expect taught(plus(ring(100.0, -0.3, each(0.1, 1.0)), ring(40.0, 0.05, 1.0)), two_ranges).slow
+    is none
+  expect taught(plus(ring(100.0, 0.05, 1.0), ring(40.0, -0.15, each(0.1, 1.0))), two_ranges).fast
+    is none
 }
 
 test "what's left when a lone swing is taken out isn't learned, even with no noise" (
@@ -422,14 +394,14 @@ test "what's left when a lone swing is taken out isn't learned, even with no noi
 ) {
   actual = 2.0.pow(between(2.0, 8.0, period))
   readings = ringing(1000, actual, between(0.0, 0.5, decay else 0), F64(phase))
-  lesson = taught(readings, Sensor { ..sensor, noise: 0.0 })
+  lesson = taught(readings, Sensor { ..two_ranges, noise: 0.0 })
   expect lesson.slow is none or is_about(lesson.slow, actual)
   expect lesson.fast is none or is_about(lesson.fast, actual)
 }
 
 test "nor is hiss, from a sensor that's said to have none" {
   for seed in 0..100 {
-    quiet = Sensor { ..sensor, noise: 0.0, ticks_per_reading: F64(1 + seed % 7) }
+    quiet = Sensor { ..two_ranges, noise: 0.0, ticks_per_reading: F64(1 + seed % 7) }
     expect taught(hiss(100 + 3 * seed, 1.0, seed), quiet).outcome is not :learned(_)
   }
 }
@@ -443,7 +415,8 @@ test "the fast swing is found anywhere in a wide range" {
   }
 
   fast = each(10.0, 12.0, 13.0, 20.0, 47.9, 48.0, 60.0, 191.0, 193.0, 250.0)
-  readings = plus(ring(500.0, 0.3, 1.0, 2000), ring(fast, 0.3, each(0.1, 1.0, 10.0), 2000))
+  readings =
+    plus(ring(500.0, 0.3, 1.0, size: 2000), ring(fast, 0.3, each(0.1, 1.0, 10.0), size: 2000))
   lesson = taught(readings, wide)
   expect is_about(lesson.slow, 500.0) and is_about(lesson.fast, fast)
 }
@@ -452,24 +425,24 @@ test "the fast swing is found anywhere in a wide range" {
 test "a faint swing stays out when the sensor is too slow to average" {
   (faint_period, loud_period) = each((32.0, 8.0), (8.0, 32.0), (9.0, 21.0), (21.0, 9.0))
   faint = ringing(200, faint_period, 0.0, each(0.0, 0.1, 1.0))
-  loud = ring(loud_period, 0.05, each(10.0, 100.0, 1000.0), 200)
+  loud = ring(loud_period, 0.05, each(10.0, 100.0, 1000.0), size: 200)
   noise = faint.map(reading => reading.sign())
-  readings = plus(plus(plus(faint, noise), loud), ring(2.3, 0.0, each(0.0, 0.5), 200))
-  lesson = taught(readings, Sensor { ..sensor, noise: 1.0, ticks_per_reading: 6.0 })
+  readings = plus(plus(plus(faint, noise), loud), ring(2.3, 0.0, each(0.0, 0.5), size: 200))
+  lesson = taught(readings, Sensor { ..two_ranges, noise: 1.0, ticks_per_reading: 6.0 })
   expect (lesson.slow is none, lesson.fast is none) == (faint_period > 10.0, faint_period < 10.0)
 }
 
 // Its errors repeat with the swing, so they make a clean, faster wave.
 test "and so does the rounding of a loud one, even with no noise" {
   period = F64(each(14..40))
-  readings = ring(period, 0.0, 1.0, 400).map(reading => (reading * 1.0e6).round())
-  lesson = taught(readings, Sensor { ..sensor, noise: 0.0, ticks_per_reading: 6.0 })
+  readings = ring(period, 0.0, 1.0, size: 400).map(reading => (reading * 1.0e6).round())
+  lesson = taught(readings, Sensor { ..two_ranges, noise: 0.0, ticks_per_reading: 6.0 })
   expect is_about(lesson.slow, 6.0 * period) and lesson.fast is none
 }
 
 test "a swing that dies far too quickly for the limits isn't learned badly beside the other" {
   slow = ringing(1200, 140.0, each(1.5, 2.5), F64(each(0..8)) * 0.4)
   fast = times(ringing(1200, 45.0, each(1.5, 2.0, 2.5), F64(each(0..4)) * 0.8), each(2.0, 4.0))
-  lesson = taught(plus(slow, fast))
+  lesson = taught(plus(slow, fast), two_ranges)
   expect lesson.slow is none or lesson.fast is none or is_about(lesson.fast, 45.0, within: 0.05)
 }

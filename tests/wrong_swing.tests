@@ -1,25 +1,11 @@
 // Readings that could teach the wrong swing, as a user sees them.
 import math { pi, tau }
 import random
-import wobble { Axis, Estimate, Lesson, PeriodRange, Sensor }
-import ../signals { hiss, plus, ringing, times }
+import wobble { Axis, Estimate, PeriodRange, Sensor }
+import ../signals { hiss, plus, ring }
+import ./helpers { is_about, no_range, one_range, taught, two_ranges }
 
 const size = 1200
-const no_range = Sensor { noise: 0.01 }
-
-const one_range = Sensor {
-  ..no_range,
-  expected_periods: PeriodRange { shortest: 80.0, longest: 400.0 },
-}
-
-const two_ranges = Sensor {
-  ..one_range,
-  fast_periods: PeriodRange { shortest: 30.0, longest: 60.0 },
-}
-
-fn ring(period: F64, decay: F64, height: F64, phase: F64 = 0.0) -> List<F64> {
-  times(ringing(size, period, decay, phase), height)
-}
 
 // A jolt that's `width` readings long. Its shape is given from 0 to 1.
 fn jolt(width: Int, height: F64, shape: fn(F64) -> F64) -> List<F64> {
@@ -40,19 +26,10 @@ fn sum(parts: [List<F64>]) -> List<F64> {
   total
 }
 
-fn taught(readings: [F64], sensor: Sensor) -> Lesson {
-  var axis = Axis(0, sensor)
-  axis.observe_swings(readings)
-}
-
-fn is_about(learned: Estimate?, period: F64, within: F64 = 0.01) -> Bool {
-  learned is some(swing) and (swing.period / period - 1.0).abs() <= within
-}
-
 test "faint ringing under a jolt and a small clang leaves a true estimate alone" {
   (readings, clang) = each(
-    (sum([ring(150.0, 0.05, 0.01, 2.6), ring(5.0, 0.0, 0.1), step(19, 3.0)]), 5.0),
-    (sum([ring(300.0, 0.05, 0.005, 5.8), ring(6.0, 0.0, 0.02), step(66, 10.0)]), 6.0),
+    (sum([ring(150.0, 0.05, 0.01, phase: 2.6), ring(5.0, 0.0, 0.1), step(19, 3.0)]), 5.0),
+    (sum([ring(300.0, 0.05, 0.005, phase: 5.8), ring(6.0, 0.0, 0.02), step(66, 10.0)]), 6.0),
   )
 
   supplied = Estimate { period: 150.0, decay: 0.05 }
@@ -70,14 +47,14 @@ test "nor does a jolt let in a faint fast swing" {
   alone = sum([ring(40.0, 0.0, 0.01), ring(6.0, 0.05, 0.02), bump(10, 10.0)])
   expect taught(alone, two_ranges).outcome is not :learned(_)
 
-  swings = [ring(200.0, 0.0, 1.0, 0.7), ring(35.0, 0.0, 0.01, 2.7)]
+  swings = [ring(200.0, 0.0, 1.0, phase: 0.7), ring(35.0, 0.0, 0.01, phase: 2.7)]
   lesson = taught(sum([swings[0], swings[1], starting_at(2, cycle(43, 5.0))]), two_ranges)
   expect is_about(lesson.slow, 200.0) and lesson.fast is none
 }
 
 test "faint ringing stays out when noise keeps time with it and a weak swing is close by" {
-  faint = ring(51.0, 0.0, 1.0, 5.7)
-  readings = sum([faint, faint.map(reading => reading.sign()), ring(81.0, 0.0, 0.87, 5.0)])
+  faint = ring(51.0, 0.0, 1.0, phase: 5.7)
+  readings = sum([faint, faint.map(reading => reading.sign()), ring(81.0, 0.0, 0.87, phase: 5.0)])
   expect taught(readings[..800], Sensor { ..two_ranges, noise: 1.0 }).outcome is not :learned(_)
 }
 
@@ -91,7 +68,7 @@ fn Draw.between(edit self, low: F64, high: F64) -> F64 { low + (high - low) * @r
 fn Draw.scale(edit self, low: F64, high: F64) -> F64 { low * (high / low).pow(@rng.float()) }
 
 fn Draw.ring(edit self, period: F64, decay: F64, height: F64) -> List<F64> {
-  ring(period, decay, height, @between(0.0, tau))
+  ring(period, decay, height, phase: @between(0.0, tau))
 }
 
 // Half of all sensors have as much hiss as they own up to.
@@ -153,17 +130,17 @@ test "a jolt and a clang together don't bend the swing" {
     (120.0, 0.3, 4.5, 0.5, step(30, 2.0)),
   )
 
-  readings = sum([ring(period, decay, 1.0, phase), ring(10.0, 0.05, clang), jolted])
+  readings = sum([ring(period, decay, 1.0, phase: phase), ring(10.0, 0.05, clang), jolted])
   lesson = taught(readings, each(no_range, one_range, two_ranges))
   expect is_swing_or_nothing(lesson.slow, period, decay) and lesson.fast is none
 }
 
 test "a clear swing is still learned under either alone, or if it dies quickly" {
   (readings, period) = each(
-    (plus(ring(150.0, 0.05, 0.1, 2.6), step(19, 3.0)), 150.0),
-    (plus(ring(160.0, 0.05, 1.0, 3.9), step(40, 30.0)), 160.0),
-    (plus(ring(160.0, 0.05, 1.0, 3.9), ring(10.0, 0.05, 1.0)), 160.0),
-    (ring(200.0, 2.0, 1.0, 1.5 * pi), 200.0),
+    (plus(ring(150.0, 0.05, 0.1, phase: 2.6), step(19, 3.0)), 150.0),
+    (plus(ring(160.0, 0.05, 1.0, phase: 3.9), step(40, 30.0)), 160.0),
+    (plus(ring(160.0, 0.05, 1.0, phase: 3.9), ring(10.0, 0.05, 1.0)), 160.0),
+    (ring(200.0, 2.0, 1.0, phase: 1.5 * pi), 200.0),
   )
 
   expect is_about(taught(readings, each(no_range, one_range, two_ranges)).slow, period)
@@ -198,13 +175,13 @@ test "under any jolt and clang within the limits, it's the swing that's learned,
 
 test "a weaker, much faster hum isn't learned in place of a swing that dies quickly" {
   (decay, hum) = each((1.0, 0.5), (2.0, 0.4))
-  readings = plus(ring(200.0, decay, 1.0, 1.5 * pi), ring(10.0, 0.0, hum))
+  readings = plus(ring(200.0, decay, 1.0, phase: 1.5 * pi), ring(10.0, 0.0, hum))
   expect is_swing_or_nothing(taught(readings, no_range).slow, 200.0, decay)
 }
 
 test "a range still finds the swing under that hum, and with none, the hum is learned alone" {
   hum = ring(10.0, 0.0, 0.5)
-  expect is_about(taught(plus(ring(200.0, 1.0, 1.0, 1.5 * pi), hum), one_range).slow, 200.0)
+  expect is_about(taught(plus(ring(200.0, 1.0, 1.0, phase: 1.5 * pi), hum), one_range).slow, 200.0)
   expect is_about(taught(hum, no_range).slow, 10.0)
 }
 
@@ -225,9 +202,9 @@ test "no hum that's five times as fast and half as high is learned in place of t
 
 test "a slower vibration that starts later isn't learned in place of the swing" {
   (decay, later) = each(
-    (0.3, starting_at(400, ring(200.0, 0.0, 1.5, 1.5 * pi))),
-    (0.05, starting_at(400, ring(200.0, 0.05, 3.0, 1.5 * pi))),
-    (0.1, starting_at(500, ring(250.0, 0.05, 8.0, 1.5 * pi))),
+    (0.3, starting_at(400, ring(200.0, 0.0, 1.5, phase: 1.5 * pi))),
+    (0.05, starting_at(400, ring(200.0, 0.05, 3.0, phase: 1.5 * pi))),
+    (0.1, starting_at(500, ring(250.0, 0.05, 8.0, phase: 1.5 * pi))),
   )
 
   lesson = taught(plus(ring(100.0, decay, 1.0), later), each(no_range, one_range, two_ranges))
@@ -254,12 +231,12 @@ test "a jolt is passed over for both of two swings, and the next move cancels bo
     (
       Estimate { period: 120.0, decay: 0.3 },
       Estimate { period: 50.0, decay: 0.3 },
-      sum([ring(120.0, 0.3, 1.0, 4.0), ring(50.0, 0.3, 0.5, 5.3), step(12, 30.0)]),
+      sum([ring(120.0, 0.3, 1.0, phase: 4.0), ring(50.0, 0.3, 0.5, phase: 5.3), step(12, 30.0)]),
     ),
     (
       Estimate { period: 100.0, decay: 0.05 },
       Estimate { period: 45.0, decay: 0.3 },
-      sum([ring(100.0, 0.05, 1.0, 2.9), ring(45.0, 0.3, 0.2, 1.6), step(11, 10.0)]),
+      sum([ring(100.0, 0.05, 1.0, phase: 2.9), ring(45.0, 0.3, 0.2, phase: 1.6), step(11, 10.0)]),
     ),
   )
 
@@ -312,8 +289,8 @@ test "a jolt in the first quarter of the slow period can lose the fast swing, bu
 
 // Over those two and a half periods, a slower wave that dies quickly fits both of them together.
 test "a loud vibration that starts just after two and a half periods isn't learned" {
-  later = starting_at(145, ring(180.868, 0.5, 13.357, 1.876))
-  readings = plus(ring(57.883, 0.384, 1.0, 1.575), later)
+  later = starting_at(145, ring(180.868, 0.5, 13.357, phase: 1.876))
+  readings = plus(ring(57.883, 0.384, 1.0, phase: 1.575), later)
   expect is_swing_or_nothing(taught(readings, each(no_range, one_range)).slow, 57.883, 0.384)
 }
 
@@ -330,8 +307,8 @@ test "a range for each gets both a swing and a weaker, slower one that outlasts 
 
 test "a slow swing is found under a fast one that's twice as fast and up to ten times as high" {
   (period, readings) = each(
-    (110.0, plus(ring(110.0, 0.5, 1.0, 4.1), ring(55.0, 0.3, 6.0, 4.3))),
-    (115.0, plus(ring(115.0, 0.4, 1.0, 4.8), ring(55.0, 0.3, 10.0, 4.8))),
+    (110.0, plus(ring(110.0, 0.5, 1.0, phase: 4.1), ring(55.0, 0.3, 6.0, phase: 4.3))),
+    (115.0, plus(ring(115.0, 0.4, 1.0, phase: 4.8), ring(55.0, 0.3, 10.0, phase: 4.8))),
   )
 
   lesson = taught(readings, two_ranges)
