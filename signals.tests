@@ -2,13 +2,6 @@
 import math { tau }
 import random
 
-pub fn ringing(size: Size, period: F64, decay: F64, phase: F64 = 0.0) -> List<F64> {
-  List.filled_by(size, at => {
-    periods = F64(at) / period
-    (-decay * periods).exp() * (tau * periods + phase).cos()
-  })
-}
-
 // A swing that starts `height` high. Its period is in readings.
 pub fn ring(
   period: F64,
@@ -17,7 +10,10 @@ pub fn ring(
   phase: F64 = 0.0,
   size: Size = 1200,
 ) -> List<F64> {
-  times(ringing(size, period, decay, phase), height)
+  List.filled_by(size, at => {
+    periods = F64(at) / period
+    (-decay * periods).exp() * (tau * periods + phase).cos() * height
+  })
 }
 
 // Evenly spread between -noise and noise.

@@ -1,4 +1,4 @@
-import ./signals { between, ringing }
+import ./signals { between, ring }
 
 fn highest(readings: [F64]) -> F64 {
   readings.map(reading => reading.abs()).max_by(height => height) else panic("there are none")
@@ -10,7 +10,7 @@ test "a vibration that's five or more times as fast is averaged out" (
   phase: u8,
 ) {
   shortest = between(20.0, 100.0, rate)
-  vibration = ringing(300, between(shortest / 5.0, 2.0, period), 0.0, F64(phase))
+  vibration = ring(between(shortest / 5.0, 2.0, period), 0.0, 1.0, phase: F64(phase), size: 300)
   expect highest(averages(vibration, shortest)) <= leak
 }
 

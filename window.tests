@@ -1,11 +1,11 @@
-import ./signals { plus, ringing }
+import ./signals { plus, ring }
 import ./wave
 
 const swing = wave.Wave { half_period: 20.0, fade: 0.005 }
 const middle = Window { from: 10.5, to: 130.0, ramp: 20.0 }
 
 fn swinging(phase: F64) -> List<F64> {
-  ringing(200, 40.0, 0.2, phase).map(reading => reading + 0.3)
+  ring(40.0, 0.2, 1.0, phase: phase, size: 200).map(reading => reading + 0.3)
 }
 
 test "a fit follows its wave, even outside the window, whatever is there" {
@@ -19,7 +19,7 @@ test "a fit follows its wave, even outside the window, whatever is there" {
 }
 
 test "a clang that's as high as the wave is left over, and hardly bends the fit" {
-  clang = ringing(200, each(8.0, 7.3, 5.1), 0.0, each(0.0, 1.0, 2.0))
+  clang = ring(each(8.0, 7.3, 5.1), 0.0, 1.0, phase: each(0.0, 1.0, 2.0), size: 200)
   fit = middle.fit(plus(swinging(1.0), clang), swing)
   expect (fit.height_at(0.0) - 1.0).abs() < 0.01 and (fit.misfit - 0.5).abs() < 0.01
 }
@@ -31,7 +31,7 @@ test "a window with no readings in it fits nothing" {
 
 test "the best fit is found from a rough period, whatever is in the first quarter of one" {
   decay = each(0.0, 0.5, 2.0)
-  var readings = ringing(200, 40.0, decay, each(0.0, 1.0, 4.0))
+  var readings = ring(40.0, decay, 1.0, phase: each(0.0, 1.0, 4.0), size: 200)
   for at in 0..10 { readings[at] += 30.0 }
 
   window = Window { from: 0.0, to: 100.0, ramp: 20.0 }

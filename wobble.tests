@@ -1,8 +1,8 @@
-import ./signals
+import ./signals { ring, times }
 
 const sensor = Sensor { noise: 0.01 }
 
-fn swinging(period: F64) -> List<F64> { signals.ringing(400, period, 0.0) }
+fn swinging(period: F64) -> List<F64> { ring(period, 0.0, 1.0, size: 400) }
 
 test "commands pass through until something is learned, and are shaped afterward" {
   var axis = Axis(0, sensor)
@@ -79,9 +79,9 @@ test "readings that teach nothing change nothing" {
   _ = axis.observe(swinging(40.0))
   _ = axis.push(100)
   var before = copy axis
-  expect axis.observe(signals.times(swinging(25.0), 0.015)) == :too_faint
+  expect axis.observe(times(swinging(25.0), 0.015)) == :too_faint
   expect axis.observe(swinging(300.0)) == :too_few_peaks
-  expect axis.observe(signals.ringing(200, 20.0, -0.3)) == :irregular
+  expect axis.observe(ring(20.0, -0.3, 1.0, size: 200)) == :irregular
   expect axis.observe(swinging(25.0) + [F64.nan()]) fails NotFinite { index: 400 }
   expect (axis.sensor, axis.tolerance, axis.memory) == (sensor, before.tolerance, 1)
   expect axis.estimates == before.estimates and axis.next_shaper == before.next_shaper

@@ -2,7 +2,7 @@
 import sim
 import tasks
 import wobble { Axis, Estimate, PeriodRange, Sensor }
-import ../signals { Clang, between, hiss, plus, ring, ringing, times }
+import ../signals { Clang, between, hiss, plus, ring, times }
 import ./helpers { expecting, is_about, observed, taught }
 
 const sensor = expecting(100.0, 400.0)
@@ -63,7 +63,7 @@ test "a range keeps what's learned without it if that's within it, and nothing e
 ) {
   var readings = List.filled(600, 0.0)
   for (period, decay, height) in [first, second] {
-    vibration = ringing(600, 2.0.pow(between(2.0, 8.0, period)), between(0.0, 1.0, decay))
+    vibration = ring(2.0.pow(between(2.0, 8.0, period)), between(0.0, 1.0, decay), 1.0, size: 600)
     readings = plus(readings, times(vibration, 10.0.pow(between(-2.5, 1.5, height))))
   }
 
@@ -109,7 +109,7 @@ test "no faster vibration within the limits hides a clear swing" (
   fading = between(0.0, 1.0, decay)
   size = (4.0 * actual).ceil().to_int_clamped(0, 1000)
   noise = (-4.0 * fading).exp() / 5.0
-  swing = plus(ringing(size, actual, fading, F64(phase)), hiss(size, noise, seed))
+  swing = plus(ring(actual, fading, 1.0, phase: F64(phase), size: size), hiss(size, noise, seed))
 
   ticks_per_reading = each(0.25, 3.0)
   plain = Sensor { noise, ticks_per_reading }
@@ -125,8 +125,8 @@ test "no faster vibration within the limits hides a clear swing" (
 }
 
 test "an estimate that a weak clang has bent is the same as with no range" {
-  swing = plus(ringing(372, 92.938, 0.2549, 177.0), hiss(372, 0.0721, 1))
-  readings = plus(swing, times(ringing(372, 7.4526, 0.102, 179.0), 0.888))
+  swing = plus(ring(92.938, 0.2549, 1.0, phase: 177.0, size: 372), hiss(372, 0.0721, 1))
+  readings = plus(swing, ring(7.4526, 0.102, 0.888, phase: 179.0, size: 372))
   outcome = observed(readings, expecting(53.0, 212.0, noise: 0.0721))
   expect outcome is :learned(found) and (found.decay - 0.2549).abs() > 0.15
   expect outcome == observed(readings, Sensor { noise: 0.0721 })
@@ -136,7 +136,7 @@ test "at all of the limits at once, the estimate is close" {
   (shortest, faster) = each((20.0, 4.0), (20.7, 4.14), (100.0, 20.0), (100.0, 19.0), (100.0, 4.0))
   actual = shortest * each(1.002, 3.99)
   size = (4.0 * actual).ceil().to_int_clamped(0, 2000)
-  swing = ringing(size, actual, 0.05, each(0.0, 1.6, 3.0))
+  swing = ring(actual, 0.05, 1.0, phase: each(0.0, 1.6, 3.0), size: size)
   readings = plus(swing, ring(faster, each(0.0, 0.3), 30.0, size: size))
   expect observed(readings, expecting(shortest, 4.0 * shortest)) is :learned(found)
     and (found.period / actual - 1.0).abs() < 0.001
@@ -146,7 +146,7 @@ test "at all of the limits at once, the estimate is close" {
 test "a swing with a decay of 2 is found under the loudest clang" {
   actual = each(103.0, 200.0, 390.0)
   size = (4.0 * actual).to_int_clamped(0, 2000)
-  swing = ringing(size, actual, 2.0, F64(each(0..7)) * 0.45)
+  swing = ring(actual, 2.0, 1.0, phase: F64(each(0..7)) * 0.45, size: size)
   readings = plus(swing, ring(each(20.0, 18.0), each(0.0, 0.3), 30.0, size: size))
   expect is_about(taught(readings, expecting(100.0, 400.0, noise: 6.0e-5)).slow, actual)
 }
@@ -190,7 +190,7 @@ test "faint ringing is never learned from under a clang and a jolt" (
   jolt: (u8, i8)?,
   seed: Int,
 ) {
-  faint = ringing(600, between(40.0, 160.0, period), 0.0, F64(phase))
+  faint = ring(between(40.0, 160.0, period), 0.0, 1.0, phase: F64(phase), size: 600)
   (noise, keeps_time) = each(
     (hiss(600, 1.0, seed), false),
     (times(faint, 0.99), true),
@@ -207,7 +207,7 @@ test "faint ringing is never learned from under a clang and a jolt" (
 
 // NOTES.md has an open question about this.
 test "readings that are only just too faint can count once a clang widens them, as with no range" {
-  wave = ringing(600, 40.0, 0.0)
+  wave = ring(40.0, 0.0, 1.0, size: 600)
   (faint, clang) = each(
     (plus(wave, wave.map(reading => reading.sign())), ring(8.0, 1.1, 14.2, size: 600)),
     (times(wave, 1.9), ring(7.0, 0.0, 0.5, size: 600)),
@@ -233,8 +233,10 @@ test "such as one that's only three times as fast as the shortest period" {
 }
 
 test "but ringing that's three times the noise is clear, even at the shortest period" {
-  readings =
-    plus(ringing(404, 101.0, 0.0, F64(each(0..21)) * 0.3), ring(20.0, 0.0, 30.0, size: 404))
+  readings = plus(
+    ring(101.0, 0.0, 1.0, phase: F64(each(0..21)) * 0.3, size: 404),
+    ring(20.0, 0.0, 30.0, size: 404),
+  )
   expect is_about(taught(readings, expecting(100.0, 400.0, noise: 1.0 / 3.0)).slow, 101.0)
 }
 
@@ -242,7 +244,7 @@ test "a clang alone teaches nothing, even from a sensor that's said to have no n
   period: u8,
   decay: u8?,
 ) {
-  readings = ringing(600, between(2.0, 39.0, period), between(0.0, 0.3, decay else 0))
+  readings = ring(between(2.0, 39.0, period), between(0.0, 0.3, decay else 0), 1.0, size: 600)
   expect observed(readings, expecting(40.0, 400.0, noise: 0.0)) is not :learned(_)
 }
 

@@ -2,7 +2,7 @@
 import math { tau }
 import wobble { Axis, Estimate, Sensor, Swings }
 import ../demo/crane { Crane, ramp }
-import ../signals { between, plus, ring, ringing }
+import ../signals { between, plus, ring }
 import ./helpers { no_range, periods_of, runs, supplied, supply, two_ranges }
 
 test "once the last load is forgotten, the new one gets a short shaper" {
@@ -129,7 +129,7 @@ test "an axis that forgets does what one that never had those estimates would" (
         if has_ranges and swing.period <= 60.0 { fast.push(swing) } else { slow.push(swing) }
       }
       :observe(drawn) => {
-        readings = ringing(300, between(35.0, 95.0, drawn), 0.05)
+        readings = ring(between(35.0, 95.0, drawn), 0.05, 1.0, size: 300)
         lesson = mover.observe_swings(readings)
         expect axis.observe_swings(readings) == lesson
         if lesson.slow is some(swing) { slow.push(swing) }

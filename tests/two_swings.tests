@@ -2,7 +2,7 @@
 import sim
 import tasks
 import wobble { Axis, Estimate, Lesson, PeriodRange, Sensor }
-import ../signals { Clang, between, hiss, plus, ring, ringing, times }
+import ../signals { Clang, between, hiss, plus, ring, times }
 import ./helpers { is_about, periods_of, runs, slow_range, supplied, taught, two_ranges }
 
 fn is_allowed(expected_periods: PeriodRange?, shortest: F64, longest: F64) -> Bool {
@@ -162,11 +162,12 @@ test "a swing that's no larger than the noise is never learned, however loud the
 ) {
   (slow, fast) = (between(82.0, 200.0, periods.0), between(31.0, 59.0, periods.1))
   is_slow_faint = each(true, false)
-  faint = ringing(800, if is_slow_faint { slow } else { fast }, 0.0, F64(phases.0))
+  faint = ring(if is_slow_faint { slow } else { fast }, 0.0, 1.0, phase: F64(phases.0), size: 800)
   noise = each(hiss(800, 1.0, seed), faint, faint.map(reading => reading.sign()))
 
   fading = between(0.0, 3.0, decay else 0)
-  other = ringing(800, if is_slow_faint { fast } else { slow }, fading, F64(phases.1))
+  other =
+    ring(if is_slow_faint { fast } else { slow }, fading, 1.0, phase: F64(phases.1), size: 800)
   readings = plus(plus(faint, noise), times(other, 10.0.pow(between(-1.0, 8.0, loudness))))
   lesson = taught(readings, Sensor { ..two_ranges, noise: 1.0 })
   expect (if is_slow_faint { lesson.slow } else { lesson.fast }) is none
@@ -180,8 +181,8 @@ test "not even if a weak swing lifts its peaks enough to count with one range" {
 }
 
 test "nor if the other is so close that some of it passes for the faint one" {
-  faint = ringing(800, between(31.0, 59.0, 199), 0.0, 185.0)
-  other = times(ringing(800, 82.0, 0.0, 160.0), 0.551)
+  faint = ring(between(31.0, 59.0, 199), 0.0, 1.0, phase: 185.0, size: 800)
+  other = ring(82.0, 0.0, 0.551, phase: 160.0, size: 800)
   readings = plus(plus(faint, faint.map(reading => reading.sign())), other)
   expect taught(readings, Sensor { ..two_ranges, noise: 1.0 }).fast is none
 }
@@ -246,8 +247,8 @@ fn Load.shortest(self) -> F64 { @fast_period() / between(1.03, 2.0, @spare.0) }
 
 fn Load.readings(self, slow_height: F64, fast_height: F64) -> List<F64> {
   size = (between(4.0, 6.0, @periods) * @slow_period()).ceil().to_int_clamped(0, 2000)
-  slow = ringing(size, @slow_period(), between(0.5, 0.0, @decays.0), F64(@phases.0))
-  fast = ringing(size, @fast_period(), between(0.5, 0.0, @decays.1), F64(@phases.1))
+  slow = ring(@slow_period(), between(0.5, 0.0, @decays.0), 1.0, phase: F64(@phases.0), size: size)
+  fast = ring(@fast_period(), between(0.5, 0.0, @decays.1), 1.0, phase: F64(@phases.1), size: size)
   plus(times(slow, slow_height), times(fast, fast_height))
 }
 
@@ -315,7 +316,8 @@ test "a swing that's alone, or over ten times as high as the other, is learned" 
 }
 
 test "a weak slow swing doesn't hide a fast one that's under a clang, at the end of its range" {
-  swings = plus(ringing(166, 20.667, 0.5, 1.0), ring(41.333, 0.318, 0.0998, size: 166))
+  swings =
+    plus(ring(20.667, 0.5, 1.0, phase: 1.0, size: 166), ring(41.333, 0.318, 0.0998, size: 166))
   readings = plus(plus(swings, ring(4.013, 0.0, 2.99, size: 166)), hiss(166, 0.027, 0))
   fast_periods = PeriodRange { shortest: 20.065, longest: 21.3 }
   expect is_about(
@@ -325,8 +327,8 @@ test "a weak slow swing doesn't hide a fast one that's under a clang, at the end
 }
 
 test "nor one that dies within the slow one's first period, as a jolt would" {
-  fast = times(ringing(1400, 39.2, 0.45, F64(each(0..4)) * 0.8), 14.9)
-  swings = plus(fast, ringing(1400, 348.8, 0.0, F64(each(0..16)) * 0.4))
+  fast = ring(39.2, 0.45, 14.9, phase: F64(each(0..4)) * 0.8, size: 1400)
+  swings = plus(fast, ring(348.8, 0.0, 1.0, phase: F64(each(0..16)) * 0.4, size: 1400))
   readings = plus(swings, ring(5.6, 0.0, each(0.0, 16.0), size: 1400))
   expect is_about(taught(readings, Sensor { ..two_ranges, noise: 0.48 }).fast, 39.2)
 }
@@ -336,8 +338,8 @@ test "at all of the limits at once, both estimates are close" {
   (slow_decay, fast_decay, height) = (each(0.0, 0.5), each(0.0, 0.5), each(0.1, 1.0, 10.0))
   size = (8.0 * fast).to_int_clamped(0, 1000)
   swings = plus(
-    ringing(size, 2.0 * fast, slow_decay, each(0.0, 1.6, 4.0)),
-    times(ringing(size, fast, fast_decay, each(0.0, 1.6, 4.0)), height),
+    ring(2.0 * fast, slow_decay, 1.0, phase: each(0.0, 1.6, 4.0), size: size),
+    ring(fast, fast_decay, height, phase: each(0.0, 1.6, 4.0), size: size),
   )
 
   lesson = taught(plus(swings, ring(6.0, 0.0, clang * min(height, 1.0), size: size)), Sensor {
@@ -393,7 +395,7 @@ test "what's left when a lone swing is taken out isn't learned, even with no noi
   phase: u8,
 ) {
   actual = 2.0.pow(between(2.0, 8.0, period))
-  readings = ringing(1000, actual, between(0.0, 0.5, decay else 0), F64(phase))
+  readings = ring(actual, between(0.0, 0.5, decay else 0), 1.0, phase: F64(phase), size: 1000)
   lesson = taught(readings, Sensor { ..two_ranges, noise: 0.0 })
   expect lesson.slow is none or is_about(lesson.slow, actual)
   expect lesson.fast is none or is_about(lesson.fast, actual)
@@ -424,7 +426,7 @@ test "the fast swing is found anywhere in a wide range" {
 // With nothing averaged out, a weak clang lifts the faint swing's peaks once the loud one is gone.
 test "a faint swing stays out when the sensor is too slow to average" {
   (faint_period, loud_period) = each((32.0, 8.0), (8.0, 32.0), (9.0, 21.0), (21.0, 9.0))
-  faint = ringing(200, faint_period, 0.0, each(0.0, 0.1, 1.0))
+  faint = ring(faint_period, 0.0, 1.0, phase: each(0.0, 0.1, 1.0), size: 200)
   loud = ring(loud_period, 0.05, each(10.0, 100.0, 1000.0), size: 200)
   noise = faint.map(reading => reading.sign())
   readings = plus(plus(plus(faint, noise), loud), ring(2.3, 0.0, each(0.0, 0.5), size: 200))
@@ -441,8 +443,8 @@ test "and so does the rounding of a loud one, even with no noise" {
 }
 
 test "a swing that dies far too quickly for the limits isn't learned badly beside the other" {
-  slow = ringing(1200, 140.0, each(1.5, 2.5), F64(each(0..8)) * 0.4)
-  fast = times(ringing(1200, 45.0, each(1.5, 2.0, 2.5), F64(each(0..4)) * 0.8), each(2.0, 4.0))
+  slow = ring(140.0, each(1.5, 2.5), 1.0, phase: F64(each(0..8)) * 0.4)
+  fast = ring(45.0, each(1.5, 2.0, 2.5), each(2.0, 4.0), phase: F64(each(0..4)) * 0.8)
   lesson = taught(plus(slow, fast), two_ranges)
   expect lesson.slow is none or lesson.fast is none or is_about(lesson.fast, 45.0, within: 0.05)
 }
