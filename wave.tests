@@ -1,3 +1,5 @@
+import ./signals { plus, ring }
+
 // Six periods of a wave, about a level that isn't 0.
 fn sampled(wave: Wave, phase: F64) -> List<F64> {
   List.filled_by((wave.half_period * 12.0).to_int_clamped(0, 10_000), at => {
@@ -33,6 +35,23 @@ test "a point that's turned a reading at a time stays on its wave" {
   for _ in 0..100_000 { point = point.turned(wave.point_at(1.0)) }
   exact = wave.point_at(99_992.5)
   expect (point.cosine - exact.cosine).hypot(point.sine - exact.sine) < 1.0e-9
+}
+
+// Chance fits 15 readings to within 0.4% one time in a trillion, and 17 to within 1%.
+test "the fewer the readings, the more closely a swing has to fit them" {
+  wave = Wave { half_period: 3.0, fade: 0.0 }
+  readings = plus(ring(6.0, 0.0, 1.0, size: 17), ring(2.0, 0.0, 0.06, size: 17))
+  expect 0.006 < wave.unexplained(readings) < 0.008
+  expect is_free_swing(wave, readings)
+  expect not is_free_swing(wave, readings[..16])
+
+  // With five or fewer, even a perfect fit shows nothing.
+  expect not is_free_swing(wave, ring(6.0, 0.0, 1.0, size: each(3..=5)))
+}
+
+test "a swing that's read twice a period or less can't be told from a slower one" {
+  readings = ring(1.9, 0.0, 1.0, size: 100)
+  expect not is_free_swing(Wave { half_period: 0.95, fade: 0.0 }, readings)
 }
 
 expect slope([1.0, 3.0, 5.0, 7.0]) == 2.0

@@ -4,6 +4,7 @@ import wobble { Axis, Estimate, Lesson, Outcome, PeriodRange, Sensor }
 pub const slow_range = PeriodRange { shortest: 80.0, longest: 400.0 }
 pub const fast_range = PeriodRange { shortest: 30.0, longest: 60.0 }
 
+pub const quiet = Sensor { noise: 0.0 }
 pub const no_range = Sensor { noise: 0.01 }
 pub const one_range = Sensor { ..no_range, expected_periods: slow_range }
 pub const two_ranges = Sensor { ..one_range, fast_periods: fast_range }
@@ -16,6 +17,13 @@ pub fn expecting(shortest: F64, longest: F64, noise: F64 = 0.01) -> Sensor {
 pub fn observed(readings: [F64], sensor: Sensor) -> Outcome {
   var axis = Axis(0, sensor)
   axis.observe(readings)
+}
+
+// The estimate from readings that have to teach one.
+pub fn learned(readings: [F64], sensor: Sensor) -> Estimate {
+  outcome = observed(readings, sensor)
+  :learned(estimate) = outcome else panic("the outcome was {outcome}")
+  estimate
 }
 
 // What `observe_swings` returns on a new axis.
@@ -35,8 +43,14 @@ pub fn supplied(periods: [F64], sensor: Sensor, decay: F64 = 0.0, memory: Int = 
   axis
 }
 
-pub fn is_about(learned: Estimate?, period: F64, within: F64 = 0.01) -> Bool {
-  learned is some(swing) and (swing.period / period - 1.0).abs() < within
+// Says that there's an estimate, whose period is off by less than this share.
+pub fn is_about(found: Estimate?, period: F64, within: F64 = 0.01) -> Bool {
+  found is some(swing) and (swing.period / period - 1.0).abs() < within
+}
+
+// This also checks the decay, which may be off by ten times `within`.
+pub fn is_close(swing: Estimate, period: F64, decay: F64, within: F64) -> Bool {
+  (swing.period / period - 1.0).abs() <= within and (swing.decay - decay).abs() <= 10.0 * within
 }
 
 pub fn periods_of(estimates: [Estimate]) -> List<F64> { estimates.map(swing => swing.period) }

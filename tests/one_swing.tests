@@ -1,77 +1,68 @@
-import ./signals { between, hiss, plus, ring, times }
-
-const quiet = Sensor { noise: 0.0 }
-
-fn learned(readings: [F64], sensor: Sensor) -> Estimate {
-  outcome = measure(readings, sensor)
-  :learned(estimate) = outcome else panic("the outcome was {outcome}")
-  estimate
-}
-
-fn Estimate.is_close(self, period: F64, decay: F64, within: F64) -> Bool {
-  (@period / period - 1.0).abs() <= within and (@decay - decay).abs() <= 10.0 * within
-}
+// Learning one swing with no range of expected periods, as a user sees it.
+import wobble { NotFinite, Sensor }
+import ../signals { between, hiss, plus, ring, times }
+import ./helpers { is_close, learned, observed, quiet }
 
 test "clean ringing gives its period and decay" {
   period = each(4.6, 9.0, 37.3, 500.0)
   decay = each(0.0, 0.05, 0.6, 2.0)
   readings = ring(period, decay, 1.0, phase: each(0.0, 1.0, 2.5, 4.0), size: 2000)
-  expect learned(readings, quiet).is_close(period, decay, 1.0e-4)
+  expect is_close(learned(readings, quiet), period, decay, 1.0e-4)
 }
 
 test "two and a half periods are enough, wherever they start" {
   readings = ring(40.0, 0.1, 1.0, phase: F64(each(0..63)) / 10.0, size: 101)
-  expect learned(readings, quiet).is_close(40.0, 0.1, 1.0e-4)
+  expect is_close(learned(readings, quiet), 40.0, 0.1, 1.0e-4)
 }
 
 test "noise of a tenth of the swing moves the period by under 2%" (seed: Int, phase: u8) {
   readings = plus(ring(37.3, 0.2, 1.0, phase: F64(phase), size: 400), hiss(400, 0.1, seed))
-  expect learned(readings, Sensor { noise: 0.1 }).is_close(37.3, 0.2, 0.02)
+  expect is_close(learned(readings, Sensor { noise: 0.1 }), 37.3, 0.2, 0.02)
 }
 
 test "the sensor's unit and bias make no difference" {
   unit = each(1.0e-300, -1.0, 1.0e300)
   bias = each(0.0, 9.81, -1.0e6)
   readings = times(ring(21.5, 0.1, 1.0, size: 200).map(reading => reading + bias), unit)
-  expect learned(readings, quiet).is_close(21.5, 0.1, 1.0e-4)
-  expect learned(ring(21.5, 0.1, F64.max_value(), size: 200), quiet).is_close(21.5, 0.1, 1.0e-4)
+  expect is_close(learned(readings, quiet), 21.5, 0.1, 1.0e-4)
+  expect is_close(learned(ring(21.5, 0.1, F64.max_value(), size: 200), quiet), 21.5, 0.1, 1.0e-4)
 }
 
 test "a faster vibration on top doesn't hide the main swing" {
   readings = plus(ring(60.0, 0.1, 1.0, size: 600), ring(7.0, 0.01, 0.25, size: 600))
-  expect learned(readings, Sensor { noise: 0.01 }).is_close(60.0, 0.1, 0.01)
+  expect is_close(learned(readings, Sensor { noise: 0.01 }), 60.0, 0.1, 0.01)
 }
 
 test "nor does a jolt as the move stops" {
   var readings = ring(60.0, 0.1, 1.0, size: 600)
   readings[0] = each(3.0, 10.0, 30.0, 300.0)
-  expect learned(readings, Sensor { noise: 0.01 }).is_close(60.0, 0.1, 1.0e-4)
+  expect is_close(learned(readings, Sensor { noise: 0.01 }), 60.0, 0.1, 1.0e-4)
 }
 
 test "nor one that comes a reading later, or at another point in the swing" {
   (at, phase) = each((1, 0.0), (2, 1.0), (0, 4.0))
   var readings = ring(60.0, 0.1, 1.0, phase: phase, size: 600)
   readings[at] = each(-30.0, 30.0)
-  expect learned(readings, Sensor { noise: 0.01 }).is_close(60.0, 0.1, 1.0e-4)
+  expect is_close(learned(readings, Sensor { noise: 0.01 }), 60.0, 0.1, 1.0e-4)
 }
 
 test "nor do a jolt and a faster vibration together" {
   var readings = plus(ring(60.0, 0.1, 1.0, size: 600), ring(7.0, 0.01, 0.25, size: 600))
   readings[each(0, 1, 9)] = each(8.0, 16.0, -16.0)
-  expect learned(readings, Sensor { noise: 0.01 }).is_close(60.0, 0.1, 0.01)
+  expect is_close(learned(readings, Sensor { noise: 0.01 }), 60.0, 0.1, 0.01)
 }
 
 test "starting partway through a jolt doesn't bend the swing" {
   var readings = ring(35.3, 0.32, 1.0, phase: 3.0, size: 600)
   for at, step in [-0.1, 0.65, 0.93, 0.92] { readings[at] += step }
-  expect learned(readings, Sensor { noise: 0.01 }).is_close(35.3, 0.32, 0.01)
+  expect is_close(learned(readings, Sensor { noise: 0.01 }), 35.3, 0.32, 0.01)
 }
 
 test "nor does a jolt that's too small to hide it" {
   (phase, from, height) = each((4.9, 1, 0.5), (6.0, 0, -1.0))
   var readings = ring(40.0, 0.3, 1.0, phase: phase, size: 600)
   for at in from..from + 4 { readings[at] += height }
-  expect learned(readings, Sensor { noise: 0.01 }).is_close(40.0, 0.3, 1.0e-4)
+  expect is_close(learned(readings, Sensor { noise: 0.01 }), 40.0, 0.3, 1.0e-4)
 }
 
 // A second vibration has 7% of the variance at 0.28, and 9% at 0.32.
@@ -79,14 +70,14 @@ test "after a jolt, a swing has to explain eleven twelfths of the variance" {
   (height, is_learned) = each((0.28, true), (0.32, false))
   var readings = plus(ring(120.0, 0.0, 1.0), ring(7.0, 0.0, height))
   readings[1] = 30.0
-  expect (measure(readings, quiet) is :learned(_)) == is_learned
+  expect (observed(readings, quiet) is :learned(_)) == is_learned
 }
 
 test "no more than a period is passed over, whatever the sensor's rate" {
   sensor = Sensor { noise: 0.01, ticks_per_reading: each(0.25, 1.0, 4.0) }
   swing = ring(20.0, 0.0, 1.0, size: 600)
-  expect measure(hiss(16, 30.0, 1) + swing, sensor) is :learned(_)
-  expect measure(hiss(64, 30.0, 1) + swing, sensor) is :too_few_peaks | :irregular
+  expect observed(hiss(16, 30.0, 1) + swing, sensor) is :learned(_)
+  expect observed(hiss(64, 30.0, 1) + swing, sensor) is :too_few_peaks | :irregular
 }
 
 test "nor does a sensor that clips, counts in steps or drifts" {
@@ -97,7 +88,7 @@ test "nor does a sensor that clips, counts in steps or drifts" {
     plus(clean, List.filled_by(600, at => F64(at) / 1000.0)),
   )
 
-  expect learned(readings, Sensor { noise: 0.07 }).is_close(60.0, 0.1, 0.005)
+  expect is_close(learned(readings, Sensor { noise: 0.07 }), 60.0, 0.1, 0.005)
 }
 
 // Near each top of the main swing, the readings are little but the faster vibration.
@@ -107,7 +98,7 @@ test "a faster vibration isn't learned from a top of the main swing" {
     plus(ring(300.0, 0.1, 1.0, phase: 5.8, size: 600), ring(7.0, 0.01, 0.25, size: 600)),
   )
 
-  expect measure(readings, Sensor { noise: 0.01 }) == :irregular
+  expect observed(readings, Sensor { noise: 0.01 }) == :irregular
 }
 
 // The readings may be too short for the swing, or it may fade until the vibration is the larger.
@@ -123,7 +114,7 @@ test "a weaker vibration is never learned in place of the swing" (
   swing = ring(200.0, between(0.0, 1.0, decay), 1.0, phase: F64(phase), size: size)
   vibration = ring(200.0 / between(5.0, 40.0, faster), 0.0, 1.0, size: size)
   readings = plus(swing, times(vibration, between(0.05, 0.45, height)))
-  if measure(readings, Sensor { noise: 0.002 }) is :learned(estimate) {
+  if observed(readings, Sensor { noise: 0.002 }) is :learned(estimate) {
     expect (estimate.period / 200.0 - 1.0).abs() < 0.1
   }
 }
@@ -162,8 +153,8 @@ test "a vibration that's a fifth as high, faster or slower, doesn't stop the swi
 // It's too slow to show within the periods that the estimate comes from.
 test "a slower swing that's over half as high is irregular" {
   (swing, slower) = (ring(10.0, 0.0, 1.0, size: 4000), ring(2000.0, 0.0, 1.0, size: 4000))
-  expect learned(plus(swing, times(slower, 0.48)), quiet).is_close(10.0, 0.0, 0.001)
-  expect measure(plus(swing, times(slower, 0.55)), quiet) == :irregular
+  expect is_close(learned(plus(swing, times(slower, 0.48)), quiet), 10.0, 0.0, 0.001)
+  expect observed(plus(swing, times(slower, 0.55)), quiet) == :irregular
 }
 
 test "but a long drift, or a stray reading later on, is no swing" {
@@ -171,45 +162,49 @@ test "but a long drift, or a stray reading later on, is no swing" {
   var stray = copy swing
   stray[1000] = each(-100.0, 100.0)
   drifting = plus(swing, List.filled_by(4000, at => F64(at) / 400.0))
-  expect learned(each(stray, drifting), quiet).is_close(20.0, 0.01, 0.005)
+  expect is_close(learned(each(stray, drifting), quiet), 20.0, 0.01, 0.005)
 }
 
 test "if the largest swings have too few readings to be sure of, the smaller ones are added" {
   readings = plus(ring(4.6, 0.3, 1.0, size: 100), hiss(100, 0.05, 1))
-  expect learned(readings, Sensor { noise: 0.05 }).is_close(4.6, 0.3, 0.02)
+  expect is_close(learned(readings, Sensor { noise: 0.05 }), 4.6, 0.3, 0.02)
 }
 
 test "the period is in ticks, whatever the sensor's rate" {
   readings = ring(16.0, 0.1, 1.0, size: 200)
-  expect learned(readings, Sensor { noise: 0.0, ticks_per_reading: 2.5 })
-    .is_close(40.0, 0.1, 1.0e-4)
-  expect measure(readings, Sensor { noise: 0.0, ticks_per_reading: each(0.1, 1.0e300) })
+  expect is_close(
+    learned(readings, Sensor { noise: 0.0, ticks_per_reading: 2.5 }),
+    40.0,
+    0.1,
+    1.0e-4,
+  )
+  expect observed(readings, Sensor { noise: 0.0, ticks_per_reading: each(0.1, 1.0e300) })
     == :out_of_range
 }
 
 test "ringing no larger than the noise is too faint" (seed: Int, period: u8) {
   readings = plus(ring(2.0 + F64(period), 0.0, 1.0, size: 300), hiss(300, 1.0, seed))
-  expect measure(readings, Sensor { noise: 1.0 }) == :too_faint
+  expect observed(readings, Sensor { noise: 1.0 }) == :too_faint
 }
 
 test "too faint means a span of at most four times the noise" {
   readings = ring(20.0, 0.0, 1.0, size: 200)
-  expect measure(readings, Sensor { noise: 0.5 }) == :too_faint
-  expect learned(readings, Sensor { noise: 0.49 }).is_close(20.0, 0.0, 1.0e-4)
-  expect measure(List.filled(each(0, 1, 50), 3.0), quiet) == :too_faint
+  expect observed(readings, Sensor { noise: 0.5 }) == :too_faint
+  expect is_close(learned(readings, Sensor { noise: 0.49 }), 20.0, 0.0, 1.0e-4)
+  expect observed(List.filled(each(0, 1, 50), 3.0), quiet) == :too_faint
 }
 
 test "faint ringing isn't let in by a jolt or a drift that widens the span" (seed: Int) {
   var readings = plus(ring(20.0, 0.0, 1.0, size: 300), hiss(300, 1.0, seed))
   drifting = plus(readings, List.filled_by(300, at => F64(at) / 10.0))
   readings[seed.floor_mod(300)] = 50.0
-  expect measure(each(readings, drifting), Sensor { noise: 1.0 }) == :too_few_peaks
+  expect observed(each(readings, drifting), Sensor { noise: 1.0 }) == :too_few_peaks
 }
 
 test "nor by a later start, which has only the faint ringing left to look at" {
   var readings = ring(20.0, 0.0, 1.0, size: 200)
   readings[0] = 50.0
-  expect measure(readings, Sensor { noise: 1.0 }) == :too_few_peaks
+  expect observed(readings, Sensor { noise: 1.0 }) == :too_few_peaks
 }
 
 // With no hiss on top, the ringing can be nearly twice the noise and still be too faint by itself.
@@ -224,14 +219,14 @@ test "no jolt lets in ringing that's too faint by itself" (
   sensor = Sensor { noise: each(0.51, 1.0), ticks_per_reading: each(0.5, 3.0) }
   actual = between(8.0, 100.0, period)
   var readings = ring(actual, 0.0, 1.0, phase: F64(phase), size: 600)
-  expect measure(readings, sensor) == :too_faint
+  expect observed(readings, sensor) == :too_faint
 
   from = between(0.0, actual, start).to_int_clamped(0, 100)
   for at, step in [jolt.0] + jolt.1.filter_map(step => step) {
     readings[from + at] += F64(step) / 128.0 * 10.0.pow(between(0.5, 3.0, height))
   }
 
-  expect measure(readings, sensor) is not :learned(_)
+  expect observed(readings, sensor) is not :learned(_)
 }
 
 // The clang isn't faint, so it may be learned.
@@ -245,24 +240,24 @@ test "no clang lets in ringing that's no larger than the noise" (
   period = 100.0 / between(2.0, 25.0, faster)
   clang = ring(period, between(0.0, 3.0, decay), 10.0.pow(between(0.0, 3.0, height)), size: 800)
   faint = plus(ring(100.0, 0.0, 1.0, phase: F64(phase), size: 800), hiss(800, each(0.0, 1.0), seed))
-  if measure(plus(faint, clang), Sensor { noise: 1.0 }) is :learned(estimate) {
+  if observed(plus(faint, clang), Sensor { noise: 1.0 }) is :learned(estimate) {
     expect (estimate.period / period - 1.0).abs() < 0.2
   }
 }
 
 test "hiss teaches nothing, even from a sensor that's said to have none" {
   for seed in 0..2000 {
-    expect measure(hiss(6 + seed % 100, 1.0, seed), quiet) is :too_few_peaks | :irregular
+    expect observed(hiss(6 + seed % 100, 1.0, seed), quiet) is :too_few_peaks | :irregular
   }
 }
 
 test "a period and a half, or a creep to rest, has too few peaks" {
-  expect measure(ring(40.0, 0.1, 1.0, size: 60), quiet) == :too_few_peaks
-  expect measure(List.filled_by(200, at => (-F64(at) / 20.0).exp()), quiet) == :too_few_peaks
+  expect observed(ring(40.0, 0.1, 1.0, size: 60), quiet) == :too_few_peaks
+  expect observed(List.filled_by(200, at => (-F64(at) / 20.0).exp()), quiet) == :too_few_peaks
 }
 
 test "a swing that's being driven is irregular" {
-  expect measure(ring(20.0, -0.3, 1.0, size: 200), quiet) == :irregular
+  expect observed(ring(20.0, -0.3, 1.0, size: 200), quiet) == :irregular
 }
 
 // It grows from nothing, with its height in proportion to this power of the time.
@@ -272,19 +267,19 @@ fn building_up(size: Size, period: F64, power: F64) -> List<F64> {
 }
 
 test "so is one that builds up over many periods" {
-  expect measure(building_up(1000, 20.0, 1.0), Sensor { noise: 0.01 }) == :irregular
+  expect observed(building_up(1000, 20.0, 1.0), Sensor { noise: 0.01 }) == :irregular
 }
 
 test "a larger vibration that starts later isn't learned in place of the ringing" {
   readings = ring(20.0, 0.1, 1.0, size: 400) + ring(7.0, 0.0, 3.0, size: 400)
-  expect learned(readings, Sensor { noise: 0.01 }).is_close(20.0, 0.1, 1.0e-4)
+  expect is_close(learned(readings, Sensor { noise: 0.01 }), 20.0, 0.1, 1.0e-4)
 }
 
 test "a swing that builds up from nothing is never learned" (periods: u8, period: u8, power: u8) {
   readings_each = between(5.0, 30.0, period)
   size = (between(2.0, 120.0, periods) * readings_each).to_int_clamped(0, 3600)
   readings = building_up(size, readings_each, between(0.5, 3.0, power))
-  expect measure(readings, quiet) is :too_few_peaks | :irregular
+  expect observed(readings, quiet) is :too_few_peaks | :irregular
 }
 
 test "what's learned is the ringing that the readings begin with, whatever follows it" (
@@ -297,21 +292,29 @@ test "what's learned is the ringing that the readings begin with, whatever follo
   first = ring(40.0, between(0.0, 0.5, decay), 1.0, phase: F64(phase), size: 400)
   later = ring(between(4.0, 100.0, later_period), between(0.0, 0.5, later_decay), 1.0, size: 600)
   readings = first + times(later, between(0.1, 30.0, later_height))
-  if measure(readings, Sensor { noise: 0.001 }) is :learned(estimate) {
+  if observed(readings, Sensor { noise: 0.001 }) is :learned(estimate) {
     expect (estimate.period / 40.0 - 1.0).abs() < 0.03
   }
 }
 
 test "readings may begin at rest, before the ringing does" (rest: u8, seed: Int) {
   readings = List.filled(Int(rest), 0.0) + ring(40.0, 0.1, 1.0, phase: 1.5, size: 400)
-  expect learned(plus(readings, hiss(readings.size, 0.01, seed)), Sensor { noise: 0.01 })
-    .is_close(40.0, 0.1, 0.005)
+  expect is_close(
+    learned(plus(readings, hiss(readings.size, 0.01, seed)), Sensor { noise: 0.01 }),
+    40.0,
+    0.1,
+    0.005,
+  )
 }
 
 test "or with a sensor that's still settling, which hides the first peaks" {
   settling = List.filled_by(800, at => 10.0 * (-F64(at) / 40.0).exp())
-  expect learned(plus(ring(40.0, 0.02, 1.0, size: 800), settling), Sensor { noise: 0.01 })
-    .is_close(40.0, 0.02, 0.005)
+  expect is_close(
+    learned(plus(ring(40.0, 0.02, 1.0, size: 800), settling), Sensor { noise: 0.01 }),
+    40.0,
+    0.02,
+    0.005,
+  )
 }
 
 // It grows by this factor over the eight and a half periods that an estimate comes from.
@@ -320,33 +323,16 @@ fn growing(factor: F64) -> List<F64> { ring(100.0, -factor.ln() / 8.5, 1.0, size
 test "a swing that grows by up to half has no decay, and one that grows more is irregular" {
   slight = growing(each(1.01, 1.2, 1.49))
   expect learned(slight, quiet).decay == 0.0
-  expect learned(slight, quiet).is_close(100.0, 0.0, 1.0e-4)
-  expect measure(growing(1.51), quiet) == :irregular
+  expect is_close(learned(slight, quiet), 100.0, 0.0, 1.0e-4)
+  expect observed(growing(1.51), quiet) == :irregular
 }
 
 // A second vibration that's h times as high has h² / (1 + h²) of the variance, which is 24% at 0.56
 // and 26% at 0.59.
 test "a swing has to explain three quarters of the readings' variance" {
   (swing, other) = (ring(120.0, 0.0, 1.0), ring(7.0, 0.0, 1.0))
-  expect learned(plus(swing, times(other, 0.56)), quiet).is_close(120.0, 0.0, 0.001)
-  expect measure(plus(swing, times(other, each(0.59, 0.9))), quiet) == :irregular
-}
-
-// Chance fits 15 readings to within 0.4% one time in a trillion, and 17 to within 1%.
-test "the fewer the readings, the more closely a swing has to fit them" {
-  wave = Wave { half_period: 3.0, fade: 0.0 }
-  readings = plus(ring(6.0, 0.0, 1.0, size: 17), ring(2.0, 0.0, 0.06, size: 17))
-  expect 0.006 < wave.unexplained(readings) < 0.008
-  expect is_free_swing(wave, readings)
-  expect not is_free_swing(wave, readings[..16])
-
-  // With five or fewer, even a perfect fit shows nothing.
-  expect not is_free_swing(wave, ring(6.0, 0.0, 1.0, size: each(3..=5)))
-}
-
-test "a swing that's read twice a period or less can't be told from a slower one" {
-  readings = ring(1.9, 0.0, 1.0, size: 100)
-  expect not is_free_swing(Wave { half_period: 0.95, fade: 0.0 }, readings)
+  expect is_close(learned(plus(swing, times(other, 0.56)), quiet), 120.0, 0.0, 0.001)
+  expect observed(plus(swing, times(other, each(0.59, 0.9))), quiet) == :irregular
 }
 
 test "a smaller vibration after the first nine periods makes no difference" {
@@ -357,14 +343,15 @@ test "a smaller vibration after the first nine periods makes no difference" {
 
 test "a reading that isn't finite is refused" {
   bad = each(F64.nan(), F64.infinity(), -F64.infinity())
-  expect measure([0.0, 0.0, bad], quiet) fails NotFinite { index: 2 }
+  expect observed([0.0, 0.0, bad], quiet) fails NotFinite { index: 2 }
   expect "{NotFinite { index: 2 }}" == "reading 2 isn't a finite number"
 }
 
 test "any finite readings have an outcome" (readings: List<F64>, sensor: Sensor) {
-  _ = measure(readings.filter(reading => reading.is_finite()), sensor)
+  finite = readings.filter(reading => reading.is_finite())
+  _ = observed(finite, each(sensor, Sensor { ..sensor, fast_periods: none }))
 }
 
 test "and so do small whole numbers, which make many peaks" (levels: List<i8>) {
-  _ = measure(times(levels.map(level => F64(level)), each(5.0e-324, 1.0, 1.0e306)), quiet)
+  _ = observed(times(levels.map(level => F64(level)), each(5.0e-324, 1.0, 1.0e306)), quiet)
 }
