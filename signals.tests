@@ -1,6 +1,8 @@
 // Readings for the tests to measure.
-import math { tau }
+import math { pi, tau }
 import random
+
+pub const usual_size = 1200
 
 // A swing that starts `height` high. Its period is in readings.
 pub fn ring(
@@ -8,7 +10,7 @@ pub fn ring(
   decay: F64,
   height: F64,
   phase: F64 = 0.0,
-  size: Size = 1200,
+  size: Size = usual_size,
 ) -> List<F64> {
   List.filled_by(size, at => {
     periods = F64(at) / period
@@ -23,7 +25,31 @@ pub fn hiss(size: Size, noise: F64, seed: Int) -> List<F64> {
   out
 }
 
+// A jolt that's `width` readings long. Its shape is given from 0 to 1.
+fn jolt(width: Int, height: F64, shape: fn(F64) -> F64) -> List<F64> {
+  List.filled_by(usual_size, at => {
+    if at < width { height * shape(F64(at) / F64(width)) } else { 0.0 }
+  })
+}
+
+pub fn step(width: Int, height: F64) -> List<F64> { jolt(width, height, _ => 1.0) }
+pub fn bump(width: Int, height: F64) -> List<F64> { jolt(width, height, part => (pi * part).sin()) }
+
+pub fn cycle(width: Int, height: F64) -> List<F64> {
+  jolt(width, height, part => (tau * part).sin())
+}
+
+pub fn starting_at(start: Int, readings: [F64]) -> List<F64> {
+  List.filled_by(usual_size, at => if at < start { 0.0 } else { readings[at - start] })
+}
+
 pub fn plus(a: [F64], b: [F64]) -> List<F64> { List.filled_by(a.size, at => a[at] + b[at]) }
+
+pub fn sum(parts: [List<F64>]) -> List<F64> {
+  var total = List.filled(usual_size, 0.0)
+  for part in parts { total = plus(total, part) }
+  total
+}
 
 pub fn times(readings: [F64], factor: F64) -> List<F64> { readings.map(value => value * factor) }
 

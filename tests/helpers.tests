@@ -53,6 +53,16 @@ pub fn is_close(swing: Estimate, period: F64, decay: F64, within: F64) -> Bool {
   (swing.period / period - 1.0).abs() <= within and (swing.decay - decay).abs() <= 10.0 * within
 }
 
+// Says that nothing was learned, or else this swing: one of about its period, whose shaper leaves
+// at most a tenth of its ringing.
+pub fn is_swing_or_nothing(found: Estimate?, period: F64, decay: F64) -> Bool {
+  swing = found else return true
+  var axis = Axis(0, no_range)
+  axis.remember(swing)
+  is_about(swing, period, within: if decay > 1.0 { 0.09 } else { 0.03 })
+    and axis.shaper().residual(Estimate { period, decay }) <= 0.1
+}
+
 pub fn periods_of(estimates: [Estimate]) -> List<F64> { estimates.map(swing => swing.period) }
 
 // Commands, given as so many of each.

@@ -33,53 +33,6 @@ test "a faster vibration on top doesn't hide the main swing" {
   expect is_close(learned(readings, Sensor { noise: 0.01 }), 60.0, 0.1, 0.01)
 }
 
-test "nor does a jolt as the move stops" {
-  var readings = ring(60.0, 0.1, 1.0, size: 600)
-  readings[0] = each(3.0, 10.0, 30.0, 300.0)
-  expect is_close(learned(readings, Sensor { noise: 0.01 }), 60.0, 0.1, 1.0e-4)
-}
-
-test "nor one that comes a reading later, or at another point in the swing" {
-  (at, phase) = each((1, 0.0), (2, 1.0), (0, 4.0))
-  var readings = ring(60.0, 0.1, 1.0, phase: phase, size: 600)
-  readings[at] = each(-30.0, 30.0)
-  expect is_close(learned(readings, Sensor { noise: 0.01 }), 60.0, 0.1, 1.0e-4)
-}
-
-test "nor do a jolt and a faster vibration together" {
-  var readings = plus(ring(60.0, 0.1, 1.0, size: 600), ring(7.0, 0.01, 0.25, size: 600))
-  readings[each(0, 1, 9)] = each(8.0, 16.0, -16.0)
-  expect is_close(learned(readings, Sensor { noise: 0.01 }), 60.0, 0.1, 0.01)
-}
-
-test "starting partway through a jolt doesn't bend the swing" {
-  var readings = ring(35.3, 0.32, 1.0, phase: 3.0, size: 600)
-  for at, step in [-0.1, 0.65, 0.93, 0.92] { readings[at] += step }
-  expect is_close(learned(readings, Sensor { noise: 0.01 }), 35.3, 0.32, 0.01)
-}
-
-test "nor does a jolt that's too small to hide it" {
-  (phase, from, height) = each((4.9, 1, 0.5), (6.0, 0, -1.0))
-  var readings = ring(40.0, 0.3, 1.0, phase: phase, size: 600)
-  for at in from..from + 4 { readings[at] += height }
-  expect is_close(learned(readings, Sensor { noise: 0.01 }), 40.0, 0.3, 1.0e-4)
-}
-
-// A second vibration has 7% of the variance at 0.28, and 9% at 0.32.
-test "after a jolt, a swing has to explain eleven twelfths of the variance" {
-  (height, is_learned) = each((0.28, true), (0.32, false))
-  var readings = plus(ring(120.0, 0.0, 1.0), ring(7.0, 0.0, height))
-  readings[1] = 30.0
-  expect (observed(readings, quiet) is :learned(_)) == is_learned
-}
-
-test "no more than a period is passed over, whatever the sensor's rate" {
-  sensor = Sensor { noise: 0.01, ticks_per_reading: each(0.25, 1.0, 4.0) }
-  swing = ring(20.0, 0.0, 1.0, size: 600)
-  expect observed(hiss(16, 30.0, 1) + swing, sensor) is :learned(_)
-  expect observed(hiss(64, 30.0, 1) + swing, sensor) is :too_few_peaks | :irregular
-}
-
 test "nor does a sensor that clips, counts in steps or drifts" {
   clean = ring(60.0, 0.1, 1.0, size: 600)
   readings = each(
@@ -117,26 +70,6 @@ test "a weaker vibration is never learned in place of the swing" (
   if observed(readings, Sensor { noise: 0.002 }) is :learned(estimate) {
     expect (estimate.period / 200.0 - 1.0).abs() < 0.1
   }
-}
-
-// The jolt is one to four readings of anything, and may be far smaller or larger than the swing.
-test "no jolt in the first quarter of a period hides the swing" (
-  period: u8,
-  decay: u8,
-  phase: u8,
-  start: u8,
-  jolt: (i8, [i8?; 3]),
-  height: u8,
-) {
-  actual = between(20.0, 120.0, period)
-  var readings = ring(actual, between(0.0, 0.5, decay), 1.0, phase: F64(phase), size: 600)
-  steps = [jolt.0] + jolt.1.filter_map(step => step)
-  from = between(0.0, actual / 4.0 - F64(steps.size), start).to_int_clamped(0, 30)
-  for at, step in steps {
-    readings[from + at] += F64(step) / 128.0 * 10.0.pow(between(-1.0, 3.0, height))
-  }
-
-  expect (learned(readings, Sensor { noise: 0.01 }).period / actual - 1.0).abs() < 0.03
 }
 
 test "a vibration that's a fifth as high, faster or slower, doesn't stop the swing being learned" (

@@ -1,30 +1,9 @@
 // Readings that could teach the wrong swing, as a user sees them.
-import math { pi, tau }
-import random
+import math { pi }
 import wobble { Axis, Estimate, PeriodRange, Sensor }
-import ../signals { hiss, plus, ring }
-import ./helpers { is_about, no_range, one_range, taught, two_ranges }
-
-const size = 1200
-
-// A jolt that's `width` readings long. Its shape is given from 0 to 1.
-fn jolt(width: Int, height: F64, shape: fn(F64) -> F64) -> List<F64> {
-  List.filled_by(size, at => if at < width { height * shape(F64(at) / F64(width)) } else { 0.0 })
-}
-
-fn step(width: Int, height: F64) -> List<F64> { jolt(width, height, _ => 1.0) }
-fn bump(width: Int, height: F64) -> List<F64> { jolt(width, height, part => (pi * part).sin()) }
-fn cycle(width: Int, height: F64) -> List<F64> { jolt(width, height, part => (tau * part).sin()) }
-
-fn starting_at(start: Int, readings: [F64]) -> List<F64> {
-  List.filled_by(size, at => if at < start { 0.0 } else { readings[at - start] })
-}
-
-fn sum(parts: [List<F64>]) -> List<F64> {
-  var total = List.filled(size, 0.0)
-  for part in parts { total = plus(total, part) }
-  total
-}
+import ../signals { bump, cycle, plus, ring, starting_at, step, sum, usual_size }
+import ./draws { Draw }
+import ./helpers { is_about, is_swing_or_nothing, no_range, one_range, taught, two_ranges }
 
 test "faint ringing under a jolt and a small clang leaves a true estimate alone" {
   (readings, clang) = each(
@@ -58,41 +37,6 @@ test "faint ringing stays out when noise keeps time with it and a weak swing is 
   expect taught(readings[..800], Sensor { ..two_ranges, noise: 1.0 }).outcome is not :learned(_)
 }
 
-// Only a few draws in a thousand are hard ones, so each kind of readings gets hundreds.
-type Draw { rng: random.Rng }
-
-fn Draw.new(seed: Int) -> Draw { Draw { rng: random.new(seed) } }
-fn Draw.between(edit self, low: F64, high: F64) -> F64 { low + (high - low) * @rng.float() }
-
-// Each doubling is as likely as any other.
-fn Draw.scale(edit self, low: F64, high: F64) -> F64 { low * (high / low).pow(@rng.float()) }
-
-fn Draw.ring(edit self, period: F64, decay: F64, height: F64) -> List<F64> {
-  ring(period, decay, height, phase: @between(0.0, tau))
-}
-
-// Half of all sensors have as much hiss as they own up to.
-fn Draw.hiss(edit self, noise: F64) -> List<F64> {
-  hiss(size, noise * F64(@rng.below(2)), @rng.below(1_000_000))
-}
-
-// A jolt of either sign that's over within `longest` readings.
-fn Draw.jolt(edit self, longest: F64, lowest: F64, highest: F64) -> List<F64> {
-  width = @between(longest / 4.0, longest).to_int_clamped(1, size)
-  height = @scale(lowest, highest) * if @rng.below(2) == 0 { 1.0 } else { -1.0 }
-  match @rng.below(4) {
-    0 => bump(width, height)
-    1 => cycle(width, height)
-    else => step(width, height)
-  }
-}
-
-// Half of them keep going.
-fn Draw.clang(edit self, longest: F64, lowest: F64, highest: F64) -> List<F64> {
-  decay = @between(0.0, 0.3) * F64(@rng.below(2))
-  @ring(@between(4.0, longest), decay, @scale(lowest, highest))
-}
-
 test "no jolt and clang together get faint ringing learned" {
   set_time_limit(120s)
   seed = each(0..1200)
@@ -111,66 +55,6 @@ test "no jolt and clang together get faint ringing learned" {
   ])
 
   expect taught(readings, sensor).outcome is not :learned(_)
-}
-
-// Says that nothing was learned, or else this swing: one of about its period, whose shaper leaves
-// at most a tenth of its ringing.
-fn is_swing_or_nothing(learned: Estimate?, period: F64, decay: F64) -> Bool {
-  swing = learned else return true
-  var axis = Axis(0, no_range)
-  axis.remember(swing)
-  is_about(swing, period, within: if decay > 1.0 { 0.09 } else { 0.03 })
-    and axis.shaper().residual(Estimate { period, decay }) <= 0.1
-}
-
-test "a jolt and a clang together don't bend the swing" {
-  (period, decay, phase, clang, jolted) = each(
-    (120.0, 0.1, 5.2, 1.0, step(24, 5.0)),
-    (160.0, 0.05, 3.9, 1.0, step(40, 30.0)),
-    (120.0, 0.3, 4.5, 0.5, step(30, 2.0)),
-  )
-
-  readings = sum([ring(period, decay, 1.0, phase: phase), ring(10.0, 0.05, clang), jolted])
-  lesson = taught(readings, each(no_range, one_range, two_ranges))
-  expect is_swing_or_nothing(lesson.slow, period, decay) and lesson.fast is none
-}
-
-test "a clear swing is still learned under either alone, or if it dies quickly" {
-  (readings, period) = each(
-    (plus(ring(150.0, 0.05, 0.1, phase: 2.6), step(19, 3.0)), 150.0),
-    (plus(ring(160.0, 0.05, 1.0, phase: 3.9), step(40, 30.0)), 160.0),
-    (plus(ring(160.0, 0.05, 1.0, phase: 3.9), ring(10.0, 0.05, 1.0)), 160.0),
-    (ring(200.0, 2.0, 1.0, phase: 1.5 * pi), 200.0),
-  )
-
-  expect is_about(taught(readings, each(no_range, one_range, two_ranges)).slow, period)
-}
-
-// With no range, a louder clang would be learned, since it's the highest.
-test "under any jolt and clang within the limits, it's the swing that's learned, or nothing" {
-  set_time_limit(120s)
-  var learned = 0
-  for seed in 0..900 {
-    var draw = Draw(seed)
-    (sensor, clang, loudest) =
-      [(no_range, 16.0, 0.5), (one_range, 16.0, 3.0), (two_ranges, 6.0, 3.0)][seed % 3]
-
-    (period, decay) = (draw.between(82.0, 290.0), draw.scale(0.02, 2.0))
-    noise = min(0.01, (-4.0 * decay).exp() / 5.0)
-    readings = sum([
-      draw.ring(period, decay, 1.0),
-      draw.jolt(period / 4.0, 0.5, 30.0),
-      draw.clang(clang, 0.2, loudest),
-      draw.hiss(noise),
-    ])
-
-    lesson = taught(readings, Sensor { ..sensor, noise })
-    expect is_swing_or_nothing(lesson.slow, period, decay) and lesson.fast is none
-    if lesson.slow is not none { learned += 1 }
-  }
-
-  // Refusing all of them would be safe, but no use.
-  expect learned > 700
 }
 
 test "a weaker, much faster hum isn't learned in place of a swing that dies quickly" {
@@ -218,73 +102,12 @@ test "after two and a half periods of a swing, nothing that starts is learned, i
   seed = each(0..450)
   var draw = Draw(seed)
   (period, decay) = (draw.scale(25.0, 200.0), draw.between(0.0, 0.7))
-  start = (period * draw.scale(2.5, 6.0)).ceil().to_int_clamped(0, size)
+  start = (period * draw.scale(2.5, 6.0)).ceil().to_int_clamped(0, usual_size)
   later = draw.ring(period * draw.scale(0.25, 5.0), draw.between(0.0, 0.3), draw.scale(0.3, 30.0))
   readings = sum([draw.ring(period, decay, 1.0), starting_at(start, later), draw.hiss(0.01)])
 
   lesson = taught(readings, [no_range, one_range, two_ranges][seed % 3])
   for learned in [lesson.slow, lesson.fast] { expect is_swing_or_nothing(learned, period, decay) }
-}
-
-test "a jolt is passed over for both of two swings, and the next move cancels both" {
-  (slow, fast, readings) = each(
-    (
-      Estimate { period: 120.0, decay: 0.3 },
-      Estimate { period: 50.0, decay: 0.3 },
-      sum([ring(120.0, 0.3, 1.0, phase: 4.0), ring(50.0, 0.3, 0.5, phase: 5.3), step(12, 30.0)]),
-    ),
-    (
-      Estimate { period: 100.0, decay: 0.05 },
-      Estimate { period: 45.0, decay: 0.3 },
-      sum([ring(100.0, 0.05, 1.0, phase: 2.9), ring(45.0, 0.3, 0.2, phase: 1.6), step(11, 10.0)]),
-    ),
-  )
-
-  var axis = Axis(0, two_ranges)
-  lesson = axis.observe_swings(readings)
-  expect is_about(lesson.slow, slow.period, within: 0.02)
-  expect is_about(lesson.fast, fast.period, within: 0.02)
-  expect axis.shaper().residual(slow) <= 0.1 and axis.shaper().residual(fast) <= 0.1
-}
-
-// Two clear swings within README.md's limits, and their readings.
-fn Draw.two_swings(edit self) -> (Estimate, Estimate, List<F64>) {
-  fast = Estimate { period: @between(31.0, 58.0), decay: @between(0.0, 0.5) }
-  slow = Estimate {
-    period: @between(max(82.0, 2.0 * fast.period), 300.0),
-    decay: @between(0.0, 0.5),
-  }
-
-  heights = (@scale(0.4, 4.0), @scale(0.4, 4.0))
-  (
-    slow,
-    fast,
-    sum([
-      @ring(slow.period, slow.decay, heights.0),
-      @ring(fast.period, fast.decay, heights.1),
-      @hiss(0.01),
-    ]),
-  )
-}
-
-test "two swings are both learned after any jolt in the first quarter of the fast period" {
-  set_time_limit(120s)
-  seed = each(0..300)
-  var draw = Draw(seed)
-  (slow, fast, readings) = draw.two_swings()
-  lesson = taught(plus(readings, draw.jolt(fast.period / 4.0, 0.1, 400.0)), two_ranges)
-  expect is_about(lesson.slow, slow.period, within: 0.02)
-  expect is_about(lesson.fast, fast.period, within: 0.02)
-}
-
-test "a jolt in the first quarter of the slow period can lose the fast swing, but not bend it" {
-  set_time_limit(120s)
-  seed = each(0..300)
-  var draw = Draw(seed)
-  (slow, fast, readings) = draw.two_swings()
-  lesson = taught(plus(readings, draw.jolt(slow.period / 4.0, 0.1, 100.0)), two_ranges)
-  expect is_about(lesson.slow, slow.period, within: 0.02)
-  expect is_swing_or_nothing(lesson.fast, fast.period, fast.decay)
 }
 
 // Over those two and a half periods, a slower wave that dies quickly fits both of them together.
