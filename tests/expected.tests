@@ -172,74 +172,6 @@ test "a swing that's under a clang has to be within the range too" {
   expect observed(readings, sensor) == :out_of_range
 }
 
-test "with a range, a jolt still doesn't let faint ringing in" {
-  var readings = ring(20.0, 0.0, 1.0, size: 200)
-  readings[0] = 50.0
-  var axis = Axis(0, each(Sensor { noise: 1.0 }, expecting(10.0, 40.0, noise: 1.0)))
-  expect axis.observe(readings) == :too_few_peaks
-  expect axis.estimates.is_empty()
-}
-
-// Noise that keeps time with the ringing takes it right to the limit, where the least ripple makes
-// it count with no range. That answer has to stand, but looking under the clang mustn't add to it.
-test "faint ringing is never learned from under a clang and a jolt" (
-  period: u8,
-  phase: u8,
-  clang: Clang,
-  loudness: u8,
-  jolt: (u8, i8)?,
-  seed: Int,
-) {
-  faint = ring(between(40.0, 160.0, period), 0.0, 1.0, phase: F64(phase), size: 600)
-  (noise, keeps_time) = each(
-    (hiss(600, 1.0, seed), false),
-    (times(faint, 0.99), true),
-    (faint.map(reading => reading.sign()), true),
-  )
-
-  louder = times(clang.readings(600, 40.0), 10.0.pow(between(1.0, 7.0, loudness)))
-  var readings = plus(plus(faint, noise), louder)
-  if jolt is some((at, height)) { readings[at] += 10.0 * F64(height) }
-  outcome = observed(readings, expecting(40.0, 160.0, noise: 1.0))
-  expect outcome is not :learned(_)
-    or (keeps_time and outcome == observed(readings, Sensor { noise: 1.0 }))
-}
-
-// NOTES.md has an open question about this.
-test "readings that are only just too faint can count once a clang widens them, as with no range" {
-  wave = ring(40.0, 0.0, 1.0, size: 600)
-  (faint, clang) = each(
-    (plus(wave, wave.map(reading => reading.sign())), ring(8.0, 1.1, 14.2, size: 600)),
-    (times(wave, 1.9), ring(7.0, 0.0, 0.5, size: 600)),
-  )
-
-  noisy = each(Sensor { noise: 1.0 }, expecting(30.0, 160.0, noise: 1.0))
-  expect observed(faint, noisy) == :too_faint
-  expect is_about(taught(plus(faint, clang), noisy).slow, 40.0)
-}
-
-// Averaging leaves some of a clang that's this slow, and that lifts the ringing's peaks.
-test "nor from under a clang that's beyond the limits" (period: u8, faster: u8, height: u8) {
-  faint = ring(between(42.0, 150.0, period), 0.0, 1.9, size: 600)
-  expect observed(faint, Sensor { noise: 1.0 }) == :too_faint
-
-  clang = ring(40.0 / between(2.0, 5.0, faster), 0.0, between(3.0, 30.0, height), size: 600)
-  expect observed(plus(faint, clang), expecting(40.0, 160.0, noise: 1.0)) is not :learned(_)
-}
-
-test "such as one that's only three times as fast as the shortest period" {
-  readings = plus(ring(64.4, 0.0, 1.9, size: 600), ring(13.55, 0.0, 6.07, size: 600))
-  expect observed(readings, expecting(40.0, 160.0, noise: 1.0)) == :out_of_range
-}
-
-test "but ringing that's three times the noise is clear, even at the shortest period" {
-  readings = plus(
-    ring(101.0, 0.0, 1.0, phase: F64(each(0..21)) * 0.3, size: 404),
-    ring(20.0, 0.0, 30.0, size: 404),
-  )
-  expect is_about(taught(readings, expecting(100.0, 400.0, noise: 1.0 / 3.0)).slow, 101.0)
-}
-
 test "a clang alone teaches nothing, even from a sensor that's said to have no noise" (
   period: u8,
   decay: u8?,

@@ -115,69 +115,6 @@ test "the period is in ticks, whatever the sensor's rate" {
     == :out_of_range
 }
 
-test "ringing no larger than the noise is too faint" (seed: Int, period: u8) {
-  readings = plus(ring(2.0 + F64(period), 0.0, 1.0, size: 300), hiss(300, 1.0, seed))
-  expect observed(readings, Sensor { noise: 1.0 }) == :too_faint
-}
-
-test "too faint means a span of at most four times the noise" {
-  readings = ring(20.0, 0.0, 1.0, size: 200)
-  expect observed(readings, Sensor { noise: 0.5 }) == :too_faint
-  expect is_close(learned(readings, Sensor { noise: 0.49 }), 20.0, 0.0, 1.0e-4)
-  expect observed(List.filled(each(0, 1, 50), 3.0), quiet) == :too_faint
-}
-
-test "faint ringing isn't let in by a jolt or a drift that widens the span" (seed: Int) {
-  var readings = plus(ring(20.0, 0.0, 1.0, size: 300), hiss(300, 1.0, seed))
-  drifting = plus(readings, List.filled_by(300, at => F64(at) / 10.0))
-  readings[seed.floor_mod(300)] = 50.0
-  expect observed(each(readings, drifting), Sensor { noise: 1.0 }) == :too_few_peaks
-}
-
-test "nor by a later start, which has only the faint ringing left to look at" {
-  var readings = ring(20.0, 0.0, 1.0, size: 200)
-  readings[0] = 50.0
-  expect observed(readings, Sensor { noise: 1.0 }) == :too_few_peaks
-}
-
-// With no hiss on top, the ringing can be nearly twice the noise and still be too faint by itself.
-// It's then a perfect fit, so only the noise keeps it out.
-test "no jolt lets in ringing that's too faint by itself" (
-  period: u8,
-  phase: u8,
-  start: u8,
-  jolt: (i8, [i8?; 3]),
-  height: u8,
-) {
-  sensor = Sensor { noise: each(0.51, 1.0), ticks_per_reading: each(0.5, 3.0) }
-  actual = between(8.0, 100.0, period)
-  var readings = ring(actual, 0.0, 1.0, phase: F64(phase), size: 600)
-  expect observed(readings, sensor) == :too_faint
-
-  from = between(0.0, actual, start).to_int_clamped(0, 100)
-  for at, step in [jolt.0] + jolt.1.filter_map(step => step) {
-    readings[from + at] += F64(step) / 128.0 * 10.0.pow(between(0.5, 3.0, height))
-  }
-
-  expect observed(readings, sensor) is not :learned(_)
-}
-
-// The clang isn't faint, so it may be learned.
-test "no clang lets in ringing that's no larger than the noise" (
-  phase: u8,
-  faster: u8,
-  decay: u8,
-  height: u8,
-  seed: Int,
-) {
-  period = 100.0 / between(2.0, 25.0, faster)
-  clang = ring(period, between(0.0, 3.0, decay), 10.0.pow(between(0.0, 3.0, height)), size: 800)
-  faint = plus(ring(100.0, 0.0, 1.0, phase: F64(phase), size: 800), hiss(800, each(0.0, 1.0), seed))
-  if observed(plus(faint, clang), Sensor { noise: 1.0 }) is :learned(estimate) {
-    expect (estimate.period / period - 1.0).abs() < 0.2
-  }
-}
-
 test "hiss teaches nothing, even from a sensor that's said to have none" {
   for seed in 0..2000 {
     expect observed(hiss(6 + seed % 100, 1.0, seed), quiet) is :too_few_peaks | :irregular

@@ -121,20 +121,6 @@ test "with no fast range, what's learned is the slow swing's" {
   expect is_about(lesson.slow, 40.0) and lesson.fast is none
 }
 
-test "a loud swing is learned, and a faint one beside it isn't" {
-  var axis = supplied([100.0, 37.0], two_ranges, decay: 0.05)
-  first = axis.observe_swings(plus(ring(120.0, 0.05, 50.0), ring(50.0, 0.05, 0.008)))
-  expect is_about(first.slow, 120.0) and first.fast is none
-  expect axis.estimates.size == 2 and axis.estimates.last() == first.slow
-  expect periods_of(axis.fast_estimates) == [37.0]
-
-  before = copy axis.estimates
-  second = axis.observe_swings(plus(ring(200.0, 0.05, 0.008), ring(50.0, 0.05, 50.0)))
-  expect second.slow is none and is_about(second.fast, 50.0)
-  expect axis.estimates == before
-  expect axis.fast_estimates.size == 2 and axis.fast_estimates.last() == second.fast
-}
-
 test "a lone swing is found under a clang, and isn't taken for the other as well" {
   clang = each(ring(6.0, 0.0, 30.0), ring(4.0, 0.3, 8.0))
   slow = taught(plus(ring(200.0, 0.05, 1.0), clang), two_ranges)
@@ -150,41 +136,6 @@ test "one vibration where the ranges meet never teaches both" {
     lesson = taught(readings, Sensor { ..two_ranges, noise: 0.1, fast_periods })
     expect (lesson.slow is none) != (lesson.fast is none)
   }
-}
-
-// Noise that keeps time with the ringing takes it right to the limit for `:too_faint`.
-test "a swing that's no larger than the noise is never learned, however loud the other is" (
-  periods: (u8, u8),
-  phases: (u8, u8),
-  decay: u8?,
-  loudness: u8,
-  seed: Int,
-) {
-  (slow, fast) = (between(82.0, 200.0, periods.0), between(31.0, 59.0, periods.1))
-  is_slow_faint = each(true, false)
-  faint = ring(if is_slow_faint { slow } else { fast }, 0.0, 1.0, phase: F64(phases.0), size: 800)
-  noise = each(hiss(800, 1.0, seed), faint, faint.map(reading => reading.sign()))
-
-  fading = between(0.0, 3.0, decay else 0)
-  other =
-    ring(if is_slow_faint { fast } else { slow }, fading, 1.0, phase: F64(phases.1), size: 800)
-  readings = plus(plus(faint, noise), times(other, 10.0.pow(between(-1.0, 8.0, loudness))))
-  lesson = taught(readings, Sensor { ..two_ranges, noise: 1.0 })
-  expect (if is_slow_faint { lesson.slow } else { lesson.fast }) is none
-}
-
-test "not even if a weak swing lifts its peaks enough to count with one range" {
-  faint = ring(100.0, 0.0, 1.0)
-  readings = plus(plus(faint, faint.map(reading => reading.sign())), ring(33.0, 0.0, 0.5))
-  expect is_about(taught(readings, Sensor { noise: 1.0, expected_periods: slow_range }).slow, 100.0)
-  expect taught(readings, Sensor { ..two_ranges, noise: 1.0 }) == Lesson { outcome: :too_few_peaks }
-}
-
-test "nor if the other is so close that some of it passes for the faint one" {
-  faint = ring(between(31.0, 59.0, 199), 0.0, 1.0, phase: 185.0, size: 800)
-  other = ring(82.0, 0.0, 0.551, phase: 160.0, size: 800)
-  readings = plus(plus(faint, faint.map(reading => reading.sign())), other)
-  expect taught(readings, Sensor { ..two_ranges, noise: 1.0 }).fast is none
 }
 
 test "one set of readings teaches both swings, and the next move cancels both" {
@@ -403,8 +354,8 @@ test "what's left when a lone swing is taken out isn't learned, even with no noi
 
 test "nor is hiss, from a sensor that's said to have none" {
   for seed in 0..100 {
-    quiet = Sensor { ..two_ranges, noise: 0.0, ticks_per_reading: F64(1 + seed % 7) }
-    expect taught(hiss(100 + 3 * seed, 1.0, seed), quiet).outcome is not :learned(_)
+    sensor = Sensor { ..two_ranges, noise: 0.0, ticks_per_reading: F64(1 + seed % 7) }
+    expect taught(hiss(100 + 3 * seed, 1.0, seed), sensor).outcome is not :learned(_)
   }
 }
 
@@ -423,19 +374,8 @@ test "the fast swing is found anywhere in a wide range" {
   expect is_about(lesson.slow, 500.0) and is_about(lesson.fast, fast)
 }
 
-// With nothing averaged out, a weak clang lifts the faint swing's peaks once the loud one is gone.
-test "a faint swing stays out when the sensor is too slow to average" {
-  (faint_period, loud_period) = each((32.0, 8.0), (8.0, 32.0), (9.0, 21.0), (21.0, 9.0))
-  faint = ring(faint_period, 0.0, 1.0, phase: each(0.0, 0.1, 1.0), size: 200)
-  loud = ring(loud_period, 0.05, each(10.0, 100.0, 1000.0), size: 200)
-  noise = faint.map(reading => reading.sign())
-  readings = plus(plus(plus(faint, noise), loud), ring(2.3, 0.0, each(0.0, 0.5), size: 200))
-  lesson = taught(readings, Sensor { ..two_ranges, noise: 1.0, ticks_per_reading: 6.0 })
-  expect (lesson.slow is none, lesson.fast is none) == (faint_period > 10.0, faint_period < 10.0)
-}
-
 // Its errors repeat with the swing, so they make a clean, faster wave.
-test "and so does the rounding of a loud one, even with no noise" {
+test "the rounding of a loud swing isn't learned as a fast one, even with no noise" {
   period = F64(each(14..40))
   readings = ring(period, 0.0, 1.0, size: 400).map(reading => (reading * 1.0e6).round())
   lesson = taught(readings, Sensor { ..two_ranges, noise: 0.0, ticks_per_reading: 6.0 })

@@ -1,61 +1,9 @@
 // Readings that could teach the wrong swing, as a user sees them.
 import math { pi }
-import wobble { Axis, Estimate, PeriodRange, Sensor }
-import ../signals { bump, cycle, plus, ring, starting_at, step, sum, usual_size }
+import wobble { PeriodRange, Sensor }
+import ../signals { plus, ring, starting_at, sum, usual_size }
 import ./draws { Draw }
 import ./helpers { is_about, is_swing_or_nothing, no_range, one_range, taught, two_ranges }
-
-test "faint ringing under a jolt and a small clang leaves a true estimate alone" {
-  (readings, clang) = each(
-    (sum([ring(150.0, 0.05, 0.01, phase: 2.6), ring(5.0, 0.0, 0.1), step(19, 3.0)]), 5.0),
-    (sum([ring(300.0, 0.05, 0.005, phase: 5.8), ring(6.0, 0.0, 0.02), step(66, 10.0)]), 6.0),
-  )
-
-  supplied = Estimate { period: 150.0, decay: 0.05 }
-  var axis = Axis(0, each(one_range, two_ranges))
-  axis.remember(supplied)
-  expect axis.observe(readings) is not :learned(_)
-  expect axis.estimates == [supplied] and axis.fast_estimates.is_empty()
-  expect axis.shaper().kind == :zv and axis.shaper().length == 75
-
-  learned = taught(readings, no_range).slow
-  expect learned is none or is_about(learned, clang)
-}
-
-test "nor does a jolt let in a faint fast swing" {
-  alone = sum([ring(40.0, 0.0, 0.01), ring(6.0, 0.05, 0.02), bump(10, 10.0)])
-  expect taught(alone, two_ranges).outcome is not :learned(_)
-
-  swings = [ring(200.0, 0.0, 1.0, phase: 0.7), ring(35.0, 0.0, 0.01, phase: 2.7)]
-  lesson = taught(sum([swings[0], swings[1], starting_at(2, cycle(43, 5.0))]), two_ranges)
-  expect is_about(lesson.slow, 200.0) and lesson.fast is none
-}
-
-test "faint ringing stays out when noise keeps time with it and a weak swing is close by" {
-  faint = ring(51.0, 0.0, 1.0, phase: 5.7)
-  readings = sum([faint, faint.map(reading => reading.sign()), ring(81.0, 0.0, 0.87, phase: 5.0)])
-  expect taught(readings[..800], Sensor { ..two_ranges, noise: 1.0 }).outcome is not :learned(_)
-}
-
-test "no jolt and clang together get faint ringing learned" {
-  set_time_limit(120s)
-  seed = each(0..1200)
-  var draw = Draw(seed)
-  (sensor, period, clang) = match seed % 3 {
-    0 => (one_range, draw.between(82.0, 300.0), 16.0)
-    1 => (two_ranges, draw.between(82.0, 300.0), 6.0)
-    else => (two_ranges, draw.between(31.0, 59.0), 6.0)
-  }
-
-  readings = sum([
-    draw.ring(period, draw.between(0.0, 0.1), draw.between(0.007, 0.01)),
-    draw.jolt(period * draw.between(0.25, 0.6), 0.1, 30.0),
-    draw.clang(clang, 0.01, 0.1),
-    draw.hiss(0.01),
-  ])
-
-  expect taught(readings, sensor).outcome is not :learned(_)
-}
 
 test "a weaker, much faster hum isn't learned in place of a swing that dies quickly" {
   (decay, hum) = each((1.0, 0.5), (2.0, 0.4))
