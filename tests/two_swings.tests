@@ -388,3 +388,24 @@ test "a swing that dies far too quickly for the limits isn't learned badly besid
   lesson = taught(plus(slow, fast), two_ranges)
   expect lesson.slow is none or lesson.fast is none or is_about(lesson.fast, 45.0, within: 0.05)
 }
+
+test "a slow swing is found under a fast one that's twice as fast and up to ten times as high" {
+  (period, readings) = each(
+    (110.0, plus(ring(110.0, 0.5, 1.0, phase: 4.1), ring(55.0, 0.3, 6.0, phase: 4.3))),
+    (115.0, plus(ring(115.0, 0.4, 1.0, phase: 4.8), ring(55.0, 0.3, 10.0, phase: 4.8))),
+  )
+
+  lesson = taught(readings, two_ranges)
+  expect is_about(lesson.slow, period) and is_about(lesson.fast, 55.0)
+}
+
+test "a range for each gets both a swing and a weaker, slower one that outlasts it" {
+  (decay, period, height) = each((0.5, 300.0, 0.4), (1.0, 380.0, 0.1))
+  lesson = taught(plus(ring(100.0, decay, 1.0), ring(period, 0.05, height)), Sensor {
+    noise: 0.01,
+    expected_periods: PeriodRange { shortest: 200.0, longest: 400.0 },
+    fast_periods: PeriodRange { shortest: 80.0, longest: 150.0 },
+  })
+
+  expect is_about(lesson.slow, period) and is_about(lesson.fast, 100.0)
+}
