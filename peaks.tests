@@ -18,7 +18,7 @@ test "a ripple no larger than the least swing isn't a peak" {
   expect places([0, 9, 7, 10, 0, -9, -7, -10, 0], 2.0) == [3, 7]
 }
 
-test "nor is a ripple before the first swing" {
+test "a ripple before the first swing isn't a peak" {
   expect places([0, 2, 0, 9, 0, -9, 0], 2.0) == [3, 5]
   expect places([0, -2, 0, -9, 0, 9, 0], 2.0) == [3, 5]
 }

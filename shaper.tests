@@ -35,7 +35,7 @@ test "a shaper cancels the swing that it's made for" (period: Period, decay: Dec
   expect Shaper(each(Kind.zv, Kind.zvd, Kind.zvdd), swing).residual(swing) < 1.0e-7
 }
 
-test "that holds at the ends of the ranges" {
+test "a shaper cancels its swing at the ends of the ranges" {
   period = each(2.0.nextafter(3.0), 2.000001, 2.5, 4.0.nextafter(3.0), 1.0e14 - 1.0, 1.0e14)
   swing = Estimate { period, decay: each(0.0, 0.1, 50.0, F64.max_value()) }
   expect Shaper(each(Kind.zv, Kind.zvd, Kind.zvdd), swing).residual(swing) < 1.0e-7
@@ -150,7 +150,7 @@ test "two shapers together leave no more of each swing than its own does, even i
   }
 }
 
-test "that holds when one swing is trillions of times as slow as the other" {
+test "two shapers together cancel both swings when one is trillions of times as slow" {
   slow = Estimate { period: each(3622423363315.0, 1.0e14), decay: 0.0 }
   fast = Estimate { period: each(2.0.nextafter(3.0), 5.3), decay: 0.0 }
   both = combine(Shaper(:zvdd, slow), Shaper(each(Kind.zv, Kind.zvdd), fast))

@@ -32,7 +32,7 @@ test "what's learned during a move waits for the next, even if the move has paus
   expect axis.shaper().kind == :zvdd
 }
 
-test "estimates that disagree bring a longer shaper, until the odd one is forgotten" {
+test "estimates that disagree bring a longer shaper, until newer ones push the odd one out" {
   var axis = Axis(0, sensor, memory: 3), kinds = List<Kind>()
   for period in [40.0, 40.5, 48.0, 48.0, 48.0] {
     _ = axis.observe(swinging(period))

@@ -11,27 +11,27 @@ import ./helpers {
 test "a jolt as the move stops doesn't hide the swing" {
   var readings = ring(60.0, 0.1, 1.0, size: 600)
   readings[0] = each(3.0, 10.0, 30.0, 300.0)
-  expect is_close(learned(readings, Sensor { noise: 0.01 }), 60.0, 0.1, 1.0e-4)
+  expect is_close(learned(readings, no_range), 60.0, 0.1, 1.0e-4)
 }
 
 test "a jolt is passed over if it comes a reading later, or at another point in the swing" {
   (at, phase) = each((1, 0.0), (2, 1.0), (0, 4.0))
   var readings = ring(60.0, 0.1, 1.0, phase: phase, size: 600)
   readings[at] = each(-30.0, 30.0)
-  expect is_close(learned(readings, Sensor { noise: 0.01 }), 60.0, 0.1, 1.0e-4)
+  expect is_close(learned(readings, no_range), 60.0, 0.1, 1.0e-4)
 }
 
 test "starting partway through a jolt doesn't bend the swing" {
   var readings = ring(35.3, 0.32, 1.0, phase: 3.0, size: 600)
   for at, step in [-0.1, 0.65, 0.93, 0.92] { readings[at] += step }
-  expect is_close(learned(readings, Sensor { noise: 0.01 }), 35.3, 0.32, 0.01)
+  expect is_close(learned(readings, no_range), 35.3, 0.32, 0.01)
 }
 
 test "a jolt that's too small to hide the swing doesn't bend it" {
   (phase, from, height) = each((4.9, 1, 0.5), (6.0, 0, -1.0))
   var readings = ring(40.0, 0.3, 1.0, phase: phase, size: 600)
   for at in from..from + 4 { readings[at] += height }
-  expect is_close(learned(readings, Sensor { noise: 0.01 }), 40.0, 0.3, 1.0e-4)
+  expect is_close(learned(readings, no_range), 40.0, 0.3, 1.0e-4)
 }
 
 // The jolt is one to four readings of anything, and may be far smaller or larger than the swing.
@@ -51,7 +51,7 @@ test "no jolt in the first quarter of a period hides the swing" (
     readings[from + at] += F64(step) / 128.0 * 10.0.pow(between(-1.0, 3.0, height))
   }
 
-  expect (learned(readings, Sensor { noise: 0.01 }).period / actual - 1.0).abs() < 0.03
+  expect (learned(readings, no_range).period / actual - 1.0).abs() < 0.03
 }
 
 // A second vibration has 7% of the variance at 0.28, and 9% at 0.32.
@@ -72,7 +72,7 @@ test "no more than a period is passed over, whatever the sensor's rate" {
 test "a jolt and a weaker, faster vibration together don't hide the swing" {
   var readings = plus(ring(60.0, 0.1, 1.0, size: 600), ring(7.0, 0.01, 0.25, size: 600))
   readings[each(0, 1, 9)] = each(8.0, 16.0, -16.0)
-  expect is_close(learned(readings, Sensor { noise: 0.01 }), 60.0, 0.1, 0.01)
+  expect is_close(learned(readings, no_range), 60.0, 0.1, 0.01)
 }
 
 test "a jolt and a clang together don't bend the swing" {

@@ -15,7 +15,7 @@ test "a smaller vibration after the first nine periods makes no difference" {
 
 test "a larger vibration that starts later isn't learned in place of the ringing" {
   readings = ring(20.0, 0.1, 1.0, size: 400) + ring(7.0, 0.0, 3.0, size: 400)
-  expect is_close(learned(readings, Sensor { noise: 0.01 }), 20.0, 0.1, 1.0e-4)
+  expect is_close(learned(readings, no_range), 20.0, 0.1, 1.0e-4)
 }
 
 test "what's learned is the ringing that the readings begin with, whatever follows it" (
@@ -87,7 +87,7 @@ fn building_up(size: Size, period: F64, power: F64) -> List<F64> {
 }
 
 test "a swing that builds up over many periods is irregular" {
-  expect observed(building_up(1000, 20.0, 1.0), Sensor { noise: 0.01 }) == :irregular
+  expect observed(building_up(1000, 20.0, 1.0), no_range) == :irregular
 }
 
 test "a swing that builds up from nothing is never learned" (periods: u8, period: u8, power: u8) {

@@ -1,7 +1,7 @@
 // Learning one swing with no range of expected periods, as a user sees it.
 import wobble { NotFinite, Sensor }
 import ../signals { hiss, plus, ring, times }
-import ./helpers { is_close, learned, observed, quiet }
+import ./helpers { is_close, learned, no_range, observed, quiet }
 
 test "clean ringing gives its period and decay" {
   period = each(4.6, 9.0, 37.3, 500.0)
@@ -28,7 +28,7 @@ test "the sensor's unit and bias make no difference" {
   expect is_close(learned(ring(21.5, 0.1, F64.max_value(), size: 200), quiet), 21.5, 0.1, 1.0e-4)
 }
 
-test "nor does a sensor that clips, counts in steps or drifts" {
+test "a sensor that clips, counts in steps or drifts a little doesn't hide the swing" {
   clean = ring(60.0, 0.1, 1.0, size: 600)
   readings = each(
     clean.map(reading => reading.clamp(-0.9, 0.9)),
@@ -70,17 +70,17 @@ test "a period and a half, or a creep to rest, has too few peaks" {
 test "readings may begin at rest, before the ringing does" (rest: u8, seed: Int) {
   readings = List.filled(Int(rest), 0.0) + ring(40.0, 0.1, 1.0, phase: 1.5, size: 400)
   expect is_close(
-    learned(plus(readings, hiss(readings.size, 0.01, seed)), Sensor { noise: 0.01 }),
+    learned(plus(readings, hiss(readings.size, 0.01, seed)), no_range),
     40.0,
     0.1,
     0.005,
   )
 }
 
-test "or with a sensor that's still settling, which hides the first peaks" {
+test "readings may begin while the sensor is still settling, which hides the first peaks" {
   settling = List.filled_by(800, at => 10.0 * (-F64(at) / 40.0).exp())
   expect is_close(
-    learned(plus(ring(40.0, 0.02, 1.0, size: 800), settling), Sensor { noise: 0.01 }),
+    learned(plus(ring(40.0, 0.02, 1.0, size: 800), settling), no_range),
     40.0,
     0.02,
     0.005,
@@ -98,6 +98,6 @@ test "any finite readings have an outcome" (readings: List<F64>, sensor: Sensor)
   _ = observed(finite, each(sensor, Sensor { ..sensor, fast_periods: none }))
 }
 
-test "and so do small whole numbers, which make many peaks" (levels: List<i8>) {
+test "small whole numbers, which make many peaks, have an outcome" (levels: List<i8>) {
   _ = observed(times(levels.map(level => F64(level)), each(5.0e-324, 1.0, 1.0e306)), quiet)
 }

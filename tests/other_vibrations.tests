@@ -9,7 +9,7 @@ import ./helpers {
 
 test "a faster vibration on top doesn't hide the main swing" {
   readings = plus(ring(60.0, 0.1, 1.0, size: 600), ring(7.0, 0.01, 0.25, size: 600))
-  expect is_close(learned(readings, Sensor { noise: 0.01 }), 60.0, 0.1, 0.01)
+  expect is_close(learned(readings, no_range), 60.0, 0.1, 0.01)
 }
 
 test "a vibration that's a fifth as high, faster or slower, doesn't stop the swing being learned" (
@@ -38,7 +38,7 @@ test "a faster vibration isn't learned from a top of the main swing" {
     plus(ring(300.0, 0.1, 1.0, phase: 5.8, size: 600), ring(7.0, 0.01, 0.25, size: 600)),
   )
 
-  expect observed(readings, Sensor { noise: 0.01 }) == :irregular
+  expect observed(readings, no_range) == :irregular
 }
 
 // The readings may be too short for the swing, or it may fade until the vibration is the larger.

@@ -3,7 +3,7 @@ import sim
 import tasks
 import wobble { Axis, Estimate, Lesson, PeriodRange, Sensor }
 import ../signals { Clang, between, hiss, plus, ring, times }
-import ./helpers { is_about, periods_of, runs, slow_range, supplied, taught, two_ranges }
+import ./helpers { is_about, no_range, periods_of, runs, slow_range, supplied, taught, two_ranges }
 
 fn is_allowed(expected_periods: PeriodRange?, shortest: F64, longest: F64) -> Bool {
   fast_periods = PeriodRange { shortest, longest }
@@ -66,7 +66,7 @@ test "each swing is kept and shaped as on an axis of its own" (
 ) {
   tolerance = 0.1.pow(between(0.0, 5.9, strictness))
   var axis = Axis(0, two_ranges, tolerance, 1 + memory % 4)
-  var slow = Axis(0, Sensor { noise: 0.01 }, tolerance, 1 + memory % 4), fast = copy slow
+  var slow = Axis(0, no_range, tolerance, 1 + memory % 4), fast = copy slow
   for (period, decay) in swings.first_items(12) {
     swing = Estimate { period: between(35.0, 95.0, period), decay: between(0.0, 0.5, decay) }
     axis.remember(swing)
@@ -85,7 +85,7 @@ test "each swing is kept and shaped as on an axis of its own" (
 }
 
 test "a lone fast swing is learned, and shaped as on an axis with no ranges" {
-  var axis = Axis(0, two_ranges), plain = Axis(0, Sensor { noise: 0.01 })
+  var axis = Axis(0, two_ranges), plain = Axis(0, no_range)
   :learned(swing) = axis.observe(ring(40.0, 0.05, 1.0)) else panic("it's clean ringing")
   expect is_about(swing, 40.0) and axis.fast_estimates == [swing]
   expect axis.estimates.is_empty() and axis.shaper().kind == :unshaped
@@ -117,7 +117,7 @@ test "readings that teach neither swing say why, as they do with one range" {
 }
 
 test "with no fast range, what's learned is the slow swing's" {
-  lesson = taught(ring(40.0, 0.05, 1.0), Sensor { noise: 0.01 })
+  lesson = taught(ring(40.0, 0.05, 1.0), no_range)
   expect is_about(lesson.slow, 40.0) and lesson.fast is none
 }
 
@@ -277,7 +277,7 @@ test "a weak slow swing doesn't hide a fast one that's under a clang, at the end
   )
 }
 
-test "nor one that dies within the slow one's first period, as a jolt would" {
+test "a weak slow swing doesn't hide a fast one that dies within its first period, as jolts do" {
   fast = ring(39.2, 0.45, 14.9, phase: F64(each(0..4)) * 0.8, size: 1400)
   swings = plus(fast, ring(348.8, 0.0, 1.0, phase: F64(each(0..16)) * 0.4, size: 1400))
   readings = plus(swings, ring(5.6, 0.0, each(0.0, 16.0), size: 1400))
@@ -352,7 +352,7 @@ test "what's left when a lone swing is taken out isn't learned, even with no noi
   expect lesson.fast is none or is_about(lesson.fast, actual)
 }
 
-test "nor is hiss, from a sensor that's said to have none" {
+test "with two ranges, hiss teaches nothing, even from a sensor that's said to have none" {
   for seed in 0..100 {
     sensor = Sensor { ..two_ranges, noise: 0.0, ticks_per_reading: F64(1 + seed % 7) }
     expect taught(hiss(100 + 3 * seed, 1.0, seed), sensor).outcome is not :learned(_)

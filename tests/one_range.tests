@@ -3,7 +3,7 @@ import sim
 import tasks
 import wobble { Axis, Estimate, PeriodRange, Sensor }
 import ../signals { Clang, between, hiss, plus, ring, times }
-import ./helpers { expecting, is_about, observed, taught }
+import ./helpers { expecting, is_about, no_range, observed, taught }
 
 const sensor = expecting(100.0, 400.0)
 const sway = Estimate { period: 200.0, decay: 0.05 }
@@ -48,7 +48,7 @@ test "the range is in ticks, whatever the sensor's rate" {
 
 test "the range includes both ends, and an estimate isn't moved to fit it" {
   readings = ring(15.0, 0.05, 1.0)
-  :learned(swing) = observed(readings, Sensor { noise: 0.01 }) else panic("it's clean ringing")
+  :learned(swing) = observed(readings, no_range) else panic("it's clean ringing")
   expect observed(readings, expecting(swing.period, swing.period)) == :learned(swing)
   expect observed(readings, each(expecting(15.001, 400.0), expecting(3.0, 14.999))) == :out_of_range
   expect observed(ring(each(99.99, 400.01), 0.05, 1.0), sensor) == :out_of_range
@@ -92,7 +92,7 @@ test "the sway is learned from under a clang, whether that dies away or keeps go
 
 test "with no range, the clang is learned, since it's the highest" {
   readings = plus(ring(200.0, 0.05, 1.0), ring(10.0, 0.3, 8.0))
-  expect is_about(taught(readings, Sensor { noise: 0.01 }).slow, 10.0)
+  expect is_about(taught(readings, no_range).slow, 10.0)
 }
 
 // The sensor has as much hiss as README.md allows: a fifth of what's left after four periods.
@@ -180,7 +180,7 @@ test "a clang alone teaches nothing, even from a sensor that's said to have no n
   expect observed(readings, expecting(40.0, 400.0, noise: 0.0)) is not :learned(_)
 }
 
-test "and nor does hiss, with or without a clang" {
+test "with a range, hiss teaches nothing, with or without a clang" {
   for seed in 0..500 {
     size = 60 + seed % 140
     readings = plus(hiss(size, 1.0, seed), ring(4.0, 0.1, F64(seed % 2 * 30), size: size))
