@@ -22,6 +22,14 @@ test "a move can be streamed a tick at a time" {
   expect axis.finish() == [] and axis.shape([]) == []
 }
 
+test "shaping no commands during a streamed move finishes that move" {
+  var axis = Axis(0, sensor)
+  axis.remember(Estimate { period: 6.0, decay: 0.0 })
+  expect axis.push(100) == 50
+  expect axis.shape([]) == [50, 50, 100]
+  expect not axis.is_moving and axis.position() == 100
+}
+
 test "what's learned during a move waits for the next, even if the move has paused" {
   var axis = Axis(0, sensor)
   axis.remember(Estimate { period: 4.0, decay: 0.0 })
@@ -41,6 +49,17 @@ test "estimates that disagree bring a longer shaper, until newer ones push the o
 
   expect kinds == [:zv, :zv, :zvd, :zvd, :zv]
   expect axis.estimates.size == 3
+}
+
+test "one new estimate wins at once over older ones that no shaper can serve with it" {
+  var axis = Axis(0, sensor)
+  supplied = Estimate { period: 200.0, decay: 0.0 }
+  for _ in 0..5 { axis.remember(supplied) }
+
+  :learned(swing) = axis.observe(ring(25.0, 0.0, 0.1)) else panic("it's clean ringing")
+  expect (swing.period / 25.0 - 1.0).abs() < 0.01
+  expect axis.estimates == List.filled(4, supplied) + [swing]
+  expect axis.shaper().kind == :zvdd and axis.shaper().length <= 39
 }
 
 // A ZV shaper that's off by a share e of the frequency leaves sin(e × 90°), which is 4.99% at the

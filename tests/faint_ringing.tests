@@ -19,6 +19,16 @@ test "too faint means a span of at most four times the noise" {
   expect observed(List.filled(each(0, 1, 50), 3.0), quiet) == :too_faint
 }
 
+test "a lone swing has to be over twice the noise, or two and a half times with two ranges" {
+  expect observed(ring(100.0, 0.0, 0.019), each(no_range, one_range, two_ranges)) == :too_faint
+  expect is_about(taught(ring(100.0, 0.0, 0.023), each(no_range, one_range)).slow, 100.0)
+  expect observed(ring(100.0, 0.0, 0.023), two_ranges) == :too_few_peaks
+  expect is_about(
+    taught(ring(100.0, 0.0, 0.026), each(no_range, one_range, two_ranges)).slow,
+    100.0,
+  )
+}
+
 test "faint ringing isn't let in by a jolt or a drift that widens the span" (seed: Int) {
   var readings = plus(ring(20.0, 0.0, 1.0, size: 300), hiss(300, 1.0, seed))
   drifting = plus(readings, List.filled_by(300, at => F64(at) / 10.0))

@@ -4,7 +4,8 @@ import wobble { Sensor }
 import ../signals { between, hiss, plus, ring, starting_at, sum, times, usual_size }
 import ./draws { Draw }
 import ./helpers {
-  is_close, is_swing_or_nothing, learned, no_range, observed, one_range, quiet, taught, two_ranges,
+  is_about, is_close, is_swing_or_nothing, learned, no_range, observed, one_range, quiet, taught,
+  two_ranges,
 }
 
 test "a smaller vibration after the first nine periods makes no difference" {
@@ -64,6 +65,11 @@ test "after two and a half periods of a swing, nothing that starts is learned, i
 
   lesson = taught(readings, [no_range, one_range, two_ranges][seed % 3])
   for learned in [lesson.slow, lesson.fast] { expect is_swing_or_nothing(learned, period, decay) }
+}
+
+test "if the period changes after three periods, it's the first that's learned" {
+  readings = ring(100.0, 0.0, 1.0, size: 300) + ring(110.0, 0.0, 1.0, size: 900)
+  expect is_about(taught(readings, each(no_range, one_range, two_ranges)).slow, 100.0)
 }
 
 test "a swing that's being driven is irregular" {

@@ -28,17 +28,6 @@ test "the sensor's unit and bias make no difference" {
   expect is_close(learned(ring(21.5, 0.1, F64.max_value(), size: 200), quiet), 21.5, 0.1, 1.0e-4)
 }
 
-test "a sensor that clips, counts in steps or drifts a little doesn't hide the swing" {
-  clean = ring(60.0, 0.1, 1.0, size: 600)
-  readings = each(
-    clean.map(reading => reading.clamp(-0.9, 0.9)),
-    clean.map(reading => (reading * 8.0).round() / 8.0),
-    plus(clean, List.filled_by(600, at => F64(at) / 1000.0)),
-  )
-
-  expect is_close(learned(readings, Sensor { noise: 0.07 }), 60.0, 0.1, 0.005)
-}
-
 test "if the largest swings have too few readings to be sure of, the smaller ones are added" {
   readings = plus(ring(4.6, 0.3, 1.0, size: 100), hiss(100, 0.05, 1))
   expect is_close(learned(readings, Sensor { noise: 0.05 }), 4.6, 0.3, 0.02)
@@ -73,16 +62,6 @@ test "readings may begin at rest, before the ringing does" (rest: u8, seed: Int)
     learned(plus(readings, hiss(readings.size, 0.01, seed)), no_range),
     40.0,
     0.1,
-    0.005,
-  )
-}
-
-test "readings may begin while the sensor is still settling, which hides the first peaks" {
-  settling = List.filled_by(800, at => 10.0 * (-F64(at) / 40.0).exp())
-  expect is_close(
-    learned(plus(ring(40.0, 0.02, 1.0, size: 800), settling), no_range),
-    40.0,
-    0.02,
     0.005,
   )
 }

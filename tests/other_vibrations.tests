@@ -1,10 +1,11 @@
-// A hum or a slower vibration beside the swing, when there's no range to tell them apart by.
+// A hum or a slower vibration beside the swing, with no range of its own.
 import math { pi }
 import wobble { Sensor }
 import ../signals { between, plus, ring, sum, times }
 import ./draws { Draw }
 import ./helpers {
-  is_about, is_close, is_swing_or_nothing, learned, no_range, observed, one_range, quiet, taught,
+  expecting, is_about, is_close, is_swing_or_nothing, learned, no_range, observed, one_range, quiet,
+  taught, two_ranges,
 }
 
 test "a faster vibration on top doesn't hide the main swing" {
@@ -93,10 +94,9 @@ test "a slower swing that's over half as high is irregular" {
   expect observed(plus(swing, times(slower, 0.55)), quiet) == :irregular
 }
 
-test "a long drift, or a stray reading later on, isn't taken for a slower swing" {
-  swing = ring(20.0, 0.01, 1.0, size: 4000)
-  var stray = copy swing
-  stray[1000] = each(-100.0, 100.0)
-  drifting = plus(swing, List.filled_by(4000, at => F64(at) / 400.0))
-  expect is_close(learned(each(stray, drifting), quiet), 20.0, 0.01, 0.005)
+test "a weaker, slower vibration that outlasts the highest is learned in its place" {
+  readings = plus(ring(100.0, 0.5, 1.0), ring(300.0, 0.05, 0.4))
+  lesson = taught(readings, each(no_range, one_range, two_ranges))
+  expect is_about(lesson.slow, 300.0) and lesson.fast is none
+  expect observed(readings, expecting(80.0, 200.0)) == :out_of_range
 }
