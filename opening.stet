@@ -32,29 +32,33 @@ pub fn verdict(
   // The misfit that noise alone can leave, or else rounding.
   quiet = max(noise * noise / 2.0, 1.0e-8)
   end = (from + 6.0 * found.half_period).to_int_clamped(0, readings.size)
-  for window in first_periods(readings[..end], noise) {
-    if 2.0 * window.ramp < shortest { continue }
-    first = window.best_fit(readings, window.ramp) else continue
+  for ringing in first_periods(readings[..end], noise) {
+    if 2.0 * ringing.half_period < shortest { continue }
+    window = Window { from: ringing.from, to: ringing.to, ramp: ringing.half_period }
+    first = window.best_fit(readings, ringing.half_period) else continue
 
     // Whatever starts later may have begun within the last quarter of a period.
-    up_to_last_peak = Window { ..first.window, to: window.to - window.ramp / 2.0 }
+    up_to_last_peak = Window { ..first.window, to: ringing.to - ringing.half_period / 2.0 }
     if not wave.is_free_swing(first.wave, up_to_last_peak.within(readings)) { continue }
 
     if not is_near(first.wave, found, 1.5) {
       if is_missing(swing, first, readings, quiet) { return :starts_later }
     } else if first.misfit <= quiet {
       if not is_blend(swing, first, readings, quiet) { return :as_found }
-      return :blended(window.to.to_int_clamped(0, readings.size))
+      return :blended(ringing.to.to_int_clamped(0, readings.size))
     }
   }
 
   :as_found
 }
 
-// The windows that hold the first four peaks of anything, with a quarter of a period to spare at
-// each end. Their ramps are the gaps between those peaks.
-fn first_periods(readings: [F64], noise: F64) -> List<Window> {
-  var windows = List<Window>(), start = 0
+// Two periods of some ringing: four peaks that are `half_period` apart, with a quarter of a period
+// to spare at each end.
+type TwoPeriods { from: F64, to: F64, half_period: F64 }
+
+// The first two periods of anything that rings in the readings.
+fn first_periods(readings: [F64], noise: F64) -> List<TwoPeriods> {
+  var all = List<TwoPeriods>(), start = 0
 
   // A jolt makes false peaks, so this starts later and later, by up to two periods.
   while start < readings.size / 3 {
@@ -64,14 +68,14 @@ fn first_periods(readings: [F64], noise: F64) -> List<Window> {
       [first, _, _, last, ..] = peaks.find(readings[start..], max(least, 4.0 * noise)) else continue
       gap = F64(last.at - first.at) / 3.0
       to = min(F64(start + last.at) + gap / 2.0 + 1.0, F64(readings.size))
-      if F64(start) > 4.0 * gap or windows.any(window => window.to == to) { continue }
-      windows.push(Window { from: F64(start + first.at) - gap / 2.0, to, ramp: gap })
+      if F64(start) > 4.0 * gap or all.any(other => other.to == to) { continue }
+      all.push(TwoPeriods { from: F64(start + first.at) - gap / 2.0, to, half_period: gap })
     }
 
     start = max(4 * start, 1)
   }
 
-  windows
+  all
 }
 
 // Says whether the first ringing fits far worse once the swing has been taken out, which shows that

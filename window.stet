@@ -32,13 +32,24 @@ pub fn Fit.height_at(self, time: F64) -> F64 {
 
 // Fits this wave, at whichever height, phase and level suit the readings best.
 pub fn Window.fit(self, readings: [F64], wave: Wave) -> Fit {
-  (parts, misfit, count) = @least_squares(readings, wave, 3)
-  Fit { wave, window: self, cosine: parts[1], sine: parts[2], misfit, count }
+  Solution { amounts, misfit, count } =
+    @least_squares(readings, wave, (point, _) => [1.0, point.cosine, point.sine])
+
+  [_level, cosine, sine] = amounts
+  Fit { wave, window: self, cosine, sine, misfit, count }
 }
 
 // The mean square of the readings about their level.
 pub fn Window.variance(self, readings: [F64]) -> F64 {
-  @least_squares(readings, Wave { half_period: 1.0, fade: 0.0 }, 1).1
+  var time = @first_time(), sum = 0.0, squares = 0.0, count = 0.0
+  for reading in @within(readings) {
+    weight = @weight_at(time)
+    (sum, squares) = (sum + weight * reading, squares + weight * reading * reading)
+    (time, count) = (time + 1.0, count + weight)
+  }
+
+  // Rounding can take this just below 0.
+  (squares - sum * sum / count).abs() / count
 }
 
 // A round's step is how far it moves the wave's phase, and the log of its height, over half a
@@ -54,10 +65,15 @@ pub fn Window.best_fit(self, readings: [F64], half_period: F64) -> Fit? {
   // A guess that fades too slowly is soon put right, but one that fades too fast can run away.
   var wave = Wave { half_period, fade: 0.0 }
   for _ in 0..most_rounds {
-    (parts, _, _) = @past_jolt(wave).least_squares(readings, wave, 6)
-    square = parts[1] * parts[1] + parts[2] * parts[2]
-    growth = (parts[4] * parts[1] + parts[5] * parts[2]) / square
-    lead = (parts[4] * parts[2] - parts[5] * parts[1]) / square
+    // The last two terms are what the wave gains by fading less, and by running ahead.
+    solution = @past_jolt(wave).least_squares(readings, wave, (point, age) => {
+      [1.0, point.cosine, point.sine, age, age * point.cosine, age * point.sine]
+    })
+
+    [_level, cosine, sine, _drift, cosine_gain, sine_gain] = solution.amounts
+    square = cosine * cosine + sine * sine
+    growth = (cosine_gain * cosine + sine_gain * sine) / square
+    lead = (cosine_gain * sine - sine_gain * cosine) / square
     step = growth.hypot(lead)
     share = min(1.0, longest_step / step)
     wave = Wave {
@@ -76,26 +92,30 @@ pub fn Window.past_jolt(self, wave: Wave) -> Window {
   Window { ..self, from: max(@from, wave.half_period / 2.0) }
 }
 
-type Terms = Int where 1 <= it <= 6
+// The sum of some terms that comes closest to the readings. `amounts` says how much of each term it
+// takes, and `misfit` and `count` are as in a Fit.
+type Solution<n> { amounts: [F64; n], misfit: F64, count: F64 }
 
-// How much of each of the first `n` terms best adds up to the readings, then the misfit and the
-// count. The terms are a level, the wave's cosine and sine, a drift, and that cosine and sine times
-// the time. Those last two are what the wave gains by fading less, and by running ahead.
-fn Window.least_squares(self, readings: [F64], wave: Wave, n: Terms) -> ([F64; 6], F64, F64) {
+// `terms_at` gives the terms for one reading, from the wave's point there and the number of half
+// periods since the window began.
+fn Window.least_squares<n>(
+  self,
+  readings: [F64],
+  wave: Wave,
+  terms_at: fn(Point, F64) -> [F64; n],
+) -> Solution<n> {
   // These are weighted sums: of the terms' products with each other and with the reading, and of
   // the reading's square.
-  var products = [[0.0; 6]; 6], parts = [0.0; 6], left = 0.0, count = 0.0
-  var time = max(@from.ceil(), 0.0) - @from
+  var products = [[0.0; n]; n], amounts = [0.0; n], left = 0.0, count = 0.0
+  var time = @first_time()
   var point = wave.point_at(time)
   turn = wave.point_at(1.0)
   for reading in @within(readings) {
-    inside = min(min(time, @to - @from - time) / @ramp, 1.0)
-    weight = inside * inside * (3.0 - 2.0 * inside)
-    (Point { cosine, sine }, age) = (point, time / wave.half_period)
-    terms = [1.0, cosine, sine, age, age * cosine, age * sine]
+    weight = @weight_at(time)
+    terms = terms_at(point, time / wave.half_period)
     for row in 0..n {
       for column in 0..n { products[row][column] += weight * terms[row] * terms[column] }
-      parts[row] += weight * terms[row] * reading
+      amounts[row] += weight * terms[row] * reading
     }
 
     (left, count) = (left + weight * reading * reading, count + weight)
@@ -105,17 +125,26 @@ fn Window.least_squares(self, readings: [F64], wave: Wave, n: Terms) -> ([F64; 6
   // Each term in turn is taken out of the others, and out of what's left of the readings.
   for row in 0..n {
     pivot = products[row][row]
-    left -= parts[row] * parts[row] / pivot
+    left -= amounts[row] * amounts[row] / pivot
     for column in 0..n { products[row][column] /= pivot }
-    parts[row] /= pivot
+    amounts[row] /= pivot
     for other in 0..n {
       if other == row { continue }
       share = products[other][row]
       for column in 0..n { products[other][column] -= share * products[row][column] }
-      parts[other] -= share * parts[row]
+      amounts[other] -= share * amounts[row]
     }
   }
 
   // Rounding can take what's left just below 0.
-  (parts, left.abs() / count, count)
+  Solution { amounts, misfit: left.abs() / count, count }
+}
+
+// How long after the window's start its first reading comes.
+fn Window.first_time(self) -> F64 { max(@from.ceil(), 0.0) - @from }
+
+// How much a reading counts for, this long after the window's start.
+fn Window.weight_at(self, time: F64) -> F64 {
+  inside = min(min(time, @to - @from - time) / @ramp, 1.0)
+  inside * inside * (3.0 - 2.0 * inside)
 }

@@ -24,6 +24,12 @@ test "a clang that's as high as the wave is left over, and hardly bends the fit"
   expect (fit.height_at(0.0) - 1.0).abs() < 0.01 and (fit.misfit - 0.5).abs() < 0.01
 }
 
+test "the variance is about the readings' own level, and leaves out what's beyond the window" {
+  var readings = ring(8.0, 0.0, 2.0, size: 200).map(reading => reading + 0.3)
+  (readings[10], readings[130]) = (100.0, -100.0)
+  expect (middle.variance(readings) - 2.0).abs() < 0.01
+}
+
 test "a window with no readings in it fits nothing" {
   window = each(Window { ..middle, from: 300.0, to: 400.0 }, Window { ..middle, to: 5.0 })
   expect window.fit(swinging(0.0), swing).misfit.is_nan()
