@@ -39,7 +39,7 @@ pub fn verdict(
 
     // Whatever starts later may have begun within the last quarter of a period.
     up_to_last_peak = Window { ..first.window, to: ringing.to - ringing.half_period / 2.0 }
-    if not wave.is_free_swing(first.wave, up_to_last_peak.within(readings)) { continue }
+    if not first.wave.quick_fit(up_to_last_peak.within(readings)).is_free_swing() { continue }
 
     if not is_near(first.wave, found, 1.5) {
       if is_missing(swing, first, readings, quiet) { return :starts_later }

@@ -4,7 +4,7 @@ import ./jolt
 import ./opening
 import ./peaks { Peak }
 import ./smoothing
-import ./wave { Wave, is_free_swing, loosest_fit }
+import ./wave { Wave, loosest_fit }
 import ./window { Fit }
 
 pub type Noise = F64 where 0.0 <= it <= F64.max_value()
@@ -265,13 +265,14 @@ fn free_swing(readings: [F64], found: [Peak], noise: F64) -> (Fit, F64, F64)? {
   stretch = readings[from..min(last.at + margin + 1, readings.size)]
 
   fitted = wave.through_peaks(stretch, found.map(peak => Peak { ..peak, at: peak.at - from }))
-  if not is_free_swing(fitted, stretch) { return none }
+  overall = fitted.quick_fit(stretch)
+  if not overall.is_free_swing() { return none }
   swing = try jolt.borne_out(fitted, readings, first.at, from + stretch.size, noise)
   if rides_on_slower_swing(swing, span_of(stretch), readings) { return none }
 
   // A jolt can add to the height of the wave that suits the whole stretch.
-  (unexplained, height) = fitted.unexplained_and_height(stretch)
-  (swing, unexplained, min(height, swing.height_at(F64(from) + F64(stretch.size - 1) / 2.0)))
+  middle = F64(stretch.size - 1) / 2.0
+  (swing, overall.unexplained, min(overall.height_at(middle), swing.height_at(F64(from) + middle)))
 }
 
 // Says whether the wave was missing for a whole period between the first peak that's clear of the

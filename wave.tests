@@ -19,13 +19,13 @@ test "the period and fade are found to far better than one reading" {
 
 test "a wave explains its own readings, and not another's" {
   wave = Wave { half_period: 10.0, fade: 0.01 }
-  expect wave.unexplained(sampled(wave, 1.0)).abs() < 1.0e-12
-  expect wave.unexplained(sampled(Wave { ..wave, half_period: 7.0 }, 1.0)) > 0.9
+  expect wave.quick_fit(sampled(wave, 1.0)).unexplained.abs() < 1.0e-12
+  expect wave.quick_fit(sampled(Wave { ..wave, half_period: 7.0 }, 1.0)).unexplained > 0.9
 }
 
-test "a wave's height is taken halfway through the readings" {
+test "a quick fit gives the wave's height halfway through the readings" {
   wave = Wave { half_period: 10.0, fade: 0.01 }
-  (_, height) = wave.unexplained_and_height(sampled(wave, each(0.0, 1.0))[..101])
+  height = wave.quick_fit(sampled(wave, each(0.0, 1.0))[..101]).height_at(50.0)
   expect (height - (-0.5).exp()).abs() < 1.0e-12
 }
 
@@ -41,17 +41,17 @@ test "a point that's turned a reading at a time stays on its wave" {
 test "the fewer the readings, the more closely a swing has to fit them" {
   wave = Wave { half_period: 3.0, fade: 0.0 }
   readings = plus(ring(6.0, 0.0, 1.0, size: 17), ring(2.0, 0.0, 0.06, size: 17))
-  expect 0.006 < wave.unexplained(readings) < 0.008
-  expect is_free_swing(wave, readings)
-  expect not is_free_swing(wave, readings[..16])
+  expect 0.006 < wave.quick_fit(readings).unexplained < 0.008
+  expect wave.quick_fit(readings).is_free_swing()
+  expect not wave.quick_fit(readings[..16]).is_free_swing()
 
   // With five or fewer, even a perfect fit shows nothing.
-  expect not is_free_swing(wave, ring(6.0, 0.0, 1.0, size: each(3..=5)))
+  expect not wave.quick_fit(ring(6.0, 0.0, 1.0, size: each(3..=5))).is_free_swing()
 }
 
 test "a swing that's read twice a period or less can't be told from a slower one" {
   readings = ring(1.9, 0.0, 1.0, size: 100)
-  expect not is_free_swing(Wave { half_period: 0.95, fade: 0.0 }, readings)
+  expect not Wave { half_period: 0.95, fade: 0.0 }.quick_fit(readings).is_free_swing()
 }
 
 expect slope([1.0, 3.0, 5.0, 7.0]) == 2.0

@@ -1,6 +1,10 @@
 // Fits a dying wave to a window of the readings. Time is counted in readings here, and not in
 // ticks, and the readings are small enough for their squares to be added up.
 //
+// This is the fit for checking a wave. It can begin and end between readings, isn't bent by a
+// clang, and can adjust the wave's period and fade. That makes it slower than `Wave.quick_fit`,
+// which is the one for drawing a wave through its peaks.
+//
 // Readings that are no wave at all can make any of these numbers infinite or NaN, which the caller
 // has to test for.
 import math { pi }
