@@ -1,7 +1,8 @@
 // Works out what one set of readings teaches each of the two swings.
 import ./estimate { Estimate, Period, PeriodRange }
 import ./pair { Pair }
-import ./ringing { Attempt, NotFinite, Outcome, Sensor }
+import ./ringing { Attempt, NotFinite, Outcome }
+import ./sensor { Sensor }
 
 // The outcome is `:learned` if either swing was taught, and holds the slow one if both were. With
 // no fast range, the only swing is the slow one.

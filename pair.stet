@@ -5,8 +5,10 @@
 // with it over the slow swing's periods. The slow swing is subtracted, since a filter that kept
 // only the fast one would make hiss look like it.
 import ./estimate { Estimate, Period, PeriodRange }
-import ./ringing { Attempt, Sensor }
+import ./ringing { Attempt }
+import ./sensor { Sensor }
 import ./shaper { Shaper, whole }
+import ./span { within_one }
 import ./window { Window }
 
 pub data Pair { slow: Estimate, fast: Estimate }
@@ -137,7 +139,7 @@ fn without_slow(readings: [F64], rough: Estimate, canceller: Shaper, shaped: [F6
 
   // A loud fast swing would bend a fit to the readings. So this fits the shaped ones, past any
   // jolt, and undoes what shaping did to the slow swing.
-  (scaled, scale) = ringing.within_one(shaped.first_items(size))
+  (scaled, scale) = within_one(shaped.first_items(size))
   window = Window { from: 0.0, to: F64(scaled.size), ramp: rough.period / 2.0 }
   fit = try window.best_fit(scaled, rough.period / 2.0)
   :learned(slow) = ringing.in_ticks(fit.wave, Sensor { noise: 0.0 }) else return none

@@ -1,26 +1,12 @@
 // Turns the vibration that was measured after a move into an estimate, or says why it can't.
-import ./estimate { Decay, Estimate, Period, PeriodRange }
-import ./jolt
+import ./checks { Confirmed, fewest_peaks }
+import ./estimate { Decay, Estimate, Period }
 import ./opening
-import ./peaks { Peak }
+import ./peaks
+import ./sensor { Interval, Noise, Sensor }
 import ./smoothing
+import ./span { extremes, within_one }
 import ./wave { Wave, loosest_fit }
-import ./window { Fit }
-
-pub type Noise = F64 where 0.0 <= it <= F64.max_value()
-pub type Interval = F64 where 0.0 < it <= F64.max_value()
-
-// `noise` is the most that a reading may be off by, in the readings' own unit. `ticks_per_reading`
-// is 0.5 for a sensor that's read twice for each command. `expected_periods` is in ticks, whatever
-// the sensor's rate. So is `fast_periods`, which is for a second, faster swing.
-pub data Sensor {
-  noise: Noise,
-  ticks_per_reading: Interval = 1.0,
-  expected_periods: PeriodRange? = none,
-  fast_periods: PeriodRange? = none,
-}
-  where fast_periods is not some(fast)
-    or (expected_periods is some(slow) and fast.longest < slow.shortest)
 
 pub type Outcome =
   | learned(Estimate)
@@ -35,9 +21,6 @@ pub data NotFinite { index: Size }
 NotFinite is Shown {
   fn text(self) -> Text { "reading {@index} isn't a finite number" }
 }
-
-// With four, the period and the decay are each seen twice: from the crests and from the troughs.
-const fewest_peaks = 4
 
 // What counts as a swing, as a share of the readings' whole span. The first looks past the ripple
 // of a faster vibration, and the later ones follow ringing that dies quickly or starts with a jolt.
@@ -217,102 +200,22 @@ pub fn first_swing(readings: [F64], sensor: Sensor) -> Attempt {
     found = peaks.find(scaled, min_swing)
     if found.size < fewest_peaks { continue }
     outcome = :irregular
-    (swing, unexplained, height) = free_swing(scaled, found, sensor.noise / scale) else continue
+    Confirmed { fit, unexplained, height } =
+      checks.confirmed_wave(scaled, found, sensor.noise / scale) else continue
+
     lead_in = scaled[min(first_clear.at, found[0].at)..found[0].at]
-    if starts_late(swing.wave, min_swing, lead_in) { continue }
+    if checks.starts_late(fit.wave, min_swing, lead_in) { continue }
 
     return Attempt {
-      outcome: in_ticks(swing.wave, sensor),
+      outcome: in_ticks(fit.wave, sensor),
       unexplained,
       height: height * scale,
-      from: swing.window.from * sensor.ticks_per_reading,
-      to: swing.window.to * sensor.ticks_per_reading,
+      from: fit.window.from * sensor.ticks_per_reading,
+      to: fit.window.to * sensor.ticks_per_reading,
     }
   }
 
   Attempt { outcome }
-}
-
-// Brings the readings within -1 to 1, so that no unit can overflow the sums of their squares, and
-// says what they were divided by.
-pub fn within_one(readings: [F64]) -> (List<F64>, F64) {
-  (low, high) = extremes(readings) else return ([], 1.0)
-  middle = low / 2.0 + high / 2.0
-  scale = max(high - middle, middle - low)
-  (readings.map(reading => (reading - middle) / scale), scale)
-}
-
-fn extremes(readings: [F64]) -> (F64, F64)? {
-  claim if result is some((low, high)) {
-    readings.any(reading => identical(reading, low))
-      and readings.any(reading => identical(reading, high))
-  }
-
-  (try readings.min_by(reading => reading), try readings.max_by(reading => reading))
-}
-
-// The swing that has these peaks, if the readings bear it out. With it come the share that's left
-// unexplained of a stretch that runs to a quarter of a period beyond the peaks, and the swing's
-// height halfway through that.
-fn free_swing(readings: [F64], found: [Peak], noise: F64) -> (Fit, F64, F64)? {
-  proved require found.size >= fewest_peaks
-  proved require every peak in found { found[0].at <= peak.at <= found[found.size - 1].at }
-  proved require found[found.size - 1].at < readings.size
-
-  (first, last) = (found[0], found[found.size - 1])
-  margin = (last.at - first.at).ceil_div(2 * (found.size - 1))
-  from = max(first.at - margin, 0)
-  stretch = readings[from..min(last.at + margin + 1, readings.size)]
-
-  fitted = wave.through_peaks(stretch, found.map(peak => Peak { ..peak, at: peak.at - from }))
-  overall = fitted.quick_fit(stretch)
-  if not overall.is_free_swing() { return none }
-  swing = try jolt.borne_out(fitted, readings, first.at, from + stretch.size, noise)
-  if rides_on_slower_swing(swing, span_of(stretch), readings) { return none }
-
-  // A jolt can add to the height of the wave that suits the whole stretch.
-  middle = F64(stretch.size - 1) / 2.0
-  (swing, overall.unexplained, min(overall.height_at(middle), swing.height_at(F64(from) + middle)))
-}
-
-// Says whether the wave was missing for a whole period between the first peak that's clear of the
-// noise and its own first. The ringing that a move leaves is largest at first, so one that stands
-// out only later has been driven, or started by something else. A sensor that's still settling can
-// hide the first peaks too, but then the readings are no stiller than the wave.
-fn starts_late(fitted: Wave, min_swing: F64, lead_in: [F64]) -> Bool {
-  whole_periods(fitted, lead_in).any(period => span_of(period) <= min_swing)
-}
-
-// Says whether the level that the wave swings about goes out and back, by over half of the wave's
-// own span. Near the top of a slow swing, a ripple on it fits a wave well, so it takes all the
-// readings to show this. A drift only goes one way, and doesn't count.
-fn rides_on_slower_swing(swing: Fit, span: F64, readings: [F64]) -> Bool {
-  levels = whole_periods(swing.wave, readings).map(period => level(period))
-  if not peaks.find(levels, span / 2.0).is_empty() { return true }
-
-  // A slower swing that dies quickly comes only a little of the way back. If it starts twice as
-  // high as the wave, it still takes the level about as far from its rest as the wave is high.
-  height = swing.height_at(swing.window.from + swing.wave.half_period / 2.0)
-  if peaks.find(levels, height / 4.0).is_empty() { return false }
-  rest = level(levels)
-  levels.any(one => (one - rest).abs() > 0.7 * height)
-}
-
-fn whole_periods(fitted: Wave, readings: [F64]) -> List<[F64]> {
-  size = (2.0 * fitted.half_period).round().to_int(low: 1) else return []
-  readings.chunks(size).filter(period => period.size == size)
-}
-
-fn span_of(readings: [F64]) -> F64 {
-  (low, high) = extremes(readings) else return 0.0
-  high - low
-}
-
-// The mean of the middle half of the readings, which a stray one doesn't move.
-fn level(readings: [F64]) -> F64 {
-  quarter = readings.size / 4
-  middle = readings.sorted_by(reading => reading)[quarter..readings.size - quarter]
-  middle.sum() / F64(middle.size)
 }
 
 pub fn in_ticks(fitted: Wave, sensor: Sensor) -> Outcome {

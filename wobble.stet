@@ -14,6 +14,7 @@ import ./estimate
 import ./lesson
 import ./move { Move }
 import ./ringing
+import ./sensor
 import ./shaper
 
 pub type Estimate = estimate.Estimate
@@ -21,9 +22,9 @@ pub type Period = estimate.Period
 pub type PeriodRange = estimate.PeriodRange
 pub type Decay = estimate.Decay
 
-pub type Sensor = ringing.Sensor
-pub type Noise = ringing.Noise
-pub type Interval = ringing.Interval
+pub type Sensor = sensor.Sensor
+pub type Noise = sensor.Noise
+pub type Interval = sensor.Interval
 pub type Outcome = ringing.Outcome
 pub type Lesson = lesson.Lesson
 pub type NotFinite = ringing.NotFinite

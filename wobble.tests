@@ -1,11 +1,11 @@
 import ./signals { ring, times }
 
-const sensor = Sensor { noise: 0.01 }
+const no_range = Sensor { noise: 0.01 }
 
 fn swinging(period: F64) -> List<F64> { ring(period, 0.0, 1.0, size: 400) }
 
 test "commands pass through until something is learned, and are shaped afterward" {
-  var axis = Axis(0, sensor)
+  var axis = Axis(0, no_range)
   expect axis.shape([100]) == [100]
   expect axis.observe(swinging(6.0)) is :learned(_)
   expect axis.shaper().kind == :zv
@@ -14,7 +14,7 @@ test "commands pass through until something is learned, and are shaped afterward
 }
 
 test "a move can be streamed a tick at a time" {
-  var axis = Axis(0, sensor)
+  var axis = Axis(0, no_range)
   axis.remember(Estimate { period: 6.0, decay: 0.0 })
   expect axis.push(100) == 50 and axis.is_moving
   expect axis.push(100) == 50 and axis.ticks_to_settle() == 2
@@ -23,7 +23,7 @@ test "a move can be streamed a tick at a time" {
 }
 
 test "shaping no commands during a streamed move finishes that move" {
-  var axis = Axis(0, sensor)
+  var axis = Axis(0, no_range)
   axis.remember(Estimate { period: 6.0, decay: 0.0 })
   expect axis.push(100) == 50
   expect axis.shape([]) == [50, 50, 100]
@@ -31,7 +31,7 @@ test "shaping no commands during a streamed move finishes that move" {
 }
 
 test "what's learned during a move waits for the next, even if the move has paused" {
-  var axis = Axis(0, sensor)
+  var axis = Axis(0, no_range)
   axis.remember(Estimate { period: 4.0, decay: 0.0 })
   for _ in 0..10 { _ = axis.push(100) }
   expect axis.observe(swinging(40.0)) is :learned(_)
@@ -41,7 +41,7 @@ test "what's learned during a move waits for the next, even if the move has paus
 }
 
 test "estimates that disagree bring a longer shaper, until newer ones push the odd one out" {
-  var axis = Axis(0, sensor, memory: 3), kinds = List<Kind>()
+  var axis = Axis(0, no_range, memory: 3), kinds = List<Kind>()
   for period in [40.0, 40.5, 48.0, 48.0, 48.0] {
     _ = axis.observe(swinging(period))
     kinds.push(axis.shaper().kind)
@@ -52,7 +52,7 @@ test "estimates that disagree bring a longer shaper, until newer ones push the o
 }
 
 test "one new estimate wins at once over older ones that no shaper can serve with it" {
-  var axis = Axis(0, sensor)
+  var axis = Axis(0, no_range)
   supplied = Estimate { period: 200.0, decay: 0.0 }
   for _ in 0..5 { axis.remember(supplied) }
 
@@ -66,20 +66,20 @@ test "one new estimate wins at once over older ones that no shaper can serve wit
 // first of these and 5.01% at the second.
 test "by default, a shaper may leave 5% of the ringing" {
   (error, kind) = each((0.0318, Kind.zv), (0.0319, Kind.zvd))
-  var axis = Axis(0, sensor)
+  var axis = Axis(0, no_range)
   axis.remember(Estimate { period: 100.0 / (1.0 + error), decay: 0.0 })
   axis.remember(Estimate { period: 100.0 / (1.0 - error), decay: 0.0 })
   expect axis.shaper().kind == kind
 }
 
 test "by default, the latest five estimates are kept" {
-  var axis = Axis(0, sensor)
+  var axis = Axis(0, no_range)
   for period in 10..17 { axis.remember(Estimate { period: F64(period), decay: 0.0 }) }
   expect axis.estimates.map(swing => swing.period) == [12.0, 13.0, 14.0, 15.0, 16.0]
 }
 
 test "the first move begins where the axis was said to be" {
-  var axis = Axis(-40, sensor)
+  var axis = Axis(-40, no_range)
   axis.remember(Estimate { period: 4.0, decay: 0.0 })
   expect axis.position() == -40 and axis.target() == -40
   expect axis.push(60) == 10
@@ -94,7 +94,7 @@ test "the caller's tolerance and sensor are the ones used" {
 }
 
 test "readings that teach nothing change nothing" {
-  var axis = Axis(0, sensor, memory: 1)
+  var axis = Axis(0, no_range, memory: 1)
   _ = axis.observe(swinging(40.0))
   _ = axis.push(100)
   var before = copy axis
@@ -102,7 +102,7 @@ test "readings that teach nothing change nothing" {
   expect axis.observe(swinging(300.0)) == :too_few_peaks
   expect axis.observe(ring(20.0, -0.3, 1.0, size: 200)) == :irregular
   expect axis.observe(swinging(25.0) + [F64.nan()]) fails NotFinite { index: 400 }
-  expect (axis.sensor, axis.tolerance, axis.memory) == (sensor, before.tolerance, 1)
+  expect (axis.sensor, axis.tolerance, axis.memory) == (no_range, before.tolerance, 1)
   expect axis.estimates == before.estimates and axis.next_shaper == before.next_shaper
   expect axis.is_moving and axis.position() == before.position()
   expect axis.finish() == before.finish()
@@ -115,7 +115,7 @@ test "a move's commands are shaped as if nothing had been learned during it" (
   first: Int,
   events: List<Event>,
 ) {
-  var axis = Axis(0, sensor)
+  var axis = Axis(0, no_range)
   axis.remember(Estimate { period: 3.0 + F64(known) / 10.0, decay: 0.1 })
   var undisturbed = Move(axis.shaper(), 0)
 
