@@ -1,6 +1,7 @@
 // Turns the vibration that was measured after a move into an estimate, or says why it can't.
 import ./checks { Confirmed, fewest_peaks }
 import ./estimate { Decay, Estimate, Period }
+import ./lesson { Outcome }
 import ./opening
 import ./peaks
 import ./sensor { Interval, Noise, Sensor }
@@ -8,26 +9,12 @@ import ./smoothing
 import ./span { extremes, within_one }
 import ./wave { Wave, loosest_fit }
 
-pub type Outcome =
-  | learned(Estimate)
-  | too_faint      // The readings could be noise alone.
-  | too_few_peaks  // The readings end, or the ringing dies, before four clear peaks.
-  | irregular      // There are peaks, but not those of one swing that's been left to itself.
-  | out_of_range   // The period isn't an expected one, or isn't a Period at all.
-
-// The reading at this index is infinite or NaN.
-pub data NotFinite { index: Size }
-
-NotFinite is Shown {
-  fn text(self) -> Text { "reading {@index} isn't a finite number" }
-}
-
 // What counts as a swing, as a share of the readings' whole span. The first looks past the ripple
 // of a faster vibration, and the later ones follow ringing that dies quickly or starts with a jolt.
 const swing_shares = [1.0 / 2.0, 1.0 / 4.0, 1.0 / 8.0, 1.0 / 16.0, 1.0 / 64.0, 1.0 / 256.0]
 
 // Noise alone spans up to twice `noise`, and ringing that's no larger than the noise adds as much.
-const faint_span = 4.0
+pub const faint_span = 4.0
 
 // A fit that leaves no more of the readings' variance unexplained needs no later start.
 const close_fit = 0.01
@@ -35,51 +22,6 @@ const close_fit = 0.01
 pub spec fn is_faint(readings: [F64], noise: F64) -> Bool {
   every a in readings {
     every b in readings { a - b <= 4.0 * noise }
-  }
-}
-
-pub fn measure(readings: [F64], sensor: Sensor) -> Outcome fails NotFinite {
-  claim fails == readings.any(reading => not reading.is_finite())
-  claim if succeeds and is_faint(readings, sensor.noise) { result is :too_faint }
-  claim if succeeds and result is :learned(swing) and sensor.expected_periods is some(range) {
-    range.has(swing.period)
-  }
-
-  // However the readings are looked at, it's never with less noise than the caller said.
-  claim before first_swing(_, assumed) { assumed.noise >= sensor.noise }
-  claim never panics
-  claim terminates
-
-  check_finite(readings)
-  highest = highest_swing(readings, sensor).outcome
-  range = sensor.expected_periods else return highest
-  if highest is :too_faint { return :too_faint }
-  if highest is :learned(swing) and range.has(swing.period) { return highest }
-
-  hidden = swing_under_clang(readings, sensor, range.shortest)
-  if hidden is some(swing) and range.has(swing.period) { return :learned(swing) }
-  if highest is :learned(_) { :out_of_range } else { highest }
-}
-
-pub fn check_finite(readings: [F64]) fails NotFinite {
-  claim fails == readings.any(reading => not reading.is_finite())
-
-  if readings.find_where(reading => not reading.is_finite()) is some(index) {
-    fail NotFinite { index }
-  }
-}
-
-// Measures the swing that's left when what's much faster than `shortest` has been averaged out.
-fn swing_under_clang(readings: [F64], sensor: Sensor, shortest: Period) -> Estimate? {
-  (averages, averaged) = try without_clang(readings, sensor, shortest)
-
-  // More is left of a slower clang, and it lifts the peaks, so the swing has to be clear by itself.
-  found = highest_swing(averages, averaged)
-  is_clear = 2.0 * found.height > faint_span * averaged.noise
-  if is_clear and found.outcome is :learned(swing) and found.opens(readings, sensor) {
-    swing
-  } else {
-    none
   }
 }
 

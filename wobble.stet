@@ -11,6 +11,7 @@ must only panic explicitly
 import ./choice
 import ./copies { shaped_on }
 import ./estimate
+import ./learning
 import ./lesson
 import ./move { Move }
 import ./ringing
@@ -25,9 +26,9 @@ pub type Decay = estimate.Decay
 pub type Sensor = sensor.Sensor
 pub type Noise = sensor.Noise
 pub type Interval = sensor.Interval
-pub type Outcome = ringing.Outcome
+pub type Outcome = lesson.Outcome
 pub type Lesson = lesson.Lesson
-pub type NotFinite = ringing.NotFinite
+pub type NotFinite = lesson.NotFinite
 
 pub type Shaper = shaper.Shaper
 pub type Kind = shaper.Kind
@@ -259,7 +260,7 @@ pub fn Axis.observe_swings(edit self, readings: [F64]) -> Lesson fails NotFinite
   claim never panics
   claim terminates
 
-  taught = lesson.measure(readings, @sensor)
+  taught = learning.lesson_from(readings, @sensor)
   if taught.slow is some(swing) { @remember(swing) }
   if taught.fast is some(swing) { @remember(swing) }
   taught
