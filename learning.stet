@@ -4,21 +4,23 @@
 // 2. With a fast range, pair.stet looks for two swings at once.
 // 3. Otherwise each range is searched by itself, for the highest vibration or a swing under it.
 //
-// Every swing is measured by ringing.stet, whether in the readings, in their averages or in what's
+// Every swing is measured by search.stet, whether in the readings, in their averages or in what's
 // left of them without the other swing.
+import ./clang
 import ./estimate { Estimate, Period, PeriodRange }
+import ./faint { faint_span }
 import ./lesson { Lesson, NotFinite }
 import ./pair { Pair }
-import ./ringing { Attempt, faint_span }
+import ./search { Attempt, Sighting }
 import ./sensor { Noise, Sensor }
 
 pub fn lesson_from(readings: [F64], sensor: Sensor) -> Lesson fails NotFinite {
   claim fails == readings.any(reading => not reading.is_finite())
-  claim if succeeds and ringing.is_faint(readings, sensor.noise) { result.outcome is :too_faint }
+  claim if succeeds and faint.is_faint(readings, sensor.noise) { result.outcome is :too_faint }
   claim if succeeds { result.is_consistent() and result.is_within(sensor) }
 
   // However the readings are looked at, it's never with less noise than the caller said.
-  claim before ringing.first_swing(_, assumed) { assumed.noise >= sensor.noise }
+  claim before search.once(_, assumed) { assumed.noise >= sensor.noise }
   claim never panics
   claim terminates
 
@@ -26,8 +28,8 @@ pub fn lesson_from(readings: [F64], sensor: Sensor) -> Lesson fails NotFinite {
     fail NotFinite { index }
   }
 
-  highest = ringing.highest_swing(readings, sensor)
-  if highest.outcome is :too_faint { return Lesson { outcome: :too_faint } }
+  highest = search.with_opening_checked(readings, sensor)
+  if highest is :too_faint { return Lesson { outcome: :too_faint } }
   slow_range = sensor.expected_periods else return lesson_of(highest)
 
   // Of two swings that are both in the slow range, it's the highest that counts, as with one range.
@@ -46,7 +48,7 @@ pub fn lesson_from(readings: [F64], sensor: Sensor) -> Lesson fails NotFinite {
   }
 
   if teaching(slow, fast) is some(taught) { return taught }
-  :learned(swing) = highest.outcome else return lesson_of(highest)
+  :found(Sighting { swing, .. }) = highest else return lesson_of(highest)
 
   // One that's within a range was turned away because it didn't stand clear of the noise.
   is_expected =
@@ -57,8 +59,13 @@ pub fn lesson_from(readings: [F64], sensor: Sensor) -> Lesson fails NotFinite {
 
 // What the highest vibration teaches, when no range has a say.
 fn lesson_of(highest: Attempt) -> Lesson {
-  outcome = highest.outcome
-  Lesson { outcome, slow: if outcome is :learned(swing) { swing } else { none } }
+  match highest {
+    :found(sighting) => Lesson { outcome: :learned(sighting.swing), slow: sighting.swing }
+    :too_faint => Lesson { outcome: :too_faint }
+    :too_few_peaks => Lesson { outcome: :too_few_peaks }
+    :irregular => Lesson { outcome: :irregular }
+    :unshapeable(_) => Lesson { outcome: :out_of_range }
+  }
 }
 
 // Returns none if neither swing was found. Two that aren't apart may be one vibration, measured on
@@ -72,14 +79,18 @@ fn teaching(slow: Estimate?, fast: Estimate?) -> Lesson? {
 // Looks for one swing within the range: it's the highest vibration, or else under a faster one.
 fn lone_swing(range: PeriodRange, highest: Attempt, readings: [F64], sensor: Sensor) -> Estimate? {
   rules = Rules.for_sensor(sensor)
-  if rules.accepted(range, rules.bar, highest, readings, sensor) is some(swing) { return swing }
+  if highest is :found(found)
+      and rules.accepted(range, rules.bar, found, readings, sensor) is some(swing) {
+    return swing
+  }
 
   for share in averaging_shares.first_items(rules.averaging_tries) {
     shortest = try Period.of(share * range.shortest)
-    (averages, averaged) = try ringing.without_clang(readings, sensor, shortest)
-    found = ringing.highest_swing(averages, averaged)
-    if found.outcome is :irregular { continue }
+    (averages, averaged) = try clang.averaged_out(readings, sensor, shortest)
+    attempt = search.with_opening_checked(averages, averaged)
+    if attempt is :irregular { continue }
 
+    :found(found) = attempt else return none
     swing = try rules.accepted(range, rules.bar_for_averages, found, averages, averaged)
     return if found.opens(readings, sensor, rules.excused) { swing } else { none }
   }
@@ -136,19 +147,18 @@ fn Rules.accepted(
   self,
   range: PeriodRange,
   bar: Bar,
-  found: Attempt,
+  found: Sighting,
   readings: [F64],
   sensor: Sensor,
 ) -> Estimate? {
-  :learned(swing) = found.outcome else return none
-  if range.has(swing.period) and bar.is_met(found, sensor.noise) { return swing }
-  if @tries_passed_over { passed_over(range, swing, readings, sensor) } else { none }
+  if range.has(found.swing.period) and bar.is_met(found, sensor.noise) { return found.swing }
+  if @tries_passed_over { passed_over(range, found.swing, readings, sensor) } else { none }
 }
 
 // The fast swing that the readings begin with, if a search went past it and found this slow one.
 fn passed_over(range: PeriodRange, slow: Estimate, readings: [F64], sensor: Sensor) -> Estimate? {
-  first = ringing.first_swing(readings, sensor)
-  fast = try within(range, first.clear_swing(sensor.noise))
+  first = try search.once(readings, sensor).if_clear(sensor.noise)
+  fast = try within(range, first.swing)
   if not first.opens(readings, sensor) { return none }
 
   // If it dies much faster than the limits allow, the first fit is often a blend of the two.
@@ -158,14 +168,14 @@ fn passed_over(range: PeriodRange, slow: Estimate, readings: [F64], sensor: Sens
 // How high a swing has to be by itself, besides having peaks that stand clear of the noise.
 type Bar = any_height | not_faint | clear
 
-fn Bar.is_met(self, found: Attempt, noise: Noise) -> Bool {
+fn Bar.is_met(self, found: Sighting, noise: Noise) -> Bool {
   match self {
     :any_height => true
     :not_faint => 2.0 * found.height > faint_span * noise
-    :clear => found.clear_swing(noise) is not none
+    :clear => found.is_clear(noise)
   }
 }
 
-fn within(range: PeriodRange, found: Estimate?) -> Estimate? {
-  if found is some(swing) and range.has(swing.period) { swing } else { none }
+fn within(range: PeriodRange, swing: Estimate) -> Estimate? {
+  if range.has(swing.period) { swing } else { none }
 }

@@ -4,8 +4,9 @@
 // The fast swing is cancelled by a shaper, since a wave that was subtracted would fall out of step
 // with it over the slow swing's periods. The slow swing is subtracted, since a filter that kept
 // only the fast one would make hiss look like it.
+import ./clang
 import ./estimate { Estimate, Period, PeriodRange }
-import ./ringing { Attempt }
+import ./search { Attempt, Sighting }
 import ./sensor { Sensor }
 import ./shaper { Shaper, whole }
 import ./span { within_one }
@@ -57,7 +58,7 @@ fn steps(from: F64, to: F64, factor: F64) -> Int {
 }
 
 fn averaged(readings: [F64], sensor: Sensor, shortest: Period) -> (List<F64>, Sensor)? {
-  (averages, source) = try ringing.without_clang(readings, sensor, shortest)
+  (averages, source) = try clang.averaged_out(readings, sensor, shortest)
   if not averages.is_empty() { return (averages, source) }
 
   // The sensor is too slow to average. A loud swing's rounding errors still count as noise.
@@ -69,7 +70,7 @@ fn guesses(readings: [F64], sensor: Sensor, shortest: Period, longest: F64) -> L
   // long jolt hides it, that's over within a sixteenth of the four slow periods.
   var all = List<Estimate>()
   for part in [readings, readings[readings.size / 16..]] {
-    if ringing.clearest_swing(part, sensor).outcome is :learned(swing) { all.push(swing) }
+    if search.past_jolt(part, sensor) is :found(found) { all.push(found.swing) }
   }
 
   // A swing needs four readings a period.
@@ -84,35 +85,38 @@ fn guesses(readings: [F64], sensor: Sensor, shortest: Period, longest: F64) -> L
 }
 
 // Measures the slow swing with the guess cancelled, and then the fast one without the slow one.
-// Also returns the attempt that found the slow one.
-fn separated(readings: [F64], sensor: Sensor, guess: Estimate) -> (Pair, Attempt)? {
+// Also returns the sighting of the slow one.
+fn separated(readings: [F64], sensor: Sensor, guess: Estimate) -> (Pair, Sighting)? {
   canceller = Shaper(:zv, try in_readings(guess, sensor))
   shaped = passed_through(canceller, readings)
-  attempt = ringing.clearest_swing(shaped, sensor)
-  slow = try attempt.clear_swing(sensor.noise)
+  sighting = try search.past_jolt(shaped, sensor).if_clear(sensor.noise)
+  slow = sighting.swing
   if not Pair { slow, fast: guess }.is_apart() { return none }
 
   rest = try without_slow(readings, try in_readings(slow, sensor), canceller, shaped)
   found = Pair { slow, fast: try fast_swing(rest, sensor, slow.period) }
-  if found.is_apart() { (found, attempt) } else { none }
+  if found.is_apart() { (found, sighting) } else { none }
 }
 
 // A jolt can last for a quarter of the slow period, which may be several fast ones. So the swing is
 // also measured from there on, and that's the one that counts if it differs and fits better.
 fn fast_swing(rest: [F64], sensor: Sensor, slow: Period) -> Estimate? {
   skipped = (slow / sensor.ticks_per_reading / 4.0).ceil().to_int_clamped(0, rest.size)
-  (all, later) = (ringing.highest_swing(rest, sensor), ringing.first_swing(rest[skipped..], sensor))
-  after = from_the_start(later, sensor, slow) else return from_the_start(all, sensor, slow)
-  before = from_the_start(all, sensor, slow) else return after
+  from_start = if_prompt(search.with_opening_checked(rest, sensor), sensor, slow)
+  later =
+    if_prompt(search.once(rest[skipped..], sensor), sensor, slow) else return from_start?.swing
+  all = from_start else return later.swing
 
+  (before, after) = (all.swing, later.swing)
   differs =
     (before.period / after.period - 1.0).abs() > 0.01 or (before.decay - after.decay).abs() > 0.25
   if differs and later.unexplained < all.unexplained { after } else { before }
 }
 
 // With the slow swing taken out, a vibration that starts later looks like one that follows a rest.
-fn from_the_start(found: Attempt, sensor: Sensor, slow: Period) -> Estimate? {
-  if found.from <= 1.5 * slow { found.clear_swing(sensor.noise) } else { none }
+fn if_prompt(attempt: Attempt, sensor: Sensor, slow: Period) -> Sighting? {
+  found = try attempt.if_clear(sensor.noise)
+  if found.from <= 1.5 * slow { found } else { none }
 }
 
 // The same swing, with its period in readings and not in ticks.
@@ -142,7 +146,7 @@ fn without_slow(readings: [F64], rough: Estimate, canceller: Shaper, shaped: [F6
   (scaled, scale) = within_one(shaped.first_items(size))
   window = Window { from: 0.0, to: F64(scaled.size), ramp: rough.period / 2.0 }
   fit = try window.best_fit(scaled, rough.period / 2.0)
-  :learned(slow) = ringing.in_ticks(fit.wave, Sensor { noise: 0.0 }) else return none
+  slow = try search.in_ticks(fit.wave, Sensor { noise: 0.0 })
   (cosine, sine) = shaper.ringing_left(canceller, slow)
   lead = sine.atan2(cosine) / slow.frequency()
   gain = cosine.hypot(sine) / slow.left_after(lead)

@@ -11,10 +11,10 @@ must only panic explicitly
 import ./choice
 import ./copies { shaped_on }
 import ./estimate
+import ./faint
 import ./learning
 import ./lesson
 import ./move { Move }
-import ./ringing
 import ./sensor
 import ./shaper
 
@@ -206,7 +206,7 @@ pub fn Axis.shape(edit self, commands: [Int]) -> List<Int> {
 // If it teaches two swings, `:learned` holds the slow one. `observe_swings` returns both.
 pub fn Axis.observe(edit self, readings: [F64]) -> Outcome fails NotFinite {
   claim fails == readings.any(reading => not reading.is_finite())
-  claim if succeeds and ringing.is_faint(readings, old @sensor.noise) { result is :too_faint }
+  claim if succeeds and faint.is_faint(readings, old @sensor.noise) { result is :too_faint }
   claim if succeeds and result is :learned(swing) and old @sensor.expected_periods is some(range) {
     range.shortest <= swing.period <= range.longest
       or (old @sensor.fast_periods is some(fast) and fast.shortest <= swing.period <= fast.longest)
@@ -233,9 +233,7 @@ pub fn Axis.observe(edit self, readings: [F64]) -> Outcome fails NotFinite {
 // Does what `observe` does, and also says which swings the readings taught, and what.
 pub fn Axis.observe_swings(edit self, readings: [F64]) -> Lesson fails NotFinite {
   claim fails == readings.any(reading => not reading.is_finite())
-  claim if succeeds and ringing.is_faint(readings, old @sensor.noise) {
-    result.outcome is :too_faint
-  }
+  claim if succeeds and faint.is_faint(readings, old @sensor.noise) { result.outcome is :too_faint }
 
   claim if succeeds { result.is_consistent() and result.is_within(old @sensor) }
   claim if succeeds and result.slow is some(swing) {
