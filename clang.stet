@@ -17,5 +17,5 @@ pub fn averaged_out(readings: [F64], sensor: Sensor, shortest: Period) -> (List<
     ticks_per_reading: try Interval.of(shortest / smoothing.averages_per_period),
   }
 
-  (smoothing.averages(readings, shortest / sensor.ticks_per_reading), averaged)
+  (smoothing.averages(readings, sensor.in_readings(shortest)), averaged)
 }

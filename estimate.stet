@@ -2,6 +2,9 @@
 // command to the next.
 import math { tau }
 
+// A time in ticks that needn't be a Period.
+pub type Ticks = F64
+
 // Commands can't cancel a swing that takes two ticks or fewer. The upper limit keeps one swing's
 // longest shaper, of a period and a half, within the 2^48 commands that a list can hold.
 pub type Period = F64 where 2.0 < it <= 1.0e14

@@ -7,7 +7,7 @@
 // Every swing is measured by search.stet, whether in the readings, in their averages or in what's
 // left of them without the other swing.
 import ./clang
-import ./estimate { Estimate, Period, PeriodRange }
+import ./estimate { Estimate, Period, PeriodRange, Ticks }
 import ./faint { faint_span }
 import ./lesson { Lesson, NotFinite }
 import ./pair { Pair }
@@ -107,7 +107,7 @@ type Rules {
   bar: Bar,
   bar_for_averages: Bar,
   averaging_tries: Size,
-  excused: F64,
+  excused: Ticks,
   tries_passed_over: Bool,
 }
 

@@ -4,11 +4,11 @@
 // The fast swing is cancelled by a shaper, since a wave that was subtracted would fall out of step
 // with it over the slow swing's periods. The slow swing is subtracted, since a filter that kept
 // only the fast one would make hiss look like it.
+import ./canceller { Canceller, Effect }
 import ./clang
-import ./estimate { Estimate, Period, PeriodRange }
+import ./estimate { Estimate, Period, PeriodRange, Ticks }
 import ./search { Attempt, Sighting }
 import ./sensor { Sensor }
-import ./shaper { Shaper, whole }
 import ./span { within_one }
 import ./window { Window }
 
@@ -28,7 +28,7 @@ const band_step = 4.0
 // Returns two clear swings, of which the slow one is beyond the fast range.
 pub fn find(readings: [F64], sensor: Sensor, fast_range: PeriodRange) -> Pair? {
   // Four slow periods hold at least eight fast ones.
-  longest = min(fast_range.longest, F64(readings.size) * sensor.ticks_per_reading / 8.0)
+  longest = min(fast_range.longest, sensor.in_ticks(F64(readings.size)) / 8.0)
 
   // The slowest band comes first, since it has the fewest averages to search.
   for band in reverse 0..max(steps(fast_range.shortest, longest, band_step), 1) {
@@ -53,7 +53,7 @@ pub fn find(readings: [F64], sensor: Sensor, fast_range: PeriodRange) -> Pair? {
 }
 
 // How many steps of this factor it takes to get from one period to another.
-fn steps(from: F64, to: F64, factor: F64) -> Int {
+fn steps(from: Ticks, to: Ticks, factor: F64) -> Int {
   ((to / from).ln() / factor.ln()).ceil().to_int(low: 0) else 0
 }
 
@@ -65,7 +65,7 @@ fn averaged(readings: [F64], sensor: Sensor, shortest: Period) -> (List<F64>, Se
   (copy readings, Sensor { ..sensor, noise: source.noise })
 }
 
-fn guesses(readings: [F64], sensor: Sensor, shortest: Period, longest: F64) -> List<Estimate> {
+fn guesses(readings: [F64], sensor: Sensor, shortest: Period, longest: Ticks) -> List<Estimate> {
   // No other guess is close enough for a fast swing that's much the higher, but it stands out. If a
   // long jolt hides it, that's over within a sixteenth of the four slow periods.
   var all = List<Estimate>()
@@ -74,7 +74,7 @@ fn guesses(readings: [F64], sensor: Sensor, shortest: Period, longest: F64) -> L
   }
 
   // A swing needs four readings a period.
-  from = max(shortest, 4.0 * sensor.ticks_per_reading)
+  from = max(shortest, sensor.in_ticks(4.0))
   if from > longest { return all }
   for step in 0..=steps(from, longest, guess_step) {
     period = Period.of(from * guess_step.pow(F64(step))) else break
@@ -87,13 +87,13 @@ fn guesses(readings: [F64], sensor: Sensor, shortest: Period, longest: F64) -> L
 // Measures the slow swing with the guess cancelled, and then the fast one without the slow one.
 // Also returns the sighting of the slow one.
 fn separated(readings: [F64], sensor: Sensor, guess: Estimate) -> (Pair, Sighting)? {
-  canceller = Shaper(:zv, try in_readings(guess, sensor))
-  shaped = passed_through(canceller, readings)
+  canceller = try Canceller.of(guess, sensor)
+  shaped = canceller.applied_to(readings)
   sighting = try search.past_jolt(shaped, sensor).if_clear(sensor.noise)
   slow = sighting.swing
   if not Pair { slow, fast: guess }.is_apart() { return none }
 
-  rest = try without_slow(readings, try in_readings(slow, sensor), canceller, shaped)
+  rest = try without_slow(readings, sensor.in_readings(slow.period) / 2.0, canceller, shaped)
   found = Pair { slow, fast: try fast_swing(rest, sensor, slow.period) }
   if found.is_apart() { (found, sighting) } else { none }
 }
@@ -101,7 +101,7 @@ fn separated(readings: [F64], sensor: Sensor, guess: Estimate) -> (Pair, Sightin
 // A jolt can last for a quarter of the slow period, which may be several fast ones. So the swing is
 // also measured from there on, and that's the one that counts if it differs and fits better.
 fn fast_swing(rest: [F64], sensor: Sensor, slow: Period) -> Estimate? {
-  skipped = (slow / sensor.ticks_per_reading / 4.0).ceil().to_int_clamped(0, rest.size)
+  skipped = (sensor.in_readings(slow) / 4.0).ceil().to_int_clamped(0, rest.size)
   from_start = if_prompt(search.with_opening_checked(rest, sensor), sensor, slow)
   later =
     if_prompt(search.once(rest[skipped..], sensor), sensor, slow) else return from_start?.swing
@@ -119,37 +119,22 @@ fn if_prompt(attempt: Attempt, sensor: Sensor, slow: Period) -> Sighting? {
   if found.from <= 1.5 * slow { found } else { none }
 }
 
-// The same swing, with its period in readings and not in ticks.
-fn in_readings(swing: Estimate, sensor: Sensor) -> Estimate? {
-  Estimate { ..swing, period: try Period.of(swing.period / sensor.ticks_per_reading) }
-}
-
-// Shapes the readings as if they were commands. A swing that's twice as slow as the one that's
-// cancelled keeps seven tenths of its height. No weight is negative, so what's faint stays so.
-fn passed_through(canceller: Shaper, readings: [F64]) -> List<F64> {
-  List.filled_by(max(readings.size - canceller.length, 0), at => {
-    var sum = 0.0
-    for impulse in canceller.impulses {
-      sum += F64(impulse.weight) / F64(whole) * readings[at + canceller.length - impulse.delay]
-    }
-
-    sum
-  })
-}
-
-// The readings from the slow swing's first four periods, less that swing.
-fn without_slow(readings: [F64], rough: Estimate, canceller: Shaper, shaped: [F64]) -> List<F64>? {
-  size = (4.0 * rough.period).to_int_clamped(0, readings.size)
+// The readings from the slow swing's first four periods, less that swing. `shaped` is what the
+// canceller made of them, and `half_period` is roughly the swing's, in readings.
+fn without_slow(
+  readings: [F64],
+  half_period: F64,
+  canceller: Canceller,
+  shaped: [F64],
+) -> List<F64>? {
+  size = (8.0 * half_period).to_int_clamped(0, readings.size)
 
   // A loud fast swing would bend a fit to the readings. So this fits the shaped ones, past any
   // jolt, and undoes what shaping did to the slow swing.
   (scaled, scale) = within_one(shaped.first_items(size))
-  window = Window { from: 0.0, to: F64(scaled.size), ramp: rough.period / 2.0 }
-  fit = try window.best_fit(scaled, rough.period / 2.0)
-  slow = try search.in_ticks(fit.wave, Sensor { noise: 0.0 })
-  (cosine, sine) = shaper.ringing_left(canceller, slow)
-  lead = sine.atan2(cosine) / slow.frequency()
-  gain = cosine.hypot(sine) / slow.left_after(lead)
+  window = Window { from: 0.0, to: F64(scaled.size), ramp: half_period }
+  fit = try window.best_fit(scaled, half_period)
+  Effect { lead, gain } = try canceller.effect_on(fit.wave)
 
   List.filled_by(size, at => readings[at] - fit.at(F64(at) - lead) / gain * scale)
 }

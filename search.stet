@@ -4,13 +4,13 @@
 // - `past_jolt` tries again from later starts, in case a jolt hid the swing or bent it.
 // - `once` takes the first peaks that make a free swing.
 import ./checks { Confirmed, fewest_peaks }
-import ./estimate { Decay, Estimate, Period }
+import ./estimate { Estimate, Ticks }
 import ./faint { faint_span, is_faint }
 import ./opening
 import ./peaks
-import ./sensor { Noise, Sensor }
+import ./sensor { Noise, Sensor, estimate_of, wave_of }
 import ./span { extremes, within_one }
-import ./wave { Wave, loosest_fit }
+import ./wave { loosest_fit }
 
 pub type Attempt =
   | found(Sighting)
@@ -25,8 +25,8 @@ pub data Sighting {
   swing: Estimate,
   unexplained: F64,  // The share of the variance that it left there.
   height: F64,       // Halfway through its periods, in the readings' unit.
-  from: F64,         // In ticks.
-  to: F64,
+  from: Ticks,
+  to: Ticks,
 }
 
 // Measures the vibration that's highest when the readings begin.
@@ -61,7 +61,7 @@ pub fn past_jolt(readings: [F64], sensor: Sensor) -> Attempt {
   while best.unexplained() > close_fit and start <= readings.size / 3 {
     decreases readings.size - start
 
-    delay = F64(start) * sensor.ticks_per_reading
+    delay = sensor.in_ticks(F64(start))
     if once(readings[start..], sensor) is :found(later)
         and delay <= later.swing.period
         and later.unexplained < best.unexplained() / 3.0 {
@@ -101,13 +101,13 @@ pub fn once(readings: [F64], sensor: Sensor) -> Attempt {
     lead_in = scaled[min(first_clear.at, found[0].at)..found[0].at]
     if checks.starts_late(fit.wave, min_swing, lead_in) { continue }
 
-    swing = in_ticks(fit.wave, sensor) else return :unshapeable(unexplained)
+    swing = estimate_of(fit.wave, sensor.ticks_per_reading) else return :unshapeable(unexplained)
     return :found(Sighting {
       swing,
       unexplained,
       height: height * scale,
-      from: fit.window.from * sensor.ticks_per_reading,
-      to: fit.window.to * sensor.ticks_per_reading,
+      from: sensor.in_ticks(fit.window.from),
+      to: sensor.in_ticks(fit.window.to),
     })
   }
 
@@ -138,27 +138,14 @@ pub fn Sighting.is_clear(self, noise: Noise) -> Bool {
 }
 
 // Says whether these readings begin with the swing, which may have been found in their averages.
-// Ringing that's faster than `shortest` ticks doesn't count against it.
-pub fn Sighting.opens(self, readings: [F64], sensor: Sensor, shortest: F64 = 0.0) -> Bool {
+// Ringing that's faster than `shortest` doesn't count against it.
+pub fn Sighting.opens(self, readings: [F64], sensor: Sensor, shortest: Ticks = 0.0) -> Bool {
   @verdict(readings, sensor, shortest) is :as_found
 }
 
-fn Sighting.verdict(self, readings: [F64], sensor: Sensor, shortest: F64) -> opening.Verdict {
+fn Sighting.verdict(self, readings: [F64], sensor: Sensor, shortest: Ticks) -> opening.Verdict {
   (scaled, scale) = within_one(readings)
-  rate = sensor.ticks_per_reading
-  found = Wave {
-    half_period: @swing.period / rate / 2.0,
-    fade: @swing.decay / @swing.period * rate,
-  }
-
-  to = min(@to / rate, F64(readings.size))
-  opening.verdict(scaled, sensor.noise / scale, found, @from / rate, to, shortest / rate)
-}
-
-pub fn in_ticks(fitted: Wave, sensor: Sensor) -> Estimate? {
-  readings_per_period = 2.0 * fitted.half_period
-  period = try Period.of(readings_per_period * sensor.ticks_per_reading)
-
-  // A steady swing that seemed to grow has no decay.
-  Estimate { period, decay: try Decay.of(max(fitted.fade * readings_per_period, 0.0)) }
+  found = wave_of(@swing, sensor.ticks_per_reading)
+  (from, to) = (sensor.in_readings(@from), min(sensor.in_readings(@to), F64(readings.size)))
+  opening.verdict(scaled, sensor.noise / scale, found, from, to, sensor.in_readings(shortest))
 }
