@@ -17,6 +17,14 @@ pub fn PeriodRange.has(self, period: Period) -> Bool { @shortest <= period <= @l
 // The logarithmic decrement: each peak is e^-decay times as high as the one a period before it.
 pub type Decay = F64 where 0.0 <= it <= F64.max_value()
 
+// Two periods are apart if one is this many times the other. Any closer, and they could be one
+// vibration measured twice, or one could be what's left of the other.
+pub const ratio_apart = 1.5
+
+// Two decays are alike if they differ by no more than this. The shortest shaper for one then leaves
+// about 6% of the other's ringing, which is close to the default tolerance.
+pub const alike_decays = 0.25
+
 pub data Estimate { period: Period, decay: Decay }
 
 // In radians per tick.

@@ -3,6 +3,7 @@
 //
 // A jolt can have most of the readings' variance, so a wave that dies quickly explains them well,
 // whatever comes after it. A clang then hides that the later readings would fit better alone.
+import ./faint { clear_height, noise_misfit }
 import ./smoothing
 import ./wave { Wave }
 import ./window { Fit, Window }
@@ -60,12 +61,11 @@ fn lasts(swing: Fit, readings: [F64], noise: F64) -> Bool {
   error < swing.height_at(middle) / 2.0 and later.height_at(middle) > least_height(swing, noise)
 }
 
-// Faint ringing is as high as `noise`, and noise that keeps time with it makes it up to 1 + 4/π
-// times that.
+// How high the swing has to be, to show that it isn't faint ringing, which is as high as `noise`.
 fn least_height(swing: Fit, noise: F64) -> F64 {
   // With nothing but noise on top, nothing else can have lifted its peaks.
-  if swing.misfit <= noise * noise / 2.0 { return noise }
+  if swing.misfit <= noise_misfit(noise) { return noise }
 
   // A steady wave's height isn't borrowed from a jolt, so the period is the ringing's own.
-  if swing.wave.decay() <= 0.3 { 1.5 * noise } else { 2.5 * noise }
+  if swing.wave.decay() <= 0.3 { 1.5 * noise } else { clear_height(noise) }
 }

@@ -7,11 +7,11 @@
 // Every swing is measured by search.stet, whether in the readings, in their averages or in what's
 // left of them without the other swing.
 import ./clang
-import ./estimate { Estimate, Period, PeriodRange, Ticks }
+import ./estimate { Estimate, Period, PeriodRange }
 import ./faint { faint_span }
 import ./lesson { Lesson, NotFinite }
 import ./pair { Pair }
-import ./search { Attempt, Sighting }
+import ./search { Attempt, Excused, Sighting }
 import ./sensor { Noise, Sensor }
 
 pub fn lesson_from(readings: [F64], sensor: Sensor) -> Lesson fails NotFinite {
@@ -107,7 +107,7 @@ type Rules {
   bar: Bar,
   bar_for_averages: Bar,
   averaging_tries: Size,
-  excused: Ticks,
+  excused: Excused,
   tries_passed_over: Bool,
 }
 
@@ -120,7 +120,7 @@ fn Rules.for_sensor(sensor: Sensor) -> Rules {
       // More is left of a slower clang, and it lifts the peaks.
       bar_for_averages: :not_faint,
       averaging_tries: 1,
-      excused: 0.0,
+      excused: :nothing,
       tries_passed_over: false,
     }
     some(fast_range) => Rules {
@@ -130,9 +130,7 @@ fn Rules.for_sensor(sensor: Sensor) -> Rules {
 
       // With a weak swing left in them, the usual averages can be too few to rule out chance.
       averaging_tries: averaging_shares.size,
-
-      // For a moment under a clang, the other swing can undo this one as if it hadn't started.
-      excused: fast_range.shortest / 4.0,
+      excused: :clangs_for_range(fast_range),
 
       // A fast swing that dies quickly can be passed over as a jolt, for a weak, slow one behind
       // it.
@@ -159,7 +157,7 @@ fn Rules.accepted(
 fn passed_over(range: PeriodRange, slow: Estimate, readings: [F64], sensor: Sensor) -> Estimate? {
   first = try search.once(readings, sensor).if_clear(sensor.noise)
   fast = try within(range, first.swing)
-  if not first.opens(readings, sensor) { return none }
+  if not first.opens(readings, sensor, :nothing) { return none }
 
   // If it dies much faster than the limits allow, the first fit is often a blend of the two.
   if Pair { slow, fast }.is_apart() and fast.decay <= 1.0 { fast } else { none }

@@ -4,6 +4,8 @@
 // A vibration that starts later can be the clearest thing in the readings, and the only one that's
 // left once the first has been averaged out or cancelled. So this looks at the readings as they
 // are.
+import ./estimate { ratio_apart }
+import ./faint { faint_span, noise_misfit }
 import ./peaks
 import ./wave { Wave }
 import ./window { Fit, Window }
@@ -30,7 +32,7 @@ pub fn verdict(
   swing = Window { from, to, ramp: (to - from) / 2.0 }.past_jolt(found).fit(readings, found)
 
   // The misfit that noise alone can leave, or else rounding.
-  quiet = max(noise * noise / 2.0, 1.0e-8)
+  quiet = max(noise_misfit(noise), 1.0e-8)
   end = (from + 6.0 * found.half_period).to_int_clamped(0, readings.size)
   for ringing in first_periods(readings[..end], noise) {
     if 2.0 * ringing.half_period < shortest { continue }
@@ -41,7 +43,7 @@ pub fn verdict(
     up_to_last_peak = Window { ..first.window, to: ringing.to - ringing.half_period / 2.0 }
     if not first.wave.quick_fit(up_to_last_peak.within(readings)).is_free_swing() { continue }
 
-    if not is_near(first.wave, found, 1.5) {
+    if not is_near(first.wave, found, ratio_apart) {
       if is_missing(swing, first, readings, quiet) { return :starts_later }
     } else if first.misfit <= quiet {
       if not is_blend(swing, first, readings, quiet) { return :as_found }
@@ -65,7 +67,8 @@ fn first_periods(readings: [F64], noise: F64) -> List<TwoPeriods> {
     decreases readings.size - start
 
     for least in least_swings {
-      [first, _, _, last, ..] = peaks.find(readings[start..], max(least, 4.0 * noise)) else continue
+      [first, _, _, last, ..] =
+        peaks.find(readings[start..], max(least, faint_span * noise)) else continue
       gap = F64(last.at - first.at) / 3.0
       to = min(F64(start + last.at) + gap / 2.0 + 1.0, F64(readings.size))
       if F64(start) > 4.0 * gap or all.any(other => other.to == to) { continue }

@@ -6,7 +6,7 @@
 // only the fast one would make hiss look like it.
 import ./canceller { Canceller, Effect }
 import ./clang
-import ./estimate { Estimate, Period, PeriodRange, Ticks }
+import ./estimate { Estimate, Period, PeriodRange, Ticks, alike_decays, ratio_apart }
 import ./search { Attempt, Sighting }
 import ./sensor { Sensor }
 import ./span { within_one }
@@ -14,8 +14,7 @@ import ./window { Window }
 
 pub data Pair { slow: Estimate, fast: Estimate }
 
-// Any closer, and one could be what's left of the other when that wasn't quite taken out.
-pub fn Pair.is_apart(self) -> Bool { @slow.period >= 1.5 * @fast.period }
+pub fn Pair.is_apart(self) -> Bool { @slow.period >= ratio_apart * @fast.period }
 
 // Each guess at the fast swing is this many times as slow as the last. The nearest then leaves
 // under a tenth of a swing that fades about as the guess does.
@@ -45,7 +44,7 @@ pub fn find(readings: [F64], sensor: Sensor, fast_range: PeriodRange) -> Pair? {
       if not (is_in_band and close.slow.period > fast_range.longest) { continue }
 
       // The slow one can't be told from a later vibration while the fast one is cancelled.
-      return if slow.opens(readings, sensor, close.fast.period / 1.5) { close } else { none }
+      return if slow.opens(readings, sensor, :clangs_for_swing(close.fast)) { close } else { none }
     }
   }
 
@@ -108,8 +107,8 @@ fn fast_swing(rest: [F64], sensor: Sensor, slow: Period) -> Estimate? {
   all = from_start else return later.swing
 
   (before, after) = (all.swing, later.swing)
-  differs =
-    (before.period / after.period - 1.0).abs() > 0.01 or (before.decay - after.decay).abs() > 0.25
+  differs = (before.period / after.period - 1.0).abs() > 0.01
+    or (before.decay - after.decay).abs() > alike_decays
   if differs and later.unexplained < all.unexplained { after } else { before }
 }
 

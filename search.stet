@@ -4,8 +4,8 @@
 // - `past_jolt` tries again from later starts, in case a jolt hid the swing or bent it.
 // - `once` takes the first peaks that make a free swing.
 import ./checks { Confirmed, fewest_peaks }
-import ./estimate { Estimate, Ticks }
-import ./faint { faint_span, is_faint }
+import ./estimate { Estimate, PeriodRange, Ticks, ratio_apart }
+import ./faint { clear_height, faint_span, is_faint }
 import ./opening
 import ./peaks
 import ./sensor { Noise, Sensor, estimate_of, wave_of }
@@ -35,7 +35,7 @@ pub fn with_opening_checked(readings: [F64], sensor: Sensor) -> Attempt {
 
   attempt = past_jolt(readings, sensor)
   :found(sighting) = attempt else return attempt
-  match sighting.verdict(readings, sensor, 0.0) {
+  match sighting.verdict(readings, sensor, :nothing) {
     :as_found => attempt
     :starts_later => :irregular
     :blended(size) => {
@@ -128,24 +128,43 @@ pub fn Attempt.if_clear(self, noise: Noise) -> Sighting? {
   if self is :found(sighting) and sighting.is_clear(noise) { sighting } else { none }
 }
 
-// Says that it can't be faint ringing that something else has lifted. Noise that keeps time with
-// ringing as large as itself makes a wave of up to 1 + 4/π times `noise`.
+// Says that it can't be faint ringing that something else has lifted.
 pub fn Sighting.is_clear(self, noise: Noise) -> Bool {
   // Over a few periods, some of another vibration counts toward the height, and the rest is left
   // unexplained. Rounding can take that share just below 0.
   borrowed = @unexplained.abs().sqrt() / 2.0
-  @height * (1.0 - borrowed) > 2.5 * noise
+  @height * (1.0 - borrowed) > clear_height(noise)
+}
+
+// The ringing at the start of the readings that doesn't count against a swing. For a moment under a
+// clang, the other of two swings can undo this one as if it hadn't started.
+pub type Excused =
+  | nothing                        // There's no other swing to allow for.
+  | clangs_for_range(PeriodRange)  // The fast swing is somewhere in this range, if there is one.
+  | clangs_for_swing(Estimate)     // The fast swing has been measured.
+
+// A clang is at least five times as fast as the range. Its peaks give its period only roughly, so
+// this leaves some to spare.
+const clang_ratio = 4.0
+
+// Ringing is excused if its period is under this.
+fn Excused.below(self) -> Ticks {
+  match self {
+    :nothing => 0.0
+    :clangs_for_range(range) => range.shortest / clang_ratio
+    :clangs_for_swing(fast) => fast.period / ratio_apart
+  }
 }
 
 // Says whether these readings begin with the swing, which may have been found in their averages.
-// Ringing that's faster than `shortest` doesn't count against it.
-pub fn Sighting.opens(self, readings: [F64], sensor: Sensor, shortest: Ticks = 0.0) -> Bool {
-  @verdict(readings, sensor, shortest) is :as_found
+pub fn Sighting.opens(self, readings: [F64], sensor: Sensor, excused: Excused) -> Bool {
+  @verdict(readings, sensor, excused) is :as_found
 }
 
-fn Sighting.verdict(self, readings: [F64], sensor: Sensor, shortest: Ticks) -> opening.Verdict {
+fn Sighting.verdict(self, readings: [F64], sensor: Sensor, excused: Excused) -> opening.Verdict {
   (scaled, scale) = within_one(readings)
   found = wave_of(@swing, sensor.ticks_per_reading)
   (from, to) = (sensor.in_readings(@from), min(sensor.in_readings(@to), F64(readings.size)))
-  opening.verdict(scaled, sensor.noise / scale, found, from, to, sensor.in_readings(shortest))
+  shortest = sensor.in_readings(excused.below())
+  opening.verdict(scaled, sensor.noise / scale, found, from, to, shortest)
 }

@@ -4,6 +4,7 @@
 // Readings that are no wave at all can make any of these numbers infinite or NaN, which the caller
 // has to test for.
 import math { pi }
+import ./estimate { alike_decays }
 import ./peaks { Peak }
 
 // The swing's height is multiplied by e^-fade from one reading to the next.
@@ -14,13 +15,16 @@ pub fn Wave.decay(self) -> F64 { 2.0 * @half_period * @fade }
 // Says whether a shaper for one would do for the other. A wave that grows counts as a steady one.
 pub fn Wave.is_like(self, other: Wave, within: F64) -> Bool {
   (@half_period / other.half_period - 1.0).abs() <= within
-    and (max(@decay(), 0.0) - max(other.decay(), 0.0)).abs() <= 0.25
+    and (max(@decay(), 0.0) - max(other.decay(), 0.0)).abs() <= alike_decays
 }
 
+// Noise can make a steady swing seem to grow by up to this factor.
+const most_growth = 1.5
+
 // A swing that grows over this many readings is being driven, and has the period of whatever drives
-// it. Noise can make a steady one seem to grow a little.
+// it.
 pub fn Wave.is_free(self, length: F64) -> Bool {
-  (-@fade * length).exp() <= 1.5 and @half_period > 1.0
+  (-@fade * length).exp() <= most_growth and @half_period > 1.0
 }
 
 // Where a wave has got to, if it began with a cosine of 1.
