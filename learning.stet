@@ -132,8 +132,7 @@ fn Rules.for_sensor(sensor: Sensor) -> Rules {
       averaging_tries: averaging_shares.size,
       excused: :clangs_for_range(fast_range),
 
-      // A fast swing that dies quickly can be passed over as a jolt, for a weak, slow one behind
-      // it.
+      // A fast swing that dies quickly can be passed over as a jolt, for a weak, slow one.
       tries_passed_over: true,
     }
   }
@@ -153,14 +152,16 @@ fn Rules.accepted(
   if @tries_passed_over { passed_over(range, found.swing, readings, sensor) } else { none }
 }
 
+// This is twice the decay that README.md allows either of two swings. Beyond it, a fit from the
+// start is often a blend of the two.
+const most_passed_over_decay = 1.0
+
 // The fast swing that the readings begin with, if a search went past it and found this slow one.
 fn passed_over(range: PeriodRange, slow: Estimate, readings: [F64], sensor: Sensor) -> Estimate? {
   first = try search.once(readings, sensor).if_clear(sensor.noise)
   fast = try within(range, first.swing)
   if not first.opens(readings, sensor, :nothing) { return none }
-
-  // If it dies much faster than the limits allow, the first fit is often a blend of the two.
-  if Pair { slow, fast }.is_apart() and fast.decay <= 1.0 { fast } else { none }
+  if Pair { slow, fast }.is_apart() and fast.decay <= most_passed_over_decay { fast } else { none }
 }
 
 // How high a swing has to be by itself, besides having peaks that stand clear of the noise.

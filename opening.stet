@@ -18,6 +18,9 @@ pub type Verdict =
 // The ringing's peaks are looked for above the noise, and then above more and more of a ripple.
 const least_swings = [0.0, 1.0 / 128.0, 1.0 / 32.0, 1.0 / 8.0, 1.0 / 4.0, 1.0 / 2.0, 1.0]
 
+// Even with no noise, a fit leaves a little. This is a ten-thousandth of the scale, squared.
+const rounding_misfit = 1.0e-8
+
 // The readings are within -1 to 1, and the swing was found between `from` and `to`. Ringing that's
 // faster than `shortest` is ignored.
 pub fn verdict(
@@ -31,8 +34,9 @@ pub fn verdict(
   // Other vibrations may be far louder here than where it was found, so the ramps are long.
   swing = Window { from, to, ramp: (to - from) / 2.0 }.past_jolt(found).fit(readings, found)
 
-  // The misfit that noise alone can leave, or else rounding.
-  quiet = max(noise_misfit(noise), 1.0e-8)
+  quiet = max(noise_misfit(noise), rounding_misfit)
+
+  // Only ringing that comes before the swing's third period has ended is of interest.
   end = (from + 6.0 * found.half_period).to_int_clamped(0, readings.size)
   for ringing in first_periods(readings[..end], noise) {
     if 2.0 * ringing.half_period < shortest { continue }
@@ -81,14 +85,26 @@ fn first_periods(readings: [F64], noise: F64) -> List<TwoPeriods> {
   all
 }
 
+// Taking out a swing that really is there still leaves a little, since its fit is never exact. This
+// much is allowed for: one part in 100 of its height, and one part in 500 of the mean square of the
+// ringing that was beside it. A wider allowance lets later vibrations in.
+const height_parts = 100.0
+const leak_parts = 500.0
+
+// How many times the misfit has to grow to show that the swing is missing. Twice the error will do
+// if the ringing alone fits to within the noise. Otherwise something else is there too, such as a
+// jolt that undoes some of the swing, so it takes four times the error. These are their squares.
+const growth_when_quiet = 4.0
+const growth_otherwise = 16.0
+
 // Says whether the first ringing fits far worse once the swing has been taken out, which shows that
 // the swing wasn't there to take. A much slower swing hardly moves near its crest, so this also
 // follows the ringing for longer.
 fn is_missing(swing: Fit, first: Fit, readings: [F64], quiet: F64) -> Bool {
-  // The swing's height and phase are a little off, and more so beside loud ringing that's not much
-  // faster than it is.
+  // Ringing leaks into the swing's fit less and less as it gets faster than the swing.
   nearness = min(2.0 * first.wave.half_period / swing.wave.half_period, 1.0)
-  unsure = (swing.height_at(0.0) / 100.0).powi(2) + swing.misfit / 500.0 * nearness.powi(4)
+  unsure =
+    (swing.height_at(0.0) / height_parts).powi(2) + swing.misfit / leak_parts * nearness.powi(4)
 
   period = 2.0 * swing.wave.half_period
   var window = first.window
@@ -100,26 +116,39 @@ fn is_missing(swing: Fit, first: Fit, readings: [F64], quiet: F64) -> Bool {
     // A jolt can undo much of the swing for part of a period, but hardly all of it.
     if not (alone <= quiet or window.to >= period) { continue }
     beside = least_misfit(window, without(swing, readings, window.to), first.wave, swing.wave)
-    factor = if alone <= quiet { 4.0 } else { 16.0 }
+    factor = if alone <= quiet { growth_when_quiet } else { growth_otherwise }
     if beside > factor * alone + unsure { return true }
   }
 
   false
 }
 
+// How far off a blend is: by this share of the period, and by this many times the misfit. These are
+// wide, since two periods of a wave can take up much of a weak vibration beside it.
+const blend_period = 0.02
+const blend_misfit = 8.0
+
 // Says whether the swing is off the first one, both in its numbers and in how it fits the readings.
-// The margin is wide, since two periods of a wave can take up much of a weak vibration beside it.
 fn is_blend(swing: Fit, first: Fit, readings: [F64], quiet: F64) -> Bool {
   misfit = first.window.variance(without(swing, readings, first.window.to))
-  misfit > max(8.0 * first.misfit, quiet / 2.0) and not swing.wave.is_like(first.wave, within: 0.02)
+  misfit > max(blend_misfit * first.misfit, quiet / 2.0)
+    and not swing.wave.is_like(first.wave, within: blend_period)
 }
 
-// Whatever else is in the readings has bent the wave, so it may adjust, though not so far that it
-// stands in for the swing.
+// When the first ringing is fitted again, its period may move by up to this ratio. That's less than
+// `ratio_apart`, so it's still the same vibration, and hasn't wandered off to a slower one.
+const most_adjustment = 1.35
+
+// It also has to stay this far from the swing's period, about halfway to being apart. Any nearer,
+// and it could stand in for a swing that's missing.
+const least_distance = 1.25
+
+// Whatever else is in the readings has bent the wave, so it may adjust.
 fn least_misfit(window: Window, readings: [F64], wave: Wave, swing: Wave) -> F64 {
   misfit = window.fit(readings, wave).misfit
   best = window.best_fit(readings, wave.half_period) else return misfit
-  is_same_ringing = is_near(best.wave, wave, 1.35) and not is_near(best.wave, swing, 1.25)
+  is_same_ringing =
+    is_near(best.wave, wave, most_adjustment) and not is_near(best.wave, swing, least_distance)
   if is_same_ringing { min(misfit, best.misfit) } else { misfit }
 }
 

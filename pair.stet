@@ -97,25 +97,33 @@ fn separated(readings: [F64], sensor: Sensor, guess: Estimate) -> (Pair, Sightin
   if found.is_apart() { (found, sighting) } else { none }
 }
 
+// Periods that differ by less than this share, which is half of the 2% that either of two swings
+// may be off by, aren't worth choosing between.
+const least_fast_bend = 0.01
+
 // A jolt can last for a quarter of the slow period, which may be several fast ones. So the swing is
 // also measured from there on, and that's the one that counts if it differs and fits better.
 fn fast_swing(rest: [F64], sensor: Sensor, slow: Period) -> Estimate? {
   skipped = (sensor.in_readings(slow) / 4.0).ceil().to_int_clamped(0, rest.size)
   from_start = if_prompt(search.with_opening_checked(rest, sensor), sensor, slow)
-  later =
-    if_prompt(search.once(rest[skipped..], sensor), sensor, slow) else return from_start?.swing
+  from_later = if_prompt(search.once(rest[skipped..], sensor), sensor, slow)
+  later = from_later else return from_start?.swing
   all = from_start else return later.swing
 
   (before, after) = (all.swing, later.swing)
-  differs = (before.period / after.period - 1.0).abs() > 0.01
+  differs = (before.period / after.period - 1.0).abs() > least_fast_bend
     or (before.decay - after.decay).abs() > alike_decays
   if differs and later.unexplained < all.unexplained { after } else { before }
 }
 
 // With the slow swing taken out, a vibration that starts later looks like one that follows a rest.
+// So the fast swing has to begin within this many slow periods.
+const latest_start = 1.5
+
+// What was found, if it's clear of the noise and begins soon enough.
 fn if_prompt(attempt: Attempt, sensor: Sensor, slow: Period) -> Sighting? {
   found = try attempt.if_clear(sensor.noise)
-  if found.from <= 1.5 * slow { found } else { none }
+  if found.from <= latest_start * slow { found } else { none }
 }
 
 // The readings from the slow swing's first four periods, less that swing. `shaped` is what the

@@ -17,8 +17,7 @@ pub type Attempt =
   | too_faint
   | too_few_peaks
   | irregular
-  // A swing whose period isn't a Period, and the share that it left unexplained.
-  | unshapeable(F64)
+  | unshapeable(F64)  // A swing whose period isn't a Period, with the share it left unexplained.
 
 // A swing, and what's known of it from where it was found.
 pub data Sighting {
@@ -48,6 +47,10 @@ pub fn with_opening_checked(readings: [F64], sensor: Sensor) -> Attempt {
 // A fit that leaves no more of the readings' variance unexplained needs no later start.
 const close_fit = 0.01
 
+// Each later start is another chance for noise to pass for a swing, so it counts only if it fits
+// this many times as well.
+const far_better = 3.0
+
 // Measures the highest vibration, which may be one that starts later.
 pub fn past_jolt(readings: [F64], sensor: Sensor) -> Attempt {
   claim if is_faint(readings, sensor.noise) { result is :too_faint }
@@ -57,14 +60,13 @@ pub fn past_jolt(readings: [F64], sensor: Sensor) -> Attempt {
 
   // A jolt as the move stops makes false peaks, or bends the true ones. So this starts later and
   // later, by up to a period, and one of the starts is past any jolt in the first quarter of one.
-  // Each is another chance for noise to pass for a swing, so it has to fit far better to count.
   while best.unexplained() > close_fit and start <= readings.size / 3 {
     decreases readings.size - start
 
     delay = sensor.in_ticks(F64(start))
     if once(readings[start..], sensor) is :found(later)
         and delay <= later.swing.period
-        and later.unexplained < best.unexplained() / 3.0 {
+        and later.unexplained < best.unexplained() / far_better {
       best = :found(Sighting { ..later, from: later.from + delay, to: later.to + delay })
     }
 
@@ -147,7 +149,8 @@ pub type Excused =
 // this leaves some to spare.
 const clang_ratio = 4.0
 
-// Ringing is excused if its period is under this.
+// Ringing is excused if its period is under this. The fast swing itself never is, so a clang has to
+// be apart from it.
 fn Excused.below(self) -> Ticks {
   match self {
     :nothing => 0.0
