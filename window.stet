@@ -101,8 +101,9 @@ pub fn Window.past_jolt(self, wave: Wave) -> Window {
 type Solution<n> { amounts: [F64; n], misfit: F64, count: F64 }
 
 // `terms_at` gives the terms for one reading, from the wave's point there and the number of half
-// periods since the window began.
-fn Window.least_squares<n>(
+// periods since the window began. It's inline so that the proofs read it only at its callers'
+// sizes, and assume nothing of any other.
+inline fn Window.least_squares<n>(
   self,
   readings: [F64],
   wave: Wave,
