@@ -4,50 +4,27 @@ import ./wobble { Axis, Estimate, Swings }
 
 pub type Event = command(Int) | readings(List<F64>) | estimate(Estimate) | forget(Swings)
 
-// A streamed move keeps its shaper, stays within any range that holds its start and its commands,
-// and ends on its last command, whatever is learned or forgotten along the way.
-pub fn stream(edit axis: Axis, first: Int, events: [Event], low: Int, high: Int) -> Bool {
-  require not axis.is_moving and low <= axis.position() <= high and low <= first <= high
-  require events.all(event => event is not :command(command) or low <= command <= high)
-
-  claim result
-
-  shaper = axis.shaper()
-  var target = first, sent = axis.push(first)
-  if not (low <= sent <= high) { return false }
-  for event in events {
-    // No event ends the move or swaps its shaper.
-    invariant axis.is_moving and identical(axis.shaper(), shaper)
-    invariant low <= axis.low() and axis.high() <= high
-
-    match event {
-      :command(command) => (target, sent) = (command, axis.push(command))
-      :readings(readings) => _ = axis.observe(readings) catch _ { continue }
-      :estimate(swing) => axis.remember(swing)
-      :forget(swings) => axis.forget(swings)
-    }
-
-    if axis.shaper() != shaper or not (low <= sent <= high) { return false }
-  }
-
-  tail = axis.finish()
-  tail.all(shaped => low <= shaped <= high) and (tail.last() else sent) == target
-}
-
 spec fn commands_in(events: [Event]) -> [Int] {
   events.flat_map(event => if event is :command(command) { [command] } else { [] })
 }
 
-// All that a streamed move sends is the delayed copies of its commands, by the shaper that it began
-// with, whatever is learned or forgotten along the way.
-pub fn streamed(edit axis: Axis, first: Int, events: [Event]) -> List<Int> {
+// Begins a move with `first`, goes through the events, and returns what's been sent. The move is
+// left under way. The three rules below it are about any move that's streamed like this.
+fn stream(edit axis: Axis, first: Int, events: [Event]) -> List<Int> {
   require not axis.is_moving
 
-  claim (old axis).is_rest_of_move([first] + commands_in(events), result)
+  spec shaper = (old axis).shaper()
+  spec start = (old axis).position()
+
+  claim axis.is_moving and identical(axis.shaper(), shaper) and axis.start() == start
+  claim axis.commands() == [first] + commands_in(events)
+  claim result.size == axis.commands().size
+  claim every tick, shaped in result { shaped == shaped_on(shaper, start, axis.commands(), tick) }
+  claim result.last() == axis.position() and axis.commands().last() == axis.target()
+  claim every shaped in result { axis.low() <= shaped <= axis.high() }
+  claim is_given(axis.low(), start, first, events) and is_given(axis.high(), start, first, events)
   claim never panics
 
-  spec shaper = axis.shaper()
-  spec start = axis.position()
   var sent: List<Int> = [axis.push(first)]
   for at, event in events {
     invariant axis.is_moving and identical(axis.shaper(), shaper) and axis.start() == start
@@ -56,6 +33,11 @@ pub fn streamed(edit axis: Axis, first: Int, events: [Event]) -> List<Int> {
     invariant every tick, shaped in sent {
       shaped == shaped_on(shaper, start, axis.commands(), tick)
     }
+
+    invariant sent.last() == axis.position() and axis.commands().last() == axis.target()
+    invariant every shaped in sent { axis.low() <= shaped <= axis.high() }
+    invariant is_given(axis.low(), start, first, events)
+    invariant is_given(axis.high(), start, first, events)
 
     match event {
       :command(command) => {
@@ -73,6 +55,54 @@ pub fn streamed(edit axis: Axis, first: Int, events: [Event]) -> List<Int> {
     }
   }
 
+  sent
+}
+
+// Says that a position is the move's start or one of its commands.
+spec fn is_given(position: Int, start: Int, first: Int, events: [Event]) -> Bool {
+  position == start
+    or position == first
+    or events.any(event => event is :command(command) and command == position)
+}
+
+// A streamed move keeps the shaper that it began with, whatever is learned or forgotten along the
+// way. This holds for any events, and so after each one of them.
+pub fn keeps_one_shaper(edit axis: Axis, first: Int, events: [Event]) {
+  require not axis.is_moving
+
+  claim axis.is_moving and identical(axis.shaper(), (old axis).shaper())
+
+  _ = stream(edit axis, first, events)
+}
+
+// A streamed move stays within any range that holds its start and its commands, and ends on its
+// last command, whatever is learned or forgotten along the way.
+pub fn stays_in_range_and_ends_on_target(
+  edit axis: Axis,
+  first: Int,
+  events: [Event],
+  low: Int,
+  high: Int,
+) -> List<Int> {
+  require not axis.is_moving and low <= axis.position() <= high and low <= first <= high
+  require events.all(event => event is not :command(command) or low <= command <= high)
+
+  claim every shaped in result { low <= shaped <= high }
+  claim result.last() == ([first] + commands_in(events)).last()
+
+  sent = stream(edit axis, first, events)
+  sent + axis.finish()
+}
+
+// All that a streamed move sends is the delayed copies of its commands, by the shaper that it began
+// with, whatever is learned or forgotten along the way.
+pub fn sends_only_delayed_copies(edit axis: Axis, first: Int, events: [Event]) -> List<Int> {
+  require not axis.is_moving
+
+  claim (old axis).is_rest_of_move([first] + commands_in(events), result)
+  claim never panics
+
+  sent = stream(edit axis, first, events)
   sent + axis.finish()
 }
 
@@ -103,7 +133,11 @@ pub fn shaped_gently(edit axis: Axis, commands: [Int], least: Int, most: Int) ->
 
 // A forgotten estimate never comes back. Whatever happens next, all that a forgotten swing holds is
 // among the estimates that have been learned or supplied since, which this returns.
-pub fn given_since(edit axis: Axis, forgotten: Swings, events: [Event]) -> List<Estimate> {
+pub fn forgotten_never_comes_back(
+  edit axis: Axis,
+  forgotten: Swings,
+  events: [Event],
+) -> List<Estimate> {
   claim forgotten == :fast or is_among(axis.estimates, result)
   claim forgotten == :slow or is_among(axis.fast_estimates, result)
 
