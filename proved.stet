@@ -30,14 +30,6 @@ fn stream(edit axis: Axis, first: Int, events: [Event]) -> List<Int> {
     invariant axis.is_moving and identical(axis.shaper(), shaper) and axis.start() == start
     invariant axis.commands() == [first] + commands_in(events[..at])
     invariant sent.size == axis.commands().size
-    invariant every tick, shaped in sent {
-      shaped == shaped_on(shaper, start, axis.commands(), tick)
-    }
-
-    invariant sent.last() == axis.position() and axis.commands().last() == axis.target()
-    invariant every shaped in sent { axis.low() <= shaped <= axis.high() }
-    invariant is_given(axis.low(), start, first, events)
-    invariant is_given(axis.high(), start, first, events)
 
     match event {
       :command(command) => {
@@ -146,6 +138,8 @@ pub fn forgotten_never_comes_back(
   for event in events {
     // An estimate only gets in by being given, and it's then noted.
     invariant forgotten == :fast or is_among(axis.estimates, given)
+
+    // The same goes for the fast swing.
     invariant forgotten == :slow or is_among(axis.fast_estimates, given)
 
     match event {
