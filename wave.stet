@@ -77,7 +77,8 @@ pub fn Wave.quick_fit(self, readings: [F64], origin: Size = 0) -> QuickFit {
   QuickFit { wave: self, size: readings.size, cosine, sine, unexplained }
 }
 
-pub fn QuickFit.height_at(self, time: F64) -> F64 {
+// It's inline because drawing a wave calls it for each peak in each round.
+pub inline fn QuickFit.height_at(self, time: F64) -> F64 {
   @cosine.hypot(@sine) * (-@wave.fade * time).exp()
 }
 
