@@ -69,11 +69,6 @@ None.
   begin within the first one and a half. If that teaches nothing, each range is searched by itself.
   Either way, both swings are taught only if the slow period is at least 1.5 times the fast one.
   Otherwise they could be one vibration, and only the slow swing is taught.
-- **How close an estimate is.** A weak clang can bend an estimate, with a range or without: by up to
-  3% of the period at a decay of up to 1, and by 9% at up to 2, and its shaper leaves at most 10% of
-  the ringing. Under a louder clang, the estimate is within about 1%. With a fast range, that goes
-  for a swing that's found alone, which a weak clang and a swing too weak to learn can bend by
-  nearly 5%. Readings that begin at rest, or drift, often teach only one of two swings.
 - **When no shaper serves all the estimates,** the newest wins at once, with no wait for a second
   that agrees. So a new load costs one swinging move, and so does one wrong estimate. A long shaper
   that leaves the load quiet stays in use, since quiet moves push no estimate out.
